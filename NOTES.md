@@ -1,0 +1,23 @@
+# Notes
+
+## Open questions about the spec
+- **How far does the "single path" reach?** It's taken to cover the stretch: all of the hydrant's
+  water passes through every pipe of it. On its way there, water may divide among pipes that are
+  already flushed, which saves valve turns and pressure.
+- **What if a main can't be flushed, such as a trunk too wide for any hydrant?** The rule is kept, so
+  the pipes that depend on it aren't flushed either. The operator can mark a pipe as flushed if it
+  was cleaned another way.
+- **May a valve that starts closed be opened?** Yes, if it works. One that has to stay closed, as at
+  the edge of a pressure zone, should be marked broken.
+- **What speed is required, and for how long?** The spec gives no numbers. The defaults are 5 feet a
+  second and twice the stretch's volume, and both are options. Units are feet, inches and US gallons.
+- **Who is "affected"?** Customers on the stretch, and those whose water comes through it.
+
+## Rules that must always hold
+1. A stretch is never fed through a pipe that hasn't been flushed yet.
+2. All of the hydrant's water goes through the whole stretch, with no way around.
+3. A pipe counts as cleaned only if the hydrant's flow reaches the required speed in its diameter.
+4. No crew is told to turn a broken valve.
+5. Every valve ends in the position it started in.
+6. No customer's water is shut off, even between two turns.
+7. No pipe is skipped silently: it's on a card, was already flushed, or is listed as left.
