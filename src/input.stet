@@ -1,0 +1,122 @@
+// Reads a network from the operator's three tables, and refuses one that doesn't make sense.
+import csv
+import ./hydraulics { Feet, Gpm, Inches }
+import ./network {
+  Customers, Hydrant, Junction, JunctionId, Network, Pipe, PipeId, Position, Valve, ValveId,
+}
+
+pub const pipes_file = "pipes.csv"
+pub const valves_file = "valves.csv"
+pub const hydrants_file = "hydrants.csv"
+
+// The text of each file.
+pub data Tables { pipes: Text, valves: Text, hydrants: Text }
+
+pub data InvalidInput { message: Text }
+
+// Names are printed on the cards, where a control character could hide or forge an instruction.
+type Name = Text
+  where not it.is_empty(), "can't be blank",
+    not it.char_list().any(c => c.is_unsafe_to_print()), "can't have control characters"
+
+data PipeRow is csv.Csv {
+  pipe: Name,
+  from: Name,
+  to: Name,
+  length_ft: Feet,
+  diameter_in: Inches,
+  customers: Customers,
+  flushed: Bool?,
+}
+
+// The `broken` column is required, so that a misspelled heading can't make every valve work.
+data ValveRow is csv.Csv { valve: Name, pipe: Name, at: Name, position: Position, broken: Bool? }
+
+data HydrantRow is csv.Csv { hydrant: Name, at: Name, flow_gpm: Gpm }
+
+// The network so far, with the names that its rows may refer to.
+type Builder {
+  network: Network = Network {},
+  junctions: Map<Text, JunctionId> = Map(),
+  pipes: Map<Text, PipeId> = Map(),
+  valves: Set<Text> = Set(),
+  hydrants: Set<Text> = Set(),
+}
+
+pub fn parse(tables: Tables, sources: [Text]) -> Network {
+  var builder = Builder {}
+  each_row<PipeRow>(pipes_file, tables.pipes, row => builder.add_pipe(row))
+  each_row<ValveRow>(valves_file, tables.valves, row => builder.add_valve(row))
+  each_row<HydrantRow>(hydrants_file, tables.hydrants, row => builder.add_hydrant(row))
+  for name in sources {
+    source = builder.junction(name) catch e { fail invalid("--source: {e.message}") }
+    builder.network.junctions[source].is_source = true
+  }
+
+  builder.network
+}
+
+fn invalid(take message: Text) -> InvalidInput { InvalidInput { message } }
+
+// Passes each row to `add`, and puts the file's name and line in front of any problem.
+fn each_row<Row: csv.Csv + Owned>(file: Str, text: Str, add: fn(Row) fails InvalidInput) {
+  options = csv.RecordOptions { allow_missing: ["flushed"], trim_cells: true }
+  rows = csv.decode<Row>(text, ',', options) catch e { fail invalid("{file}: {e}") }
+  for row in rows {
+    add(row) catch e { fail invalid("{file}: {e.message}") }
+  }
+}
+
+fn Builder.junction(self, name: Str) -> JunctionId {
+  @junctions.get(name) else fail invalid("no pipe ends at {name}")
+}
+
+// Records that a pipe ends at the named junction, which may be a new one.
+fn Builder.connect(edit self, pipe: PipeId, name: Str) -> JunctionId {
+  id = @junctions.get_or_insert(name, JunctionId(@network.junctions.size))
+  if Int(id) == @network.junctions.size { @network.junctions.push(Junction { name }) }
+  @network.junctions[id].pipes.push(pipe)
+  id
+}
+
+fn Builder.add_pipe(edit self, row: PipeRow) {
+  if @pipes.has(row.pipe) { fail invalid("pipe {row.pipe} is listed twice") }
+  if row.from == row.to { fail invalid("pipe {row.pipe} has both ends at {row.from}") }
+
+  id = PipeId(@network.pipes.size)
+  from = @connect(id, row.from)
+  to = @connect(id, row.to)
+  @pipes[row.pipe] = id
+  @network.pipes.push(Pipe {
+    name: row.pipe,
+    from,
+    to,
+    length: row.length_ft,
+    diameter: row.diameter_in,
+    customers: row.customers,
+    starts_flushed: row.flushed == true,
+  })
+}
+
+fn Builder.add_valve(edit self, row: ValveRow) {
+  if not @valves.add(row.valve) { fail invalid("valve {row.valve} is listed twice") }
+  pipe = @pipes.get(row.pipe) else fail invalid("valve {row.valve}: there's no pipe {row.pipe}")
+  ends = [@network.pipes[pipe].from, @network.pipes[pipe].to]
+  at = ends.first_where(end => @network.junctions[end].name == row.at)
+    else fail invalid("valve {row.valve}: pipe {row.pipe} doesn't end at {row.at}")
+
+  @network.pipes[pipe].valves.push(ValveId(@network.valves.size))
+  @network.valves.push(Valve {
+    name: row.valve,
+    pipe,
+    at,
+    start: row.position,
+    is_broken: row.broken == true,
+  })
+}
+
+fn Builder.add_hydrant(edit self, row: HydrantRow) {
+  if not @hydrants.add(row.hydrant) { fail invalid("hydrant {row.hydrant} is listed twice") }
+  at = @junction(row.at) catch e { fail invalid("hydrant {row.hydrant}: {e.message}") }
+  @network.hydrants.push(Hydrant { name: row.hydrant, at, flow: row.flow_gpm })
+}

@@ -1,0 +1,35 @@
+// Where the valves stand, and the turns that take them from one setting to another.
+import ./network { Network, PipeFlags, PipeId, Position, ValveId }
+
+pub type Setting = SideTable<ValveId, Position>
+pub data Turn { valve: ValveId, to: Position }
+
+pub fn starting_setting(network: Network) -> Setting {
+  Setting.filled_by(network.valves, valve => valve.start)
+}
+
+// The pipes that water can pass through from end to end.
+pub fn open_pipes(network: Network, setting: Setting) -> PipeFlags {
+  var is_open = PipeFlags.filled(network.pipes, true)
+  for id: ValveId, valve in network.valves {
+    if setting[id] == :closed { is_open[valve.pipe] = false }
+  }
+
+  is_open
+}
+
+// Valves are opened before any are closed. So whoever has water in both settings has it throughout.
+pub fn turns_between(before: Setting, after: Setting) -> List<Turn> {
+  turns_to(:open, before, after) + turns_to(:closed, before, after)
+}
+
+fn turns_to(to: Position, before: Setting, after: Setting) -> List<Turn> {
+  var turns = List<Turn>()
+  for index, position in after.items {
+    if position == to and before.items[index] != to {
+      turns.push(Turn { valve: ValveId(index), to })
+    }
+  }
+
+  turns
+}
