@@ -3,6 +3,7 @@
 //   `A-B*` starts flushed.
 // - A valve is `A-B@A`, which is open and works unless `:closed` or `:broken` follows.
 // - A hydrant is `B`, which gives 500 gallons a minute, or `B=300`.
+import ./flow { Route }
 import ./input
 import ./network { HydrantId, JunctionId, Network, PipeId, ValveId }
 
@@ -52,4 +53,17 @@ pub fn hydrant(network: Network, name: Str) -> HydrantId {
 
 pub fn pipe_names(network: Network, pipes: [PipeId]) -> Text {
   pipes.map(id => network.pipes[id].name).join(" ")
+}
+
+// The route through the named junctions, such as "S A B".
+pub fn route(network: Network, names: Str) -> Route {
+  junctions = names.words().map(name => junction(network, name))
+  var pipes = List<PipeId>()
+  for index in 1..junctions.size {
+    (a, b) = (junctions[index - 1], junctions[index])
+    link = network.junctions[a].pipes.first_where(id => network.pipes[id].other_end(a) == b)
+    pipes.push(link else panic("a gap in {names}"))
+  }
+
+  Route { junctions, pipes }
 }

@@ -1,0 +1,115 @@
+// Which way water can go when a hydrant is opened.
+//
+// Water can take any route from a source to the hydrant, so it flows in every pipe that's on one.
+// The rest of the network hangs off those routes, each part by a single junction, and stands still.
+import graph { Graph }
+import ./network { JunctionId, Network, PipeFlags, PipeId }
+
+// A way through the network. `pipes[i]` joins `junctions[i]` to `junctions[i + 1]`.
+pub data Route { junctions: List<JunctionId>, pipes: List<PipeId> }
+
+// Where water flows, a junction is its own anchor. Elsewhere, its anchor is the junction that its
+// part of the network hangs from, or none if no open pipes lead from it to the hydrant.
+pub type Anchors = SideTable<JunctionId, JunctionId?>
+
+// A junction is on a route if it has separate ways to the outlet and to a source. So in a graph
+// whose root leads to the outlet and to the supply, those are the junctions that only the root
+// dominates.
+pub fn find_anchors(network: Network, is_open: PipeFlags, outlet: JunctionId) -> Anchors {
+  var links = Graph.new()
+  for id: JunctionId, junction in network.junctions {
+    for pipe in junction.pipes {
+      if is_open[pipe] { links.add(Int(network.pipes[pipe].other_end(id))) }
+    }
+
+    links.end_node()
+  }
+
+  supply = network.junctions.size
+  links.add_all(network.sources().map(source => Int(source)))
+  links.end_node()
+
+  root = supply + 1
+  links.add_all([supply, Int(outlet)])
+  links.end_node()
+
+  tree = links.dominators(root).tree
+  var anchors = Anchors.filled(network.junctions, none)
+  var waiting = tree.successors(root).filter(node => node != supply).map(node => (node, node))
+  while waiting.pop() is some((node, anchor)) {
+    anchors[JunctionId(node)] = JunctionId(anchor)
+    for below in tree.successors(node) { waiting.push((below, anchor)) }
+  }
+
+  anchors
+}
+
+// Whether all the water that leaves the stretch's last junction comes through clean pipes and then
+// along the whole stretch.
+pub fn is_single_path(
+  network: Network,
+  is_open: PipeFlags,
+  is_clean: PipeFlags,
+  stretch: Route,
+) -> Bool {
+  outlet = stretch.junctions.last() else return false
+  var progress = SideTable<JunctionId, Int>.filled(network.junctions, 0)
+  for index, junction in stretch.junctions { progress[junction] = index }
+
+  survey = Survey { anchors: find_anchors(network, is_open, outlet), progress }
+  survey.confirms(network, is_open, is_clean, stretch.pipes, outlet)
+}
+
+// What's believed about each junction. `progress` is how many of the stretch's pipes the water has
+// been through when it gets there.
+type Survey { anchors: Anchors, progress: SideTable<JunctionId, Int> }
+
+fn Survey.is_flowing(self, junction: JunctionId) -> Bool { @anchors[junction] == junction }
+
+// Tests the survey against each source and open pipe. A wrong survey can't make a bad setting pass.
+fn Survey.confirms(
+  self,
+  network: Network,
+  is_open: PipeFlags,
+  is_clean: PipeFlags,
+  stretch: [PipeId],
+  outlet: JunctionId,
+) -> Bool {
+  if not @is_flowing(outlet) or @progress[outlet] != stretch.size { return false }
+  for id: JunctionId, junction in network.junctions {
+    if junction.is_source and not @allows_source(id) { return false }
+  }
+
+  for id: PipeId, pipe in network.pipes {
+    if is_open[id] and not @allows_pipe(id, pipe.from, pipe.to, is_clean[id], stretch) {
+      return false
+    }
+  }
+
+  true
+}
+
+fn Survey.allows_source(self, source: JunctionId) -> Bool {
+  @anchors[source] is none or (@is_flowing(source) and @progress[source] == 0)
+}
+
+// An open pipe has to stand still, be a clean part of the feed, or be in its place in the stretch.
+fn Survey.allows_pipe(
+  self,
+  pipe: PipeId,
+  a: JunctionId,
+  b: JunctionId,
+  is_clean: Bool,
+  stretch: [PipeId],
+) -> Bool {
+  if @anchors[a] == @anchors[b] { return true }
+  if not @is_flowing(a) or not @is_flowing(b) { return false }
+
+  earlier = min(@progress[a], @progress[b])
+  later = max(@progress[a], @progress[b])
+  if later == 0 {
+    earlier == 0 and is_clean
+  } else {
+    stretch.get(earlier) == pipe and later == earlier + 1
+  }
+}
