@@ -4,7 +4,7 @@ import ./valves
 fn passes(pipes: Str, stretch: Str, closed: Str = "") -> Bool {
   town = sketch(pipes, valves: closed.words().map(name => "{name}:closed").join(" "))
   is_open = valves.open_pipes(town, valves.starting_setting(town))
-  is_clean = PipeFlags.filled_by(town.pipes, pipe => pipe.starts_flushed)
+  is_clean = town.flushed_at_start()
   is_single_path(town, is_open, is_clean, route(town, stretch))
 }
 

@@ -51,3 +51,7 @@ pub fn Network.sources(self) -> List<JunctionId> {
 
   sources
 }
+
+pub fn Network.flushed_at_start(self) -> PipeFlags {
+  PipeFlags.filled_by(@pipes, pipe => pipe.starts_flushed)
+}

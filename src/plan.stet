@@ -1,0 +1,66 @@
+// A plan, and the check that it has to pass before anyone sees it. The check follows the crew's
+// steps one at a time, and takes nothing on trust from the planner.
+import ./flow { Route }
+import ./hydraulics { FeetPerSecond }
+import ./network { HydrantId, Network, PipeFlags, ValveId }
+import ./supply
+import ./valves { Setting, Turn }
+
+// The stretch runs the way the water does, and ends at the hydrant.
+pub data Flush { hydrant: HydrantId, stretch: Route }
+
+pub type Step = turn(Turn) | flush(Flush)
+
+// Only `verify` can make one. `is_clean` says which pipes are flushed by the end.
+pub type Plan { pub readonly steps: List<Step>, pub readonly is_clean: PipeFlags }
+
+pub type Violation =
+  | broken_valve_turned
+  | water_shut_off
+  | no_water_at_hydrant
+  | too_slow
+  | not_a_single_clean_path
+  | valve_not_restored
+
+pub fn verify(network: Network, speed: FeetPerSecond, steps: [Step]) -> Plan {
+  var setting = valves.starting_setting(network), is_clean = network.flushed_at_start()
+  had_water = supply.supplied_pipes(network, setting)
+  for step in steps {
+    match step {
+      :turn(turn) => {
+        if network.valves[turn.valve].is_broken { fail Violation.broken_valve_turned }
+        setting[turn.valve] = turn.to
+        if turn.to == :closed and not supply.keeps_supply(network, setting, had_water) {
+          fail Violation.water_shut_off
+        }
+      }
+      :flush(flush) => {
+        verify_speed(network, speed, flush)
+        verify_path(network, setting, is_clean, flush)
+        for pipe in flush.stretch.pipes { is_clean[pipe] = true }
+      }
+    }
+  }
+
+  for id: ValveId, valve in network.valves {
+    if setting[id] != valve.start { fail Violation.valve_not_restored }
+  }
+
+  Plan { steps: copy steps, is_clean }
+}
+
+fn verify_speed(network: Network, speed: FeetPerSecond, flush: Flush) {
+  for pipe in flush.stretch.pipes {
+    if not hydraulics.scours(flush.hydrant.flow, pipe.diameter, speed) { fail Violation.too_slow }
+  }
+}
+
+pub fn verify_path(network: Network, setting: Setting, is_clean: PipeFlags, flush: Flush) {
+  is_open = valves.open_pipes(network, setting)
+  outlet = flush.hydrant.at
+  if not supply.reached(network, is_open)[outlet] { fail Violation.no_water_at_hydrant }
+  if flush.stretch.junctions.last() != outlet
+      or not flow.is_single_path(network, is_open, is_clean, flush.stretch) {
+    fail Violation.not_a_single_clean_path
+  }
+}

@@ -1,0 +1,48 @@
+import ./sketch { hydrant, route, sketch, valve }
+
+// A loop, with a spur at B whose hydrant is too weak.
+fn town() -> Network {
+  sketch("S-A A-B B-S B-C", valves: "B-S@B B-S@S A-B@A:broken A-B@B B-C@B", hydrants: "A B C=440")
+}
+
+// Reads steps such as "close B-S@B, flush S A B, open B-S@B".
+fn verify_text(text: Str) -> Plan {
+  network = town()
+  steps = text.split_text(", ").map(step => {
+    (verb, some(rest)) = step.cut(' ') else panic("a step has two parts")
+    if verb == "flush" {
+      outlet = hydrant(network, rest.last_bytes(1))
+      Step.flush(Flush { hydrant: outlet, stretch: route(network, rest) })
+    } else {
+      Step.turn(Turn {
+        valve: valve(network, rest),
+        to: if verb == "open" { :open } else { :closed },
+      })
+    }
+  })
+
+  verify(network, 5, steps)
+}
+
+test "a sound plan passes, and cleans just its stretches" {
+  plan = verify_text("close B-S@B, flush S A, flush A B, open B-S@B")
+  expect plan.is_clean.items == [true, true, false, false]
+}
+
+test "each rule is enforced" {
+  expect verify_text("close B-S@B, flush A B, flush S A, open B-S@B") fails :not_a_single_clean_path
+  expect verify_text("flush S A B") fails :not_a_single_clean_path
+  expect verify_text("close B-S@B, flush S A B C, open B-S@B") fails :too_slow
+  expect verify_text("close A-B@A, flush S B, open A-B@A") fails :broken_valve_turned
+  expect verify_text("close B-S@B, flush S A B") fails :valve_not_restored
+  expect verify_text("close B-C@B, open B-C@B") fails :water_shut_off
+}
+
+test "a hydrant needs water, and has to be at the end of its stretch" {
+  network = sketch("S-A A-B", valves: "A-B@A:closed", hydrants: "A B")
+  dry = Flush { hydrant: hydrant(network, "B"), stretch: route(network, "S A B") }
+  expect verify(network, 5, [:flush(dry)]) fails :no_water_at_hydrant
+
+  elsewhere = Flush { ..dry, hydrant: hydrant(network, "A") }
+  expect verify(network, 5, [:flush(elsewhere)]) fails :not_a_single_clean_path
+}
