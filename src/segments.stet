@@ -1,0 +1,90 @@
+// What the working valves can't change. A segment is a group of junctions that are joined by pipes
+// that can't be closed.
+import ./network { JunctionId, Network, Pipe, PipeFlags, PipeId }
+
+pub type Control = stuck_open | stuck_closed | operable
+
+pub type Segments {
+  pub readonly control: SideTable<PipeId, Control>,
+  // Water always divides around such a loop, so none of its pipes can be part of a stretch. A way
+  // from one source to another counts as a loop.
+  pub readonly is_on_stuck_loop: PipeFlags,
+  pub readonly number: SideTable<JunctionId, Size>,
+}
+
+// All the sources are in this segment.
+pub const source_segment = 0
+
+// A junction's place in a spanning tree of its segment.
+data Branch { segment: Size, depth: Int, parent_pipe: PipeId? }
+type Forest = SideTable<JunctionId, Branch?>
+
+pub fn Segments.new(network: Network) -> Segments {
+  control = SideTable<PipeId, Control>.filled_by(network.pipes, pipe => control_of(network, pipe))
+  var forest = Forest.filled(network.junctions, none)
+  grow(network, control, edit forest, network.sources(), source_segment)
+  for id: JunctionId, _ in network.junctions {
+    if forest[id] is none { grow(network, control, edit forest, [id], Int(id) + 1) }
+  }
+
+  branches = SideTable<JunctionId, Branch> {
+    items: forest.items.map(branch => branch else panic("every junction is in a tree")),
+  }
+
+  var is_on_stuck_loop = PipeFlags.filled(network.pipes, false)
+  for id: PipeId, pipe in network.pipes {
+    is_in_tree = branches[pipe.from].parent_pipe == id or branches[pipe.to].parent_pipe == id
+    if control[id] == :stuck_open and not is_in_tree {
+      mark_loop(network, branches, id, edit is_on_stuck_loop)
+    }
+  }
+
+  number = SideTable<JunctionId, Size>.filled_by(branches.items, branch => branch.segment)
+  Segments { control, is_on_stuck_loop, number }
+}
+
+fn control_of(network: Network, pipe: Pipe) -> Control {
+  if pipe.valves.any(valve => valve.is_broken and valve.start == :closed) { return :stuck_closed }
+  if pipe.valves.all(valve => valve.is_broken) { :stuck_open } else { :operable }
+}
+
+fn grow(
+  network: Network,
+  control: SideTable<PipeId, Control>,
+  edit forest: Forest,
+  roots: [JunctionId],
+  segment: Size,
+) {
+  var waiting = Deque<(JunctionId, Int)>()
+  for root in roots {
+    forest[root] = Branch { segment, depth: 0, parent_pipe: none }
+    waiting.push_back((root, 0))
+  }
+
+  while waiting.pop_front() is some((junction, depth)) {
+    for pipe in junction.pipes {
+      next = network.pipes[pipe].other_end(junction)
+      if control[pipe] == :stuck_open and forest[next] is none {
+        forest[next] = Branch { segment, depth: depth + 1, parent_pipe: pipe }
+        waiting.push_back((next, depth + 1))
+      }
+    }
+  }
+}
+
+// Marks a pipe that isn't in the tree, and the tree's pipes between its two ends.
+fn mark_loop(
+  network: Network,
+  branches: SideTable<JunctionId, Branch>,
+  closing: PipeId,
+  edit is_on_loop: PipeFlags,
+) {
+  is_on_loop[closing] = true
+  var deeper = closing.from, other = closing.to
+  while deeper != other {
+    if branches[deeper].depth < branches[other].depth { swap(edit deeper, edit other) }
+    pipe = branches[deeper].parent_pipe else return  // Each end has led to a different source.
+    is_on_loop[pipe] = true
+    deeper = network.pipes[pipe].other_end(deeper)
+  }
+}
