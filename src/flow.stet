@@ -8,6 +8,10 @@ import ./network { JunctionId, Network, PipeFlags, PipeId }
 // A way through the network. `pipes[i]` joins `junctions[i]` to `junctions[i + 1]`.
 pub data Route { junctions: List<JunctionId>, pipes: List<PipeId> }
 
+pub fn Route.reversed(self) -> Route {
+  Route { junctions: @junctions.reversed(), pipes: @pipes.reversed() }
+}
+
 // Where water flows, a junction is its own anchor. Elsewhere, its anchor is the junction that its
 // part of the network hangs from, or none if no open pipes lead from it to the hydrant.
 pub type Anchors = SideTable<JunctionId, JunctionId?>

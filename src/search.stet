@@ -1,0 +1,114 @@
+// Finds routes that valves could make the water follow, cheapest first.
+//
+// A route never comes back to a segment that it has left, since water could go straight across that
+// segment instead.
+import ./flow { Route }
+import ./network { JunctionFlags, JunctionId, Network, PipeId }
+import ./segments { Segments }
+
+// The cheapest route to a junction may block the rest of the job, so several are kept. Keeping them
+// all would take exponential time.
+const routes_per_junction = 8
+
+pub type TrailId = index of Search.trails
+
+// A route, stored as its last junction and the trail and pipe that lead there.
+type Trail { end: JunctionId, previous: (TrailId, PipeId)?, cost: Int }
+
+pub type Search {
+  trails: List<Trail> = [],
+  waiting: Heap<(Int, TrailId)> = Heap(),
+  visits: SideTable<JunctionId, Int>,
+  // Where any trail has been. A step to somewhere new needn't be compared with the whole trail.
+  is_seen: JunctionFlags,
+  is_segment_seen: List<Bool>,
+}
+
+// Starts a search for routes that begin with `trunk`, which is the first one found.
+pub fn Search.new(network: Network, segments: Segments, trunk: Route) -> Search {
+  var search = Search {
+    visits: SideTable.filled(network.junctions, 0),
+    is_seen: JunctionFlags.filled(network.junctions, false),
+    is_segment_seen: List.filled(network.junctions.size + 1, false),
+  }
+
+  var last = search.add(segments, Trail { end: trunk.junctions[0], previous: none, cost: 0 })
+  for index, pipe in trunk.pipes {
+    trail = Trail { end: trunk.junctions[index + 1], previous: (last, pipe), cost: 0 }
+    last = search.add(segments, trail)
+  }
+
+  search.waiting.push((0, last), (a, b) => a < b)
+  search
+}
+
+// Returns the cheapest trail that's waiting. The search only goes on from it if it's extended.
+pub fn Search.next(edit self) -> TrailId? {
+  while @waiting.pop((a, b) => a < b) is some((_, trail)) {
+    end = @end(trail)
+    @visits[end] += 1
+    if @visits[end] <= routes_per_junction { return trail }
+  }
+
+  none
+}
+
+// Continues a trail along each pipe that `cost` gives a cost for.
+pub fn Search.extend(
+  edit self,
+  network: Network,
+  segments: Segments,
+  trail: TrailId,
+  cost: fn(PipeId, JunctionId) -> Int?,
+) {
+  end = @end(trail)
+  for pipe in network.junctions[end].pipes {
+    next = network.pipes[pipe].other_end(end)
+    if @visits[next] >= routes_per_junction { continue }
+    added = cost(pipe, next) else continue
+    if @doubles_back(segments, trail, next) { continue }
+
+    total = @trails[trail].cost + added
+    longer = @add(segments, Trail { end: next, previous: (trail, pipe), cost: total })
+    @waiting.push((total, longer), (a, b) => a < b)
+  }
+}
+
+pub fn Search.end(self, trail: TrailId) -> JunctionId { @trails[trail].end }
+
+pub fn Search.route(self, trail: TrailId) -> Route {
+  var backward = Route { junctions: [@end(trail)], pipes: [] }, at = trail
+  while @trails[at].previous is some((earlier, pipe)) {
+    backward.pipes.push(pipe)
+    backward.junctions.push(@end(earlier))
+    at = earlier
+  }
+
+  backward.reversed()
+}
+
+fn Search.add(edit self, segments: Segments, trail: Trail) -> TrailId {
+  @is_seen[trail.end] = true
+  @is_segment_seen[segments.number[trail.end]] = true
+  @trails.push(trail)
+  TrailId(@trails.size - 1)
+}
+
+fn Search.doubles_back(self, segments: Segments, trail: TrailId, next: JunctionId) -> Bool {
+  segment = segments.number[next]
+  if segment == segments.number[@end(trail)] {
+    @is_seen[next] and @passes(trail, junction => junction == next)
+  } else {
+    @is_segment_seen[segment] and @passes(trail, junction => segments.number[junction] == segment)
+  }
+}
+
+fn Search.passes(self, trail: TrailId, is_wanted: fn(JunctionId) -> Bool) -> Bool {
+  var at = trail
+  while not is_wanted(@end(at)) {
+    (earlier, _) = @trails[at].previous else return false
+    at = earlier
+  }
+
+  true
+}
