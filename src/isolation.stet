@@ -1,0 +1,148 @@
+// Chooses the valve setting for one flush, changing the last one as little as it can.
+import graph { UnionFind }
+import ./flow { Anchors, Route }
+import ./network { JunctionId, Network, PipeFlags, PipeId }
+import ./search { Search }
+import ./segments { Segments, source_segment }
+import ./valves { Setting }
+
+// What it costs to feed a stretch through a pipe, against 1 for one that's open. A valve that's
+// normally closed may be closed for a reason, so it's the last resort.
+const cost_to_reopen = 1 << 20
+const cost_to_open = 1 << 40
+
+// Returns a setting in which the stretch is the water's single path, if one is found.
+pub fn isolate(
+  network: Network,
+  segments: Segments,
+  setting: Setting,
+  is_clean: PipeFlags,
+  stretch: Route,
+) -> Setting? {
+  is_open = valves.open_pipes(network, setting)
+
+  // The search runs against the water, from the hydrant to a source.
+  var feeds = Search.new(network, segments, stretch.reversed())
+  while feeds.next() is some(trail) {
+    end = feeds.end(trail)
+    if end.is_source {
+      route = feeds.route(trail)
+      var must_be_open = PipeFlags.filled_by(segments.control.items, each => each == :stuck_open)
+      for pipe in route.pipes { must_be_open[pipe] = true }
+      if not flow.is_single_path(network, must_be_open, is_clean, stretch) { continue }
+
+      anchors = flow.find_anchors(network, must_be_open, route.junctions[0])
+      closers = loop_closers(network, is_open, must_be_open, anchors)
+      return setting_for(network, setting, route, closers)
+    }
+
+    // Water from a source's segment would get past a route that went on to another source.
+    is_near_source = segments.number[end] == source_segment
+    feeds.extend(network, segments, trail, (pipe, next) => {
+      if not is_clean[pipe] or segments.control[pipe] == :stuck_closed { return none }
+      if is_near_source and segments.number[next] != source_segment { return none }
+      if is_normally_closed(network, pipe) { return cost_to_open }
+      if is_open[pipe] { 1 } else { cost_to_reopen }
+    })
+  }
+
+  none
+}
+
+fn is_normally_closed(network: Network, pipe: PipeId) -> Bool {
+  pipe.valves.any(valve => valve.start == :closed)
+}
+
+// Returns the open pipes that have to be closed, so that each part of the network hangs from only
+// one place where water flows. Pipes are kept open in turn, unless they'd join two parts that
+// already hang from different places. So both ends of a pipe that's closed still have water.
+fn loop_closers(
+  network: Network,
+  is_open: PipeFlags,
+  must_be_open: PipeFlags,
+  anchors: Anchors,
+) -> List<PipeId> {
+  var parts = Parts.new(network, anchors), optional = List<PipeId>()
+  for id: PipeId, pipe in network.pipes {
+    if must_be_open[id] {
+      _ = parts.try_join(pipe.from, pipe.to)
+    } else if is_open[id] {
+      optional.push(id)
+    }
+  }
+
+  // The last pipes are the ones that get closed. Best is one that has to be closed again anyway,
+  // and next best is one beside the route, where the crew already is.
+  optional.sort_by_int(pipe => {
+    if is_normally_closed(network, pipe) {
+      Int.max_value()
+    } else {
+      nearness(anchors, pipe.from) + nearness(anchors, pipe.to)
+    }
+  })
+
+  var closers = List<PipeId>()
+  for pipe in optional {
+    if not parts.try_join(pipe.from, pipe.to) { closers.push(pipe) }
+  }
+
+  closers
+}
+
+// 2 on the route, 1 if pipes that can't be closed lead to it, and otherwise 0.
+fn nearness(anchors: Anchors, junction: JunctionId) -> Int {
+  anchor = anchors[junction] else return 0
+  if anchor == junction { 2 } else { 1 }
+}
+
+// Sets of junctions that open pipes join. Each anchor has a member of its own, and one more stands
+// for the sources that are off the route. Those are numbered first, so a set that has one has it as
+// its root.
+type Parts { sets: UnionFind, anchor_count: Size }
+
+fn Parts.new(network: Network, anchors: Anchors) -> Parts {
+  other_sources = network.junctions.size
+  var parts = Parts { sets: UnionFind.new(), anchor_count: other_sources + 1 }
+  for id: JunctionId, junction in network.junctions {
+    if anchors[id] is some(anchor) {
+      _ = parts.sets.union(parts.member(id), Int(anchor))
+    } else if junction.is_source {
+      _ = parts.sets.union(parts.member(id), other_sources)
+    }
+  }
+
+  parts
+}
+
+fn Parts.member(self, junction: JunctionId) -> Size { @anchor_count + Int(junction) }
+
+// Joins two junctions' parts, unless they have different anchors.
+fn Parts.try_join(edit self, a: JunctionId, b: JunctionId) -> Bool {
+  root_a = @sets.find(@member(a))
+  root_b = @sets.find(@member(b))
+  if root_a != root_b and max(root_a, root_b) < @anchor_count { return false }
+  _ = @sets.union(root_a, root_b)
+  true
+}
+
+fn setting_for(
+  network: Network,
+  take setting: Setting,
+  route: Route,
+  closers: [PipeId],
+) -> Setting {
+  for pipe in route.pipes {
+    for valve in pipe.valves { setting[valve] = :open }
+  }
+
+  for pipe in closers {
+    // A valve on the route's side keeps the pipe's customers away from the stirred-up water.
+    valve = pipe.valves
+        .filter(each => not each.is_broken)
+        .max_by(each => (each.start == :closed, route.junctions.has(each.at)))
+      else panic("a pipe that may be closed has a valve that works")
+    setting[valve] = :closed
+  }
+
+  setting
+}
