@@ -66,7 +66,7 @@ pub fn Search.extend(
     next = network.pipes[pipe].other_end(end)
     if @visits[next] >= routes_per_junction { continue }
     added = cost(pipe, next) else continue
-    if @doubles_back(segments, trail, next) { continue }
+    if @doubles_back(segments, trail, pipe, next) { continue }
 
     total = @trails[trail].cost + added
     longer = @add(segments, Trail { end: next, previous: (trail, pipe), cost: total })
@@ -94,9 +94,15 @@ fn Search.add(edit self, segments: Segments, trail: Trail) -> TrailId {
   TrailId(@trails.size - 1)
 }
 
-fn Search.doubles_back(self, segments: Segments, trail: TrailId, next: JunctionId) -> Bool {
+fn Search.doubles_back(
+  self,
+  segments: Segments,
+  trail: TrailId,
+  pipe: PipeId,
+  next: JunctionId,
+) -> Bool {
   segment = segments.number[next]
-  if segment == segments.number[@end(trail)] {
+  if segments.control[pipe] == :stuck_open {
     @is_seen[next] and @passes(trail, junction => junction == next)
   } else {
     @is_segment_seen[segment] and @passes(trail, junction => segments.number[junction] == segment)

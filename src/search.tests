@@ -21,6 +21,7 @@ test "a route doesn't come back to a segment" {
   town = sketch("S-A A-B B-C C-A", valves: "S-A@A A-B@A B-C@C")
   expect routes(town, "S A B") == ["SAB"]
   expect routes(town, "S A C") == ["SAC", "SACB"]
+  expect routes(sketch("S-A A-B B-C C-A", valves: "C-A@A"), "S A") == ["SA", "SAB", "SABC"]
 }
 
 test "a mesh with countless routes is searched quickly" {

@@ -6,9 +6,9 @@ pub type Control = stuck_open | stuck_closed | operable
 
 pub type Segments {
   pub readonly control: SideTable<PipeId, Control>,
-  // Water always divides around such a loop, so none of its pipes can be part of a stretch. A way
-  // from one source to another counts as a loop.
-  pub readonly is_on_stuck_loop: PipeFlags,
+  // Whether pipes that can't be closed lead around a pipe, or to a source from each of its ends.
+  // Its flow would always be divided, so it can't be part of a stretch.
+  pub readonly has_bypass: PipeFlags,
   pub readonly number: SideTable<JunctionId, Size>,
 }
 
@@ -31,16 +31,18 @@ pub fn Segments.new(network: Network) -> Segments {
     items: forest.items.map(branch => branch else panic("every junction is in a tree")),
   }
 
-  var is_on_stuck_loop = PipeFlags.filled(network.pipes, false)
+  var has_bypass = PipeFlags.filled(network.pipes, false)
   for id: PipeId, pipe in network.pipes {
     is_in_tree = branches[pipe.from].parent_pipe == id or branches[pipe.to].parent_pipe == id
     if control[id] == :stuck_open and not is_in_tree {
-      mark_loop(network, branches, id, edit is_on_stuck_loop)
+      mark_loop(network, branches, id, edit has_bypass)
+    } else if control[id] != :stuck_open {
+      has_bypass[id] = branches[pipe.from].segment == branches[pipe.to].segment
     }
   }
 
   number = SideTable<JunctionId, Size>.filled_by(branches.items, branch => branch.segment)
-  Segments { control, is_on_stuck_loop, number }
+  Segments { control, has_bypass, number }
 }
 
 fn control_of(network: Network, pipe: Pipe) -> Control {
@@ -77,14 +79,14 @@ fn mark_loop(
   network: Network,
   branches: SideTable<JunctionId, Branch>,
   closing: PipeId,
-  edit is_on_loop: PipeFlags,
+  edit has_bypass: PipeFlags,
 ) {
-  is_on_loop[closing] = true
+  has_bypass[closing] = true
   var deeper = closing.from, other = closing.to
   while deeper != other {
     if branches[deeper].depth < branches[other].depth { swap(edit deeper, edit other) }
     pipe = branches[deeper].parent_pipe else return  // Each end has led to a different source.
-    is_on_loop[pipe] = true
+    has_bypass[pipe] = true
     deeper = network.pipes[pipe].other_end(deeper)
   }
 }

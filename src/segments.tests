@@ -10,12 +10,12 @@ test "a pipe is only as operable as its valves" {
   expect segments.number.items == [0, 0, 0, 4, 5, 6]
 }
 
-test "a loop is stuck unless one of its valves works" {
+test "a pipe has a bypass if no other pipe on its loop can be closed" {
   loops = "S-A A-B B-C C-A C-D D-E E-F F-D"
-  expect Segments.new(sketch(loops, valves: "E-F@E B-C@C:broken")).is_on_stuck_loop.items
-    == [false, true, true, true, false, false, false, false]
+  expect Segments.new(sketch(loops, valves: "E-F@E B-C@C:broken")).has_bypass.items
+    == [false, true, true, true, false, false, true, false]
 }
 
 test "a way between two sources is a loop too" {
-  expect Segments.new(sketch("S-A A-T A-B")).is_on_stuck_loop.items == [true, true, false]
+  expect Segments.new(sketch("S-A A-T A-B")).has_bypass.items == [true, true, false]
 }
