@@ -1,0 +1,106 @@
+// Finds the stretches that could be flushed next.
+import ./flow { Route }
+import ./hydraulics { Feet, FeetPerSecond, Turnovers }
+import ./network { HydrantId, JunctionId, Network, PipeFlags, PipeId }
+import ./plan { Flush }
+import ./search { Search }
+import ./segments { Segments, source_segment }
+
+// A foot of pipe that's flushed a second time counts as this many, when stretches are compared.
+const detour_penalty = 3
+
+// The operator's choices. A stretch only runs on past a hydrant that could end it if it stays
+// within `stretch_length`.
+pub data Targets { speed: FeetPerSecond = 5, turnovers: Turnovers = 2, stretch_length: Feet = 2500 }
+
+// A network, with what's worked out about it once for the whole plan.
+pub type District {
+  pub readonly network: Network,
+  pub readonly segments: Segments,
+  pub readonly targets: Targets,
+  // The most that any hydrant gives.
+  pub readonly best_flow: Int,
+  strongest_hydrant: SideTable<JunctionId, HydrantId?>,
+}
+
+pub fn District.new(take network: Network, targets: Targets) -> District {
+  var strongest_hydrant = SideTable<JunctionId, HydrantId?>.filled(network.junctions, none)
+  var best_flow = 0
+  for id: HydrantId, hydrant in network.hydrants {
+    best_flow = max(best_flow, hydrant.flow)
+    if strongest_hydrant[hydrant.at] is some(other) and other.flow >= hydrant.flow { continue }
+    strongest_hydrant[hydrant.at] = id
+  }
+
+  District { segments: Segments.new(network), network, targets, best_flow, strongest_hydrant }
+}
+
+// Where a stretch may begin: a dirty pipe, and an end of it that clean water can get to.
+pub data Start { junction: JunctionId, pipe: PipeId }
+
+pub fn District.flow_needed(self, pipe: PipeId) -> Int {
+  hydraulics.flow_needed(pipe.diameter, @targets.speed)
+}
+
+// False for a pipe that can't be part of any stretch.
+pub fn District.may_scour(self, pipe: PipeId) -> Bool {
+  @segments.control[pipe] != :stuck_closed
+    and not @segments.has_bypass[pipe]
+    and @flow_needed(pipe) <= @best_flow
+}
+
+// Passes `try_flush` the flushes that begin at `start`, shortest first, until it has accepted
+// `wanted` of them. A stretch may go through clean pipes to get to its hydrant. Those have to reach
+// the speed too, or the sediment would settle in them.
+pub fn District.each_flush(
+  self,
+  is_clean: PipeFlags,
+  start: Start,
+  wanted: Int,
+  try_flush: fn(Flush) -> Bool,
+) {
+  first_end = @network.pipes[start.pipe].other_end(start.junction)
+  if not @may_step(start.pipe, first_end) { return }
+
+  trunk = Route { junctions: [start.junction, first_end], pipes: [start.pipe] }
+  var search = Search.new(@network, @segments, trunk), accepted = 0
+  while accepted < wanted and search.next() is some(trail) {
+    stretch = search.route(trail)
+    if @runs_on_needlessly(is_clean, stretch) { continue }
+    if @hydrant_after(stretch, stretch.pipes.size) is some(hydrant) {
+      // If valves can't isolate this stretch, they can't isolate a longer one.
+      if not try_flush(Flush { hydrant, stretch }) { continue }
+      accepted += 1
+    }
+
+    search.extend(@network, @segments, trail, (pipe, next) => {
+      if not @may_step(pipe, next) { return none }
+      if is_clean[pipe] { detour_penalty * pipe.length } else { pipe.length }
+    })
+  }
+}
+
+// Nothing could keep a source's water out of a stretch that led into its segment.
+fn District.may_step(self, pipe: PipeId, to: JunctionId) -> Bool {
+  @may_scour(pipe)
+    and (@segments.number[to] != source_segment or @segments.control[pipe] == :stuck_open)
+}
+
+// The hydrant that could scour the stretch's first `count` pipes, if it ended there.
+fn District.hydrant_after(self, stretch: Route, count: Size) -> HydrantId? {
+  hydrant = try @strongest_hydrant[stretch.junctions[count]]
+  if stretch.pipes[..count].all(pipe => hydrant.flow >= @flow_needed(pipe)) {
+    hydrant
+  } else {
+    none
+  }
+}
+
+// Whether the stretch has passed a hydrant that could have ended it, and has then got too long or
+// gone into a clean pipe.
+fn District.runs_on_needlessly(self, is_clean: PipeFlags, stretch: Route) -> Bool {
+  last = stretch.pipes.size - 1
+  is_wasteful = is_clean[stretch.pipes[last]]
+    or stretch.pipes.sum(pipe => pipe.length) > @targets.stretch_length
+  is_wasteful and any count in 1..=last { @hydrant_after(stretch, count) is not none }
+}
