@@ -1,10 +1,11 @@
 // Finds the stretches that could be flushed next.
 import ./flow { Route }
 import ./hydraulics { Feet, FeetPerSecond, Turnovers }
-import ./network { HydrantId, JunctionId, Network, PipeFlags, PipeId }
+import ./network { HydrantId, JunctionFlags, JunctionId, Network, PipeFlags, PipeId }
 import ./plan { Flush }
 import ./search { Search }
 import ./segments { Segments, source_segment }
+import ./supply
 
 // A foot of pipe that's flushed a second time counts as this many, when stretches are compared.
 const detour_penalty = 3
@@ -40,6 +41,16 @@ pub data Start { junction: JunctionId, pipe: PipeId }
 
 pub fn District.flow_needed(self, pipe: PipeId) -> Int {
   hydraulics.flow_needed(pipe.diameter, @targets.speed)
+}
+
+// The junctions that water could get to through clean pipes alone.
+pub fn District.fed_junctions(self, is_clean: PipeFlags) -> JunctionFlags {
+  var can_feed = copy is_clean
+  for index, control in @segments.control.items {
+    if control == :stuck_closed { can_feed[PipeId(index)] = false }
+  }
+
+  supply.reached(@network, can_feed)
 }
 
 // False for a pipe that can't be part of any stretch.

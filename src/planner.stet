@@ -1,0 +1,118 @@
+// Works outward from the sources, choosing one flush at a time.
+//
+// Cleaning a pipe never makes another flush impossible, so no choice has to be taken back. The
+// order only affects how much work there is.
+import ./isolation
+import ./network { JunctionId, Network, PipeFlags, PipeId }
+import ./plan { Flush, Plan, Step }
+import ./stretches { District, Start }
+import ./valves { Setting }
+
+// How many flushes are compared for each card.
+const starts_compared = 3
+const flushes_per_start = 3
+
+// Setting up at a hydrant is taken to be as much work as one valve's two turns.
+const effort_per_card = 2
+
+// A flush, and where the valves stand for it.
+pub data Stage { flush: Flush, setting: Setting }
+
+pub fn make_plan(district: District) -> Plan {
+  network = district.network
+  steps = steps_for(network, choose_stages(district))
+  plan.verify(network, district.targets.speed, steps) catch violation {
+    panic("the planner broke a rule: {violation.name}")
+  }
+}
+
+fn steps_for(network: Network, stages: [Stage]) -> List<Step> {
+  start = valves.starting_setting(network)
+  var steps = List<Step>(), setting = start
+  for stage in stages {
+    for turn in valves.turns_between(setting, stage.setting) { steps.push(:turn(turn)) }
+    steps.push(:flush(stage.flush))
+    setting = stage.setting
+  }
+
+  for turn in valves.turns_between(setting, start) { steps.push(:turn(turn)) }
+  steps
+}
+
+// The work so far. Valves stay where a flush leaves them until another needs them moved.
+type Progress {
+  stages: List<Stage> = [],
+  setting: Setting,
+  is_clean: PipeFlags,
+  // The number of the last stage that passed each junction, or 0.
+  last_visit: SideTable<JunctionId, Int>,
+  // The starts that have led nowhere in this round.
+  shelved: Set<Start> = Set(),
+}
+
+fn choose_stages(district: District) -> List<Stage> {
+  network = district.network
+  var progress = Progress {
+    setting: valves.starting_setting(network),
+    is_clean: network.flushed_at_start(),
+    last_visit: SideTable.filled(network.junctions, 0),
+  }
+
+  // A start that led nowhere may get another feed later, so rounds go on until one adds nothing.
+  loop {
+    count_before = progress.stages.size
+    while progress.best_stage(district) is some(stage) { progress.add(stage) }
+    if progress.stages.size == count_before { return progress.stages }
+    progress.shelved.clear()
+  }
+}
+
+fn Progress.add(edit self, take stage: Stage) {
+  for pipe in stage.flush.stretch.pipes { @is_clean[pipe] = true }
+  for junction in stage.flush.stretch.junctions { @last_visit[junction] = @stages.size + 1 }
+  @setting = stage.setting
+  @stages.push(stage)
+}
+
+fn Progress.best_stage(edit self, district: District) -> Stage? {
+  var options = List<Stage>(), useful_starts = 0
+  for start in @starts(district) {
+    count_before = options.size
+    district.each_flush(@is_clean, start, flushes_per_start, flush => {
+      setting = isolation.isolate(
+        district.network, district.segments, @setting, @is_clean, flush.stretch,
+      ) else return false
+      options.push(Stage { flush, setting })
+      true
+    })
+
+    if options.size == count_before { _ = @shelved.add(start) } else { useful_starts += 1 }
+    if useful_starts == starts_compared { break }
+  }
+
+  options.min_by(stage => @effort_per_foot(district.network, stage))
+}
+
+// The places where a stretch could begin, with those nearest the crew's latest work first.
+fn Progress.starts(self, district: District) -> List<Start> {
+  is_fed = district.fed_junctions(@is_clean)
+  var starts = List<Start>()
+  for id: PipeId, pipe in district.network.pipes {
+    if @is_clean[id] { continue }
+    for junction in [pipe.from, pipe.to] {
+      start = Start { junction, pipe: id }
+      if is_fed[junction] and not @shelved.has(start) { starts.push(start) }
+    }
+  }
+
+  starts.sort_by_int(start => -@last_visit[start.junction])
+  starts
+}
+
+// Moving a valve away from its starting position costs two turns. Moving it back is already paid
+// for.
+fn Progress.effort_per_foot(self, network: Network, stage: Stage) -> F64 {
+  moved = valves.turns_between(@setting, stage.setting).count(turn => turn.to != turn.valve.start)
+  feet = stage.flush.stretch.pipes.sum(pipe => if @is_clean[pipe] { 0 } else { pipe.length })
+  F64(2 * moved + effort_per_card) / F64(feet)
+}

@@ -1,0 +1,38 @@
+import ./sketch { sketch }
+import ./stretches { Targets }
+
+// The plan's steps, such as "closed A-B@A, SA, open A-B@A".
+fn outline(town: Network) -> Text {
+  steps = make_plan(District.new(town, Targets {})).steps
+  words = steps.map(step => match step {
+    :turn(turn) => "{turn.to.name} {town.valves[turn.valve].name}"
+    :flush(flush) => flush.stretch.junctions.map(id => town.junctions[id].name).join("")
+  })
+
+  words.join(", ")
+}
+
+test "a tree is flushed outward, with no valves turned" {
+  expect outline(sketch("B-C A-B S-A A-D", valves: "A-B@A A-D@A", hydrants: "A B C D"))
+    == "SAB, BC, AD"
+}
+
+test "a loop is flushed from each side, with the other one closed" {
+  expect outline(sketch("S-A A-B B-C C-A", valves: "A-B@A C-A@A B-C@B", hydrants: "A B C"))
+    == "SA, closed C-A@A, ABC, open C-A@A, closed B-C@B, AC, open B-C@B"
+}
+
+test "a pipe with no hydrant is flushed through a clean one" {
+  expect outline(sketch("S-A* A-B* B-S", valves: "S-A@S", hydrants: "A"))
+    == "closed S-A@S, SBA, open S-A@S"
+}
+
+test "a valve that starts closed is opened to flush its pipe, and closed again" {
+  expect outline(sketch("S-A A-B", valves: "A-B@A:closed", hydrants: "B"))
+    == "open A-B@A, SAB, closed A-B@A"
+}
+
+test "nothing is flushed beyond a main that can't be, unless it starts flushed" {
+  expect outline(sketch("S-A/12 A-B", hydrants: "A B")) == ""
+  expect outline(sketch("S-A/12* A-B", hydrants: "A B")) == "AB"
+}
