@@ -19,15 +19,19 @@ pub fn reached(network: Network, can_pass: PipeFlags) -> JunctionFlags {
   is_reached
 }
 
-// The pipes whose customers have water. One open end is enough.
+// The pipes whose customers have water.
 pub fn supplied_pipes(network: Network, setting: Setting) -> PipeFlags {
-  is_reached = reached(network, valves.open_pipes(network, setting))
+  supplied_from(network, setting, reached(network, valves.open_pipes(network, setting)))
+}
+
+// The pipes that get water from these junctions. One open end is enough.
+pub fn supplied_from(network: Network, setting: Setting, is_reached: JunctionFlags) -> PipeFlags {
   PipeFlags.filled_by(network.pipes, pipe => {
     [pipe.from, pipe.to].any(end => is_reached[end] and is_open_at(network, setting, pipe, end))
   })
 }
 
-fn is_open_at(network: Network, setting: Setting, pipe: Pipe, end: JunctionId) -> Bool {
+pub fn is_open_at(network: Network, setting: Setting, pipe: Pipe, end: JunctionId) -> Bool {
   pipe.valves.all(valve => valve.at != end or setting[valve] == :open)
 }
 

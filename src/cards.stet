@@ -1,0 +1,92 @@
+// Divides a plan into crew cards, and works out the figures on each.
+import ./hydraulics
+import ./network { Network, PipeId, ValveId }
+import ./plan { Flush, Plan }
+import ./stretches { Targets }
+import ./supply
+import ./valves { Setting, Turn }
+
+pub data Card {
+  turns_before: List<Turn>,
+  flush: Flush,
+  turns_after: List<Turn> = [],
+  minutes: Int,
+  gallons: Int,
+  // The least flow that scours the whole stretch.
+  flow_needed: Int,
+  affected: Affected,
+  // The valves that are away from their starting positions once the card is done.
+  left_turned: List<ValveId>,
+}
+
+// `downstream` counts the customers on other pipes whose water comes through the stretch, and
+// `branches` are the pipes by which it leaves the stretch for them.
+pub data Affected { on_stretch: Int, downstream: Int, branches: List<PipeId> }
+
+// The turns keep their order. Those that put a valve back straight after a flush go on its card,
+// since the crew is still nearby, and the rest go on the next one.
+pub fn for_plan(network: Network, targets: Targets, plan: Plan) -> List<Card> {
+  var cards = List<Card>(), turns = List<Turn>(), setting = valves.starting_setting(network)
+  for step in plan.steps {
+    match step {
+      :turn(turn) => {
+        setting[turn.valve] = turn.to
+        if turns.is_empty() and turn.to == turn.valve.start and edit cards.last() is some(card) {
+          card.turns_after.push(turn)
+          card.left_turned.retain(valve => valve != turn.valve)
+        } else {
+          turns.push(turn)
+        }
+      }
+      :flush(flush) =>
+        cards.push(card_for(network, targets, setting, replace(edit turns, []), flush))
+    }
+  }
+
+  if not turns.is_empty() { panic("a plan's last turns only put valves back") }
+  cards
+}
+
+fn card_for(
+  network: Network,
+  targets: Targets,
+  setting: Setting,
+  take turns_before: List<Turn>,
+  flush: Flush,
+) -> Card {
+  pipes = flush.stretch.pipes
+  volume = pipes.sum(pipe => hydraulics.gallons_in(pipe.length, pipe.diameter))
+  minutes = hydraulics.minutes_to_flush(volume, targets.turnovers, flush.hydrant.flow)
+  widest = pipes.map(pipe => pipe.diameter).max() else panic("a stretch has a pipe")
+  turned = valves.turns_between(valves.starting_setting(network), setting)
+  Card {
+    turns_before,
+    flush,
+    minutes,
+    gallons: minutes * flush.hydrant.flow,
+    flow_needed: hydraulics.flow_needed(widest, targets.speed),
+    affected: affected_by(network, setting, flush),
+    left_turned: turned.map(turn => turn.valve),
+  }
+}
+
+// The pipes downstream are those that would lose their water if the stretch were blocked.
+fn affected_by(network: Network, setting: Setting, flush: Flush) -> Affected {
+  var can_pass = valves.open_pipes(network, setting)
+  for pipe in flush.stretch.pipes { can_pass[pipe] = false }
+  has_other_supply = supply.supplied_from(network, setting, supply.reached(network, can_pass))
+
+  var is_downstream = supply.supplied_pipes(network, setting), downstream = 0
+  for id: PipeId, pipe in network.pipes {
+    if has_other_supply[id] or flush.stretch.pipes.has(id) { is_downstream[id] = false }
+    if is_downstream[id] { downstream += pipe.customers }
+  }
+
+  branches = flush.stretch.junctions.flat_map(junction => {
+    junction.pipes.filter(pipe => {
+      is_downstream[pipe] and supply.is_open_at(network, setting, network.pipes[pipe], junction)
+    })
+  })
+
+  Affected { on_stretch: flush.stretch.pipes.sum(pipe => pipe.customers), downstream, branches }
+}

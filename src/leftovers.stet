@@ -1,0 +1,79 @@
+// Explains why a plan leaves a pipe dirty, so that the operator knows what to repair or add.
+import ./network { JunctionFlags, PipeFlags, PipeId }
+import ./stretches { District, Start }
+
+pub type Reason =
+  | stuck_closed
+  | too_wide
+  | bypassed
+  | cut_off
+  | dirty_feed
+  | no_hydrant
+  | no_single_path
+
+pub data Leftover { pipe: PipeId, reason: Reason }
+
+// Lists every pipe that isn't clean.
+pub fn find(district: District, is_clean: PipeFlags) -> List<Leftover> {
+  is_fed = district.fed_junctions(is_clean)
+  is_connected = district.fed_junctions(PipeFlags.filled(district.network.pipes, true))
+  var leftovers = List<Leftover>()
+  for pipe: PipeId, _ in district.network.pipes {
+    if is_clean[pipe] { continue }
+    leftovers.push(Leftover {
+      pipe,
+      reason: reason_for(district, is_clean, is_fed, is_connected, pipe),
+    })
+  }
+
+  leftovers
+}
+
+// A pipe's own faults come first, since mending the pipes before it wouldn't help.
+fn reason_for(
+  district: District,
+  is_clean: PipeFlags,
+  is_fed: JunctionFlags,
+  is_connected: JunctionFlags,
+  pipe: PipeId,
+) -> Reason {
+  ends = [district.network.pipes[pipe].from, district.network.pipes[pipe].to]
+  if district.segments.control[pipe] == :stuck_closed { return :stuck_closed }
+  if not is_connected[ends[0]] { return :cut_off }
+  if district.flow_needed(pipe) > district.best_flow { return :too_wide }
+  if district.segments.has_bypass[pipe] { return :bypassed }
+
+  fed_ends = ends.filter(end => is_fed[end])
+  if fed_ends.is_empty() { return :dirty_feed }
+
+  var has_stretch = false
+  for junction in fed_ends {
+    district.each_flush(is_clean, Start { junction, pipe }, 1, _ => {
+      has_stretch = true
+      true
+    })
+  }
+
+  if has_stretch { :no_single_path } else { :no_hydrant }
+}
+
+pub fn Leftover.explanation(self, district: District) -> Text {
+  needed = district.flow_needed(@pipe).with_commas()
+  match @reason {
+    :stuck_closed => {
+      stuck = district.network.valves.filter(
+        valve => valve.pipe == @pipe and valve.is_broken and valve.start == :closed
+      )
+      "it's shut by a broken valve: {stuck.map(valve => valve.name).join(", ")}"
+    }
+    :cut_off => "no water can get to it from a source"
+    :too_wide =>
+      "it needs {needed} gpm, and no hydrant gives more than {district.best_flow.with_commas()}"
+    :bypassed => "water can go around it through pipes that have no working valve"
+    :dirty_feed => "it can only be fed through other pipes that are left"
+    :no_hydrant =>
+      "no stretch was found from it to a hydrant with enough flow ({needed} gpm or more)"
+    :no_single_path =>
+      "no setting of the working valves was found that gives it a single, clean feed"
+  }
+}

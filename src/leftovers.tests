@@ -1,0 +1,37 @@
+import ./network { Network }
+import ./planner
+import ./sketch { sketch }
+import ./stretches { Targets }
+
+fn left(town: Network) -> Text {
+  district = District.new(town, Targets {})
+  leftovers = find(district, planner.make_plan(district).is_clean)
+  leftovers.map(each => "{town.pipes[each.pipe].name} {each.reason.name}").join(", ")
+}
+
+test "pipes that are flushed, or started so, aren't listed" {
+  expect left(sketch("S-A/12* A-B", hydrants: "B")) == ""
+}
+
+test "a main that's too wide holds up the pipes beyond it" {
+  expect left(sketch("S-A/12 A-B", hydrants: "A B")) == "S-A too_wide, A-B dirty_feed"
+}
+
+test "a valve that's stuck closed cuts off the pipes beyond it" {
+  expect left(sketch("S-A A-B X-Y", valves: "S-A@A:closed:broken", hydrants: "B"))
+    == "S-A stuck_closed, A-B cut_off, X-Y cut_off"
+}
+
+test "a dead end needs a hydrant that's strong enough" {
+  expect left(sketch("S-A A-B A-C", hydrants: "A C=440")) == "A-B no_hydrant, A-C no_hydrant"
+}
+
+test "a loop needs a valve that works" {
+  expect left(sketch("S-A A-B B-S", valves: "A-B@A:broken", hydrants: "A B"))
+    == "S-A bypassed, A-B bypassed, B-S bypassed"
+}
+
+test "a hydrant on the feed is no use to a loop beyond it" {
+  valves = "S-A@A A-B@A B-C@B C-D@C D-B@B"
+  expect left(sketch("S-A* A-B* B-C* C-D D-B*", valves, hydrants: "A")) == "C-D no_single_path"
+}
