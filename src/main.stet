@@ -1,22 +1,40 @@
 // flushplan FOLDER --source JUNCTION
 //
-// Reads a water network from a folder of tables.
+// Reads a water network from a folder of tables, and prints the crew cards for flushing it.
 import cli
 import io
 import system
+import ./cards
+import ./hydraulics { Feet, FeetPerSecond, Turnovers }
 import ./input
+import ./leftovers
+import ./planner
+import ./report
+import ./stretches { District, Targets }
+
+const usual = Targets {}
 
 // Plans the flushing of the network in FOLDER, which has pipes.csv, valves.csv and hydrants.csv.
 data Options {
   folder: cli.File,
-  sources: Sources,  // a junction where clean water comes in (repeat it for several)
+  sources: Sources,                        // a junction where clean water comes in
+  speed: FeetPerSecond = usual.speed,      // the speed that scours a pipe
+  turnovers: Turnovers = usual.turnovers,  // how many times to replace each stretch's water
+  stretch: Feet = usual.stretch_length,    // how long a stretch may get by passing a hydrant
 }
 
-Options is cli.Cli { folder as "FOLDER", sources as "--source JUNCTION" }
+Options is cli.Cli {
+  folder as "FOLDER",
+  sources as "--source JUNCTION",
+  speed as "--speed FT/S",
+  stretch as "--stretch FEET"
+}
 
 type Sources = List<Text> where it.size > 0, "is required"
 
+const exit_pipes_left: u8 = 1
 const exit_bad_input: u8 = 2
+const exit_output_lost: u8 = 3
 
 fn read_tables(folder: Path) -> input.Tables {
   input.Tables {
@@ -40,6 +58,20 @@ fn main() -> u8 {
     return report_error(exit_bad_input, e.message)
   }
 
-  Console.print(network.pipes.size.with_noun("pipe", "pipes"))
-  0
+  targets = Targets {
+    speed: options.speed,
+    turnovers: options.turnovers,
+    stretch_length: options.stretch,
+  }
+
+  district = District.new(network, targets)
+  plan = planner.make_plan(district)
+  left = leftovers.find(district, plan.is_clean)
+  text = report.render(district, cards.for_plan(district.network, targets, plan), left)
+  io.with_stdout(print => print(text)) catch e {
+    return report_error(exit_output_lost, "the plan is incomplete: {e.text()}")
+  }
+
+  if left.is_empty() { return 0 }
+  report_error(exit_pipes_left, "{left.size.with_noun("pipe is", "pipes are")} left unflushed")
 }

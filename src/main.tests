@@ -2,6 +2,8 @@
 import server/scenarios { CommandResult, run_command, start_command, write_file }
 
 const pipes = "pipe,from,to,length_ft,diameter_in,customers\nP1,Tank,A,1000,6,3\n"
+const valves = "valve,pipe,at,position,broken\n"
+const hydrants = "hydrant,at,flow_gpm\nH1,A,500\n"
 
 fn with_tool(scene: fn()) {
   scenarios.run(
@@ -9,8 +11,8 @@ fn with_tool(scene: fn()) {
     autostart: false,
     files: [
       ("town/pipes.csv", pipes),
-      ("town/valves.csv", "valve,pipe,at,position,broken\n"),
-      ("town/hydrants.csv", "hydrant,at,flow_gpm\nH1,A,500\n"),
+      ("town/valves.csv", valves),
+      ("town/hydrants.csv", hydrants),
     ],
     scene,
   )
@@ -20,9 +22,68 @@ fn refusal(message: Str) -> CommandResult {
   CommandResult { exit_code: 2, stderr: "flushplan: {message}\n" }
 }
 
-test "a network is read from its folder" with scenarios {
+test "the cards give each step, with times, water and customers" with scenarios {
+  expected = """
+    == FLUSHING PLAN ===============================================================
+    Pipes          2 to flush, 0 already flushed, 0 left
+    Target         5 ft/s, for 2 turnovers of each stretch's water
+    Cards          2, to be done in order
+    Valve turns    2
+    Flushing time  23 minutes
+    Water used     6,400 gallons
+
+    == CARD 1 OF 2 =================================================================
+    Pipe  From  To   Feet  Inches  Ft/s  Customers
+    P1    Tank  A   1,000       6  5.67          3
+
+    [ ] 1. Open valve V1, on P1 at Tank.
+    [ ] 2. Open hydrant H1 at A. Expect 500 gpm; the stretch needs 441.
+    [ ] 3. Flush for 6 minutes, then close hydrant H1.
+
+    Flushing time  6 minutes
+    Water used     3,000 gallons
+    Customers      3 on the stretch, and 8 beyond it by way of P2
+    Valves after   V1 open, until a later card
+
+    == CARD 2 OF 2 =================================================================
+    Pipe  From  To   Feet  Inches  Ft/s  Customers
+    P2    A     B   2,500       4  5.10          8
+
+    [ ] 1. Open hydrant H2 at B. Expect 200 gpm; the stretch needs 196.
+    [ ] 2. Flush for 17 minutes, then close hydrant H2.
+    [ ] 3. Close valve V1, on P1 at Tank.
+
+    Flushing time  17 minutes
+    Water used     3,400 gallons
+    Customers      8 on the stretch
+    Valves after   all as they started
+
+    """
   with_tool(() => {
-    expect run_command("town --source Tank") == CommandResult { stdout: "1 pipe\n" }
+    write_file("town/pipes.csv", pipes + "P2,A,B,2500,4,8\n")
+    write_file("town/valves.csv", valves + "V1,P1,Tank,closed,no\n")
+    write_file("town/hydrants.csv", hydrants + "H2,B,200\n")
+    expect run_command("town --source Tank") == CommandResult { stdout: expected }
+  })
+}
+
+test "a pipe that's left is explained, and the exit code says so" with scenarios {
+  with_tool(() => {
+    result = run_command("town --source Tank --speed 6")
+    expect (result.exit_code, result.stderr) == (1, "flushplan: 1 pipe is left unflushed\n")
+    expect result.stdout.ends_with("- P1: it needs 529 gpm, and no hydrant gives more than 500\n")
+  })
+}
+
+test "the options change the plan" with scenarios {
+  with_tool(() => {
+    expect run_command("town --source Tank --turnovers 3").stdout.contains("Flush for 9 minutes")
+
+    write_file("town/pipes.csv", pipes + "P2,A,B,1000,6,8\n")
+    write_file("town/hydrants.csv", hydrants + "H2,B,500\n")
+    expect run_command("town --source Tank").stdout.contains("CARD 1 OF 1")
+    expect run_command("town --source Tank --stretch 1999").stdout.contains("CARD 1 OF 2")
+    expect run_command("town --source Tank --speed 0").exit_code == 2
   })
 }
 
