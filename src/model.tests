@@ -1,0 +1,139 @@
+// A slow, plain model of the spec for small networks. It lists every route that the water could
+// take, and calls none of the program's logic.
+import math { pi }
+import random
+import ./network { Hydrant, Junction, JunctionId, Network, Pipe, PipeId, Valve, ValveId }
+
+// A small network with a bit of everything: parallel pipes, islands, a second source, valves that
+// are closed, broken or doubled, and hydrants that are weak or missing.
+pub fn random_network(seed: Int) -> Network {
+  var rng = random.new(seed), town = Network {}
+  junction_count = 2 + rng.below(6)
+  for index in 0..junction_count {
+    town.junctions.push(Junction { name: "J{index}", is_source: index == 0 or rng.chance(0.05) })
+    for _ in 0..[0, 1, 1, 2][rng.below(4)] {
+      flow = [0, 200, 500, 500, 800, 800][rng.below(6)]
+      town.hydrants.push(Hydrant { name: "H{town.hydrants.size}", at: JunctionId(index), flow })
+    }
+  }
+
+  for index in 0..junction_count - 1 + rng.below(4) {
+    to = if index + 1 < junction_count and rng.chance(0.95) {
+      index + 1
+    } else {
+      1 + rng.below(junction_count - 1)
+    }
+
+    add_pipe(edit town, edit rng, JunctionId(rng.below(to)), JunctionId(to))
+  }
+
+  town
+}
+
+fn add_pipe(edit town: Network, edit rng: random.Rng, from: JunctionId, to: JunctionId) {
+  id = PipeId(town.pipes.size)
+  var valves = List<ValveId>()
+  for _ in 0..[0, 1, 1, 2][rng.below(4)] {
+    valves.push(ValveId(town.valves.size))
+    town.valves.push(Valve {
+      name: "V{town.valves.size}",
+      pipe: id,
+      at: if rng.chance(0.5) { from } else { to },
+      start: if rng.chance(0.12) { :closed } else { :open },
+      is_broken: rng.chance(0.12),
+    })
+  }
+
+  town.junctions[from].pipes.push(id)
+  town.junctions[to].pipes.push(id)
+  town.pipes.push(Pipe {
+    name: "P{Int(id)}",
+    from,
+    to,
+    length: 100 + rng.below(1500),
+    diameter: if rng.chance(0.15) { 8 } else if rng.chance(0.5) { 6 } else { 4 },
+    customers: 1 + rng.below(20),
+    starts_flushed: rng.chance(0.12),
+    valves,
+  })
+}
+
+pub fn pipe_ids(town: Network) -> List<PipeId> { List.filled_by(town.pipes.size, i => PipeId(i)) }
+
+pub fn is_fast_enough(town: Network, pipe: PipeId, gpm: Int, speed: F64) -> Bool {
+  square_feet = pi * (F64(pipe.diameter) / 24.0).powi(2)
+  F64(gpm) / 448.831 / square_feet >= speed
+}
+
+// Every way from a source to `end` that keeps out of the shut pipes and has no junction twice.
+pub fn routes_to(town: Network, shut: [PipeId], end: JunctionId) -> List<List<PipeId>> {
+  routes_avoiding(town, shut, end, [])
+}
+
+fn routes_avoiding(
+  town: Network,
+  shut: [PipeId],
+  end: JunctionId,
+  later: List<JunctionId>,
+) -> List<List<PipeId>> {
+  var routes = List<List<PipeId>>()
+  if later.has(end) { return routes }
+  if end.is_source { routes.push([]) }
+  for id: PipeId, pipe in town.pipes {
+    if shut.has(id) or (pipe.from != end and pipe.to != end) { continue }
+    earlier = if pipe.from == end { pipe.to } else { pipe.from }
+    for route in routes_avoiding(town, shut, earlier, later + [end]) { routes.push(route + [id]) }
+  }
+
+  routes
+}
+
+// Every way that water gets to a pipe's customers.
+pub fn routes_into(town: Network, closed: Set<ValveId>, pipe: PipeId) -> List<List<PipeId>> {
+  shut = closed.map(valve => valve.pipe)
+  [pipe.from, pipe.to]
+    .filter(end => not closed.any(valve => valve.pipe == pipe and valve.at == end))
+    .flat_map(end => routes_to(town, shut, end))
+}
+
+pub fn closed_at_start(town: Network) -> Set<ValveId> {
+  Set.of(List.filled_by(town.valves.size, i => ValveId(i)).filter(valve => valve.start == :closed))
+}
+
+// The pipes that any plan at all could have clean, found by trying every hydrant with every choice
+// of pipes to shut, until nothing more gets cleaned.
+pub fn cleanable(town: Network, speed: F64) -> Set<PipeId> {
+  var choices: List<List<PipeId>> = [[]]
+  for id: PipeId, pipe in town.pipes {
+    shutting = choices.map(shut => shut + [id])
+    if pipe.valves.any(valve => valve.is_broken and valve.start == :closed) {
+      choices = shutting
+    } else if pipe.valves.any(valve => not valve.is_broken) {
+      choices += shutting
+    }
+  }
+
+  var trials = List<(Int, List<List<PipeId>>)>()
+  for shut in choices {
+    for hydrant in town.hydrants {
+      trials.push((hydrant.flow, routes_to(town, shut, hydrant.at)))
+    }
+  }
+
+  var clean = Set.of(pipe_ids(town).filter(pipe => pipe.starts_flushed))
+  loop {
+    count_before = clean.size
+    for (gpm, routes) in trials {
+      tails = routes.map(
+        route => copy route[(route.find_where(pipe => not clean.has(pipe)) else route.size)..]
+      )
+      stretch = tails.first() else continue
+      if tails.all(tail => tail == stretch)
+          and stretch.all(pipe => is_fast_enough(town, pipe, gpm, speed)) {
+        clean.extend(stretch)
+      }
+    }
+
+    if clean.size == count_before { return clean }
+  }
+}
