@@ -36,7 +36,7 @@ pub fn verify(network: Network, speed: FeetPerSecond, steps: [Step]) -> Plan {
       }
       :flush(flush) => {
         verify_speed(network, speed, flush)
-        verify_path(network, setting, is_clean, flush)
+        if path_violation(network, setting, is_clean, flush) is some(violation) { fail violation }
         for pipe in flush.stretch.pipes { is_clean[pipe] = true }
       }
     }
@@ -55,12 +55,20 @@ fn verify_speed(network: Network, speed: FeetPerSecond, flush: Flush) {
   }
 }
 
-pub fn verify_path(network: Network, setting: Setting, is_clean: PipeFlags, flush: Flush) {
+// What's wrong with the way that water gets to the flush's hydrant, if anything.
+pub fn path_violation(
+  network: Network,
+  setting: Setting,
+  is_clean: PipeFlags,
+  flush: Flush,
+) -> Violation? {
   is_open = valves.open_pipes(network, setting)
   outlet = flush.hydrant.at
-  if not supply.reached(network, is_open)[outlet] { fail Violation.no_water_at_hydrant }
+  if not supply.reached(network, is_open)[outlet] { return :no_water_at_hydrant }
   if flush.stretch.junctions.last() != outlet
       or not flow.is_single_path(network, is_open, is_clean, flush.stretch) {
-    fail Violation.not_a_single_clean_path
+    return :not_a_single_clean_path
   }
+
+  none
 }

@@ -6,6 +6,7 @@ import ./isolation
 import ./network { JunctionId, Network, PipeFlags, PipeId }
 import ./plan { Flush, Plan, Step }
 import ./stretches { District, Start }
+import ./tidying { Stage }
 import ./valves { Setting }
 
 // How many flushes are compared for each card.
@@ -15,12 +16,11 @@ const flushes_per_start = 3
 // Setting up at a hydrant is taken to be as much work as one valve's two turns.
 const effort_per_card = 2
 
-// A flush, and where the valves stand for it.
-pub data Stage { flush: Flush, setting: Setting }
-
 pub fn make_plan(district: District) -> Plan {
   network = district.network
-  steps = steps_for(network, choose_stages(district))
+  var stages = choose_stages(district)
+  tidying.restore_early(network, edit stages)
+  steps = steps_for(network, stages)
   plan.verify(network, district.targets.speed, steps) catch violation {
     panic("the planner broke a rule: {violation.name}")
   }
