@@ -18,6 +18,11 @@ expect_text() {
   grep -qF -- "$2" "$1" || { echo "expected '$2' in $1, but got: $(cat "$1")"; exit 1; }
 }
 
+cp -r "$(dirname "$0")/../example" example
+expect_exit 1 "$PROGRAM" example --source Tank
+expect_text out '8 to flush, 1 already flushed, 1 left'
+expect_text err '1 pipe is left unflushed'
+
 expect_exit 2 "$PROGRAM" missing --source Tank
 expect_text err 'no such file or folder'
 
