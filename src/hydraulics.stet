@@ -27,7 +27,24 @@ pub fn flow_needed(diameter: Inches, required: FeetPerSecond) -> Int {
   (60 * pi_numerator * square * required.units).ceil_div(77 * 1_000_000 * pi_denominator)
 }
 
+// Whether the cubic inches that flow in a minute fill the length of pipe that water at the required
+// speed covers in a minute. `pi` is in ten-millionths.
+spec fn fills(flow: Gpm, diameter: Inches, required: FeetPerSecond, pi: Int) -> Bool {
+  inches_per_minute = 720 * required.units
+  231 * flow * 4 * 1_000_000 * 10_000_000
+    >= pi * diameter.units * diameter.units * inches_per_minute
+}
+
+// Pi is less than 3.1415927, so this is never true of a flow that's too slow.
+pub spec fn reaches_speed(flow: Gpm, diameter: Inches, required: FeetPerSecond) -> Bool {
+  fills(flow, diameter, required, 31_415_927)
+}
+
 pub fn scours(flow: Gpm, diameter: Inches, required: FeetPerSecond) -> Bool {
+  // A flow that's too slow is refused, and one with a ten-millionth to spare is accepted.
+  claim if result { reaches_speed(flow, diameter, required) }
+  claim if fills(flow, diameter, required, 31_415_930) { result }
+
   flow >= flow_needed(diameter, required)
 }
 
@@ -40,6 +57,7 @@ pub fn gallons_in(length: Feet, diameter: Inches) -> Int {
 // The whole minutes that it takes to replace a stretch's water that many times.
 pub fn minutes_to_flush(gallons: Size, turnovers: Turnovers, flow: Gpm) -> Int {
   require flow > 0
+  claim (result - 1) * flow < gallons * turnovers <= result * flow
 
   (gallons * turnovers).ceil_div(flow)
 }

@@ -3,6 +3,7 @@
 import ./flow { Route }
 import ./hydraulics { FeetPerSecond }
 import ./network { HydrantId, Network, PipeFlags, ValveId }
+import ./rules
 import ./supply
 import ./valves { Setting, Turn }
 
@@ -23,9 +24,22 @@ pub type Violation =
   | valve_not_restored
 
 pub fn verify(network: Network, speed: FeetPerSecond, steps: [Step]) -> Plan {
+  claim if succeeds {
+    result.steps == steps
+      and rules.spares_broken_valves(network, steps)
+      and rules.restores_valves(network, steps)
+      and rules.flushes_fast_enough(network, speed, steps)
+      and rules.lists_clean_pipes(network, steps, result.is_clean)
+  }
+
   var setting = valves.starting_setting(network), is_clean = network.flushed_at_start()
   had_water = supply.supplied_pipes(network, setting)
-  for step in steps {
+  for done, step in steps {
+    invariant rules.spares_broken_valves(network, steps[..done])
+    invariant rules.flushes_fast_enough(network, speed, steps[..done])
+    invariant rules.lists_clean_pipes(network, steps[..done], is_clean)
+    invariant rules.lists_positions(network, steps[..done], setting)
+
     match step {
       :turn(turn) => {
         if network.valves[turn.valve].is_broken { fail Violation.broken_valve_turned }
@@ -50,6 +64,8 @@ pub fn verify(network: Network, speed: FeetPerSecond, steps: [Step]) -> Plan {
 }
 
 fn verify_speed(network: Network, speed: FeetPerSecond, flush: Flush) {
+  claim if succeeds { rules.is_fast_enough(network, speed, flush) }
+
   for pipe in flush.stretch.pipes {
     if not hydraulics.scours(flush.hydrant.flow, pipe.diameter, speed) { fail Violation.too_slow }
   }

@@ -1,0 +1,58 @@
+// The rules of a plan, in terms of the crew's steps alone. None of this runs. It's what
+// `plan.verify` is proved to enforce.
+import ./hydraulics { FeetPerSecond, reaches_speed }
+import ./network { Network, PipeFlags, PipeId, Position, ValveId }
+import ./plan { Flush, Step }
+import ./valves { Setting }
+
+// Where a valve stands after these steps.
+pub spec fn position_after(steps: [Step], valve: ValveId, start: Position) -> Position {
+  last = steps.last() else return start
+  if last is :turn(turn) and turn.valve == valve { return turn.to }
+  position_after(steps[..steps.size - 1], valve, start)
+}
+
+pub spec fn is_flushed_by(steps: [Step], pipe: PipeId) -> Bool {
+  any step in steps { step is :flush(flush) and flush.stretch.pipes.has(pipe) }
+}
+
+pub spec fn lists_positions(network: Network, steps: [Step], setting: Setting) -> Bool {
+  setting.items.size == network.valves.size and every id: ValveId, valve in network.valves {
+    setting[id] == position_after(steps, id, valve.start)
+  }
+}
+
+// A pipe counts as clean if it started so or was in a stretch, and not otherwise.
+pub spec fn lists_clean_pipes(network: Network, steps: [Step], is_clean: PipeFlags) -> Bool {
+  is_clean.items.size == network.pipes.size and every id: PipeId, pipe in network.pipes {
+    is_clean[id] == (pipe.starts_flushed or is_flushed_by(steps, id))
+  }
+}
+
+pub spec fn spares_broken_valves(network: Network, steps: [Step]) -> Bool {
+  every step in steps {
+    if step is :turn(turn) {
+      network.valves.get(Int(turn.valve)) is some(valve) and not valve.is_broken
+    }
+  }
+}
+
+pub spec fn restores_valves(network: Network, steps: [Step]) -> Bool {
+  every id: ValveId, valve in network.valves {
+    position_after(steps, id, valve.start) == valve.start
+  }
+}
+
+pub spec fn is_fast_enough(network: Network, speed: FeetPerSecond, flush: Flush) -> Bool {
+  every id in flush.stretch.pipes {
+    network.hydrants.get(Int(flush.hydrant)) is some(hydrant)
+      and network.pipes.get(Int(id)) is some(pipe)
+      and reaches_speed(hydrant.flow, pipe.diameter, speed)
+  }
+}
+
+pub spec fn flushes_fast_enough(network: Network, speed: FeetPerSecond, steps: [Step]) -> Bool {
+  every step in steps {
+    if step is :flush(flush) { is_fast_enough(network, speed, flush) }
+  }
+}
