@@ -2,6 +2,8 @@
 //
 // Water can take any route from a source to the hydrant, so it flows in every pipe that's on one.
 // The rest of the network hangs off those routes, each part by a single junction, and stands still.
+part proofs/flow
+
 import graph { Graph }
 import ./network { JunctionId, Network, PipeFlags, PipeId }
 
@@ -10,6 +12,34 @@ pub data Route { junctions: List<JunctionId>, pipes: List<PipeId> }
 
 pub fn Route.reversed(self) -> Route {
   Route { junctions: @junctions.reversed(), pipes: @pipes.reversed() }
+}
+
+// Whether water could take this route, if its pipes were open. It starts at a source, ends at the
+// outlet and has no junction twice.
+pub spec fn Route.leads_to(self, network: Network, outlet: JunctionId) -> Bool {
+  @junctions.size == @pipes.size + 1
+    and network.junctions.get(Int(@junctions[0])) is some(first)
+    and first.is_source
+    and @junctions[@pipes.size] == outlet
+    and (every i in 0..@pipes.size { joins(network, @pipes[i], @junctions[i], @junctions[i + 1]) })
+    and (every j in 0..@junctions.size {
+      every i in 0..j { @junctions[i] != @junctions[j] }
+    })
+}
+
+spec fn joins(network: Network, id: PipeId, a: JunctionId, b: JunctionId) -> Bool {
+  network.pipes.get(Int(id)) is some(pipe)
+    and ((pipe.from == a and pipe.to == b) or (pipe.from == b and pipe.to == a))
+}
+
+pub spec fn is_marked(flags: PipeFlags, pipe: PipeId) -> Bool { flags.items.get(Int(pipe)) == true }
+
+// Whether the pipes are some clean ones, followed by exactly the stretch.
+pub spec fn is_clean_then(pipes: [PipeId], is_clean: PipeFlags, stretch: [PipeId]) -> Bool {
+  feed_size = pipes.size - stretch.size
+  feed_size >= 0
+    and pipes[feed_size..] == stretch
+    and (every i in 0..feed_size { is_marked(is_clean, pipes[i]) })
 }
 
 // Where water flows, a junction is its own anchor. Elsewhere, its anchor is the junction that its
@@ -56,12 +86,31 @@ pub fn is_single_path(
   is_clean: PipeFlags,
   stretch: Route,
 ) -> Bool {
+  claim every route: Route {
+    if result
+        and stretch.junctions.last() is some(end)
+        and route.leads_to(network, end)
+        and route.pipes.all(pipe => is_marked(is_open, pipe)) {
+      is_clean_then(route.pipes, is_clean, stretch.pipes)
+    }
+  }
+
   outlet = stretch.junctions.last() else return false
   var progress = SideTable<JunctionId, Int>.filled(network.junctions, 0)
   for index, junction in stretch.junctions { progress[junction] = index }
 
   survey = Survey { anchors: find_anchors(network, is_open, outlet), progress }
-  survey.confirms(network, is_open, is_clean, stretch.pipes, outlet)
+  if not survey.confirms(network, is_open, is_clean, stretch.pipes, outlet) { return false }
+
+  prove every route: Route {
+    if route.leads_to(network, outlet) and route.pipes.all(pipe => is_marked(is_open, pipe)) {
+      is_clean_then(route.pipes, is_clean, stretch.pipes)
+    }
+  } by {
+    routes_follow_the_survey(survey, network, is_open, is_clean, stretch.pipes, outlet, route)
+  }
+
+  true
 }
 
 // What's believed about each junction. `progress` is how many of the stretch's pipes the water has
@@ -79,6 +128,8 @@ fn Survey.confirms(
   stretch: [PipeId],
   outlet: JunctionId,
 ) -> Bool {
+  claim if result { @fits(network, is_open, is_clean, stretch, outlet) }
+
   if not @is_flowing(outlet) or @progress[outlet] != stretch.size { return false }
   for id: JunctionId, junction in network.junctions {
     if junction.is_source and not @allows_source(id) { return false }
