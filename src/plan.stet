@@ -29,6 +29,7 @@ pub fn verify(network: Network, speed: FeetPerSecond, steps: [Step]) -> Plan {
       and rules.spares_broken_valves(network, steps)
       and rules.restores_valves(network, steps)
       and rules.flushes_fast_enough(network, speed, steps)
+      and rules.flushes_by_single_clean_paths(network, steps)
       and rules.lists_clean_pipes(network, steps, result.is_clean)
   }
 
@@ -37,6 +38,7 @@ pub fn verify(network: Network, speed: FeetPerSecond, steps: [Step]) -> Plan {
   for done, step in steps {
     invariant rules.spares_broken_valves(network, steps[..done])
     invariant rules.flushes_fast_enough(network, speed, steps[..done])
+    invariant rules.flushes_by_single_clean_paths(network, steps[..done])
     invariant rules.lists_clean_pipes(network, steps[..done], is_clean)
     invariant rules.lists_positions(network, steps[..done], setting)
 
@@ -51,6 +53,7 @@ pub fn verify(network: Network, speed: FeetPerSecond, steps: [Step]) -> Plan {
       :flush(flush) => {
         verify_speed(network, speed, flush)
         if path_violation(network, setting, is_clean, flush) is some(violation) { fail violation }
+        prove rules.has_single_clean_path(network, steps[..done], flush)
         for pipe in flush.stretch.pipes { is_clean[pipe] = true }
       }
     }

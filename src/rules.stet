@@ -1,5 +1,6 @@
 // The rules of a plan, in terms of the crew's steps alone. None of this runs. It's what
 // `plan.verify` is proved to enforce.
+import ./flow { Route, is_marked }
 import ./hydraulics { FeetPerSecond, reaches_speed }
 import ./network { Network, PipeFlags, PipeId, Position, ValveId }
 import ./plan { Flush, Step }
@@ -54,5 +55,35 @@ pub spec fn is_fast_enough(network: Network, speed: FeetPerSecond, flush: Flush)
 pub spec fn flushes_fast_enough(network: Network, speed: FeetPerSecond, steps: [Step]) -> Bool {
   every step in steps {
     if step is :flush(flush) { is_fast_enough(network, speed, flush) }
+  }
+}
+
+pub spec fn is_open_after(network: Network, steps: [Step], pipe: PipeId) -> Bool {
+  every id: ValveId, valve in network.valves {
+    if valve.pipe == pipe { position_after(steps, id, valve.start) == :open }
+  }
+}
+
+pub spec fn is_clean_after(network: Network, steps: [Step], id: PipeId) -> Bool {
+  network.pipes.get(Int(id)) is some(pipe) and (pipe.starts_flushed or is_flushed_by(steps, id))
+}
+
+// After these steps, every open route from a source to the flush's hydrant is made of clean pipes
+// and then exactly the stretch.
+pub spec fn has_single_clean_path(network: Network, steps: [Step], flush: Flush) -> Bool {
+  network.hydrants.get(Int(flush.hydrant)) is some(hydrant) and every route: Route {
+    if route.leads_to(network, hydrant.at)
+        and route.pipes.all(pipe => is_open_after(network, steps, pipe)) {
+      feed_size = route.pipes.size - flush.stretch.pipes.size
+      feed_size >= 0
+        and route.pipes[feed_size..] == flush.stretch.pipes
+        and every i in 0..feed_size { is_clean_after(network, steps, route.pipes[i]) }
+    }
+  }
+}
+
+pub spec fn flushes_by_single_clean_paths(network: Network, steps: [Step]) -> Bool {
+  every i, step in steps {
+    if step is :flush(flush) { has_single_clean_path(network, steps[..i], flush) }
   }
 }

@@ -10,6 +10,13 @@ pub fn starting_setting(network: Network) -> Setting {
 
 // The pipes that water can pass through from end to end.
 pub fn open_pipes(network: Network, setting: Setting) -> PipeFlags {
+  claim result.items.size == network.pipes.size
+  claim every pipe: PipeId, _ in network.pipes {
+    result[pipe] == every id: ValveId, valve in network.valves {
+      if valve.pipe == pipe { setting[id] == :open }
+    }
+  }
+
   var is_open = PipeFlags.filled(network.pipes, true)
   for id: ValveId, valve in network.valves {
     if setting[id] == :closed { is_open[valve.pipe] = false }
