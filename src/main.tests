@@ -75,6 +75,23 @@ test "a pipe that's left is explained, and the exit code says so" with scenarios
   })
 }
 
+test "the pipes that hold others up are listed first" with scenarios {
+  with_tool(() => {
+    write_file(
+      "town/pipes.csv",
+      pipes + "P2,B,C,10,6,0\nP3,A,B,10,6,0\nP4,A,D,10,6,0\nP5,D,E,10,6,0\n",
+    )
+    write_file("town/valves.csv", valves + "V1,P4,D,closed,yes\n")
+    expect run_command("town --source Tank").stdout.contains("""
+      - P3: no stretch was found from it to a hydrant with enough flow (441 gpm or
+        more)
+      - P4: it's shut by a broken valve: V1
+      - P5: no water can get to it from a source
+      - P2: it can only be fed through other pipes that are left
+      """)
+  })
+}
+
 test "the options change the plan" with scenarios {
   with_tool(() => {
     expect run_command("town --source Tank --turnovers 3").stdout.contains("Flush for 9 minutes")

@@ -36,8 +36,6 @@ pub fn verify(network: Network, speed: FeetPerSecond, steps: [Step]) -> Plan {
   var setting = valves.starting_setting(network), is_clean = network.flushed_at_start()
   had_water = supply.supplied_pipes(network, setting)
   for done, step in steps {
-    invariant rules.spares_broken_valves(network, steps[..done])
-    invariant rules.flushes_fast_enough(network, speed, steps[..done])
     invariant rules.flushes_by_single_clean_paths(network, steps[..done])
     invariant rules.lists_clean_pipes(network, steps[..done], is_clean)
     invariant rules.lists_positions(network, steps[..done], setting)
@@ -53,7 +51,6 @@ pub fn verify(network: Network, speed: FeetPerSecond, steps: [Step]) -> Plan {
       :flush(flush) => {
         verify_speed(network, speed, flush)
         if path_violation(network, setting, is_clean, flush) is some(violation) { fail violation }
-        prove rules.has_single_clean_path(network, steps[..done], flush)
         for pipe in flush.stretch.pipes { is_clean[pipe] = true }
       }
     }

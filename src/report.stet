@@ -45,7 +45,8 @@ fn summary(district: District, deck: [Card], left: [Leftover]) -> Text {
 }
 
 fn leftover_list(district: District, left: [Leftover]) -> Text {
-  lines = left.map(leftover => {
+  // Those that only wait for others come last, since it's the others that need attention.
+  lines = left.sorted_by(leftover => leftover.reason == :dirty_feed).map(leftover => {
     hanging("- ", "{district.network.pipes[leftover.pipe].name}: {leftover.explanation(district)}")
   })
 

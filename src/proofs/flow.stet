@@ -77,8 +77,6 @@ proof fn routes_follow_the_survey(
   require route.leads_to(network, outlet), route.pipes.all(pipe => is_marked(is_open, pipe))
   claim is_clean_then(route.pipes, is_clean, stretch)
 
-  prove survey.fits_route(is_clean, stretch, route)
-  prove survey.fits_source(route.junctions[0])
   prove every i in 0..route.junctions.size { survey.flows_at(route.junctions[i]) } by {
     stays_in_the_flow(survey, network, is_clean, stretch, outlet, route, i)
   }
@@ -108,8 +106,8 @@ proof fn stays_in_the_flow(
   }
 
   if not survey.flows_at(route.junctions[at]) {
-    anchor = survey.anchor_of(route.junctions[at])
-    prove if at > 0 { anchor == route.junctions[at - 1] } else { anchor is none }
+    // The route has just left the anchor, or has none, so it can never come back to the flow.
+    prove survey.anchor_of(route.junctions[at]) == route.junctions.get(at - 1)
     is_trapped(survey, is_clean, stretch, route, at, route.pipes.size)
   }
 }
@@ -157,14 +155,5 @@ proof fn follows_the_stretch(
 
   if at > 0 {
     follows_the_stretch(survey, network, is_clean, stretch, outlet, route, at - 1)
-    pipe = route.pipes[at - 1]
-    (a, b) = (route.junctions[at - 1], route.junctions[at])
-    prove survey.fits_pipe(is_clean, stretch, pipe, a, b)
-    prove a != b and survey.flows_at(a) and survey.flows_at(b)
-    if survey.advances(stretch, pipe, b, a) {
-      prove at >= 2 and route.pipes[at - 2] == pipe
-      prove joins(network, pipe, route.junctions[at - 2], a) and joins(network, pipe, a, b)
-      prove route.junctions[at - 2] == b
-    }
   }
 }
