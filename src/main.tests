@@ -122,3 +122,28 @@ test "a reader that goes away ends the tool with 141" with scenarios {
     expect process.wait_for_exit(1m) == 141
   })
 }
+
+// Changes one byte of one table, or cuts the table short there.
+test "a damaged table is planned or refused, and never crashes the program" (
+  file_index: u8,
+  position: u16,
+  new_byte: u8?,
+) with scenarios {
+  looped = pipes + "P2,A,B,700,4,8\nP3,B,Tank,90,4,0\n"
+  (path, text) = [
+    ("town/pipes.csv", looped),
+    ("town/valves.csv", valves + "V1,P3,B,closed,no\nV2,P2,A,open,yes\n"),
+    ("town/hydrants.csv", hydrants + "H2,B,200\n"),
+  ][Int(file_index) % 3]
+  var damaged = copy text.bytes
+  index = Int(position) % damaged.size
+  if new_byte is some(byte) { damaged[index] = byte } else { damaged.truncate(index) }
+
+  with_tool(() => {
+    write_file("town/pipes.csv", looped)
+    write_file(path, damaged)
+    result = run_command("town --source Tank")
+    expect result.exit_code <= 2
+    expect result.stdout.is_empty() == (result.exit_code == 2)
+  })
+}

@@ -23,6 +23,13 @@ expect_exit 1 "$PROGRAM" example --source Tank
 expect_text out '8 to flush, 1 already flushed, 1 left'
 expect_text err '1 pipe is left unflushed'
 
+cp -r example flushed_quarry
+sed '/^Quarry/s/$/yes/' example/pipes.csv > flushed_quarry/pipes.csv
+expect_exit 0 "$PROGRAM" --source Tank --speed 3 flushed_quarry
+expect_text out '8 to flush, 2 already flushed, 0 left'
+
+expect_exit 3 sh -c '"$PROGRAM" example --source Tank > /dev/full'
+
 expect_exit 2 "$PROGRAM" missing --source Tank
 expect_text err 'no such file or folder'
 
