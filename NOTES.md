@@ -12,6 +12,7 @@
 - **What speed is required, and for how long?** The spec gives no numbers. The defaults are 5 feet a
   second and twice the stretch's volume, and both are options. Units are feet, inches and US gallons.
 - **Who is "affected"?** Customers on the stretch, and those whose water comes through it.
+  Nobody's water is ever shut off.
 
 ## Rules that must always hold
 1. A stretch is never fed through a pipe that hasn't been flushed yet.
@@ -21,3 +22,21 @@
 5. Every valve ends in the position it started in.
 6. No customer's water is shut off, even between two turns.
 7. No pipe is skipped silently: it's on a card, was already flushed, or is listed as left.
+
+## Other rules
+- Customers' own use is ignored, so water is taken to flow only on routes from a source to the open
+  hydrant. One hydrant is open at a time.
+- Every source is taken to be running, and able to supply anyone. A dirty pipe between two sources
+  counts as part of the feed unless it's closed.
+- A stretch may pass through clean pipes to reach a hydrant, so a pipe can be on several cards. They
+  have to reach the speed too, or the sediment would settle there.
+- A stretch is as long as it takes to reach a hydrant that's strong enough, whatever `--stretch` is.
+- There's no top speed. Of several hydrants at a junction, the strongest is used.
+- A valve may stay turned across several cards, to save turning it twice. Each card lists those that
+  it leaves turned.
+- Between two flushes, valves are opened before any are closed.
+- The next stretch starts near the crew's latest work, and not at the pipe nearest the source.
+- Speeds are rounded down. Each pipe's volume is rounded up to a gallon and each time to a minute,
+  and the water used is the hydrant's flow for that time.
+- Names are case-sensitive. A number is refused if it's absurd: a length, flow or customer count over
+  a million, or a diameter outside 0.25 to 240 inches.
