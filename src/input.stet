@@ -1,9 +1,7 @@
 // Reads a network from the operator's three tables, and refuses one that doesn't make sense.
 import csv
 import ./hydraulics { Feet, Gpm, Inches }
-import ./network {
-  Customers, Hydrant, Junction, JunctionId, Network, Pipe, PipeId, Position, Valve, ValveId,
-}
+import ./network { Customers, Hydrant, JunctionId, Network, Pipe, PipeId, Position, Valve }
 
 pub const pipes_file = "pipes.csv"
 pub const valves_file = "valves.csv"
@@ -36,7 +34,7 @@ data HydrantRow is csv.Csv { hydrant: Name, at: Name, flow_gpm: Gpm }
 
 // The network so far, with the names that its rows may refer to.
 type Builder {
-  network: Network = Network {},
+  network: Network = Network.new(),
   junctions: Map<Text, JunctionId> = Map(),
   pipes: Map<Text, PipeId> = Map(),
   valves: Set<Text> = Set(),
@@ -50,7 +48,7 @@ pub fn parse(tables: Tables, sources: [Text]) -> Network {
   each_row<HydrantRow>(hydrants_file, tables.hydrants, row => builder.add_hydrant(row))
   for name in sources {
     source = builder.junction(name) catch e { fail invalid("--source: {e.message}") }
-    builder.network.junctions[source].is_source = true
+    builder.network.make_source(source)
   }
 
   builder.network
@@ -71,23 +69,21 @@ fn Builder.junction(self, name: Str) -> JunctionId {
   @junctions.get(name) else fail invalid("no pipe ends at {name}")
 }
 
-// Records that a pipe ends at the named junction, which may be a new one.
-fn Builder.connect(edit self, pipe: PipeId, name: Str) -> JunctionId {
-  id = @junctions.get_or_insert(name, JunctionId(@network.junctions.size))
-  if Int(id) == @network.junctions.size { @network.junctions.push(Junction { name }) }
-  @network.junctions[id].pipes.push(pipe)
-  id
+// The junction with this name, which is added if it's new.
+fn Builder.pipe_end(edit self, name: Str) -> JunctionId {
+  if @junctions.get(name) is some(known) { return known }
+  added = @network.add_junction(name)
+  @junctions[name] = added
+  added
 }
 
 fn Builder.add_pipe(edit self, row: PipeRow) {
   if @pipes.has(row.pipe) { fail invalid("pipe {row.pipe} is listed twice") }
   if row.from == row.to { fail invalid("pipe {row.pipe} has both ends at {row.from}") }
 
-  id = PipeId(@network.pipes.size)
-  from = @connect(id, row.from)
-  to = @connect(id, row.to)
-  @pipes[row.pipe] = id
-  @network.pipes.push(Pipe {
+  from = @pipe_end(row.from)
+  to = @pipe_end(row.to)
+  @pipes[row.pipe] = @network.add_pipe(Pipe {
     name: row.pipe,
     from,
     to,
@@ -105,8 +101,7 @@ fn Builder.add_valve(edit self, row: ValveRow) {
   at = ends.first_where(end => @network.junctions[end].name == row.at)
     else fail invalid("valve {row.valve}: pipe {row.pipe} doesn't end at {row.at}")
 
-  @network.pipes[pipe].valves.push(ValveId(@network.valves.size))
-  @network.valves.push(Valve {
+  @network.add_valve(Valve {
     name: row.valve,
     pipe,
     at,
@@ -118,5 +113,5 @@ fn Builder.add_valve(edit self, row: ValveRow) {
 fn Builder.add_hydrant(edit self, row: HydrantRow) {
   if not @hydrants.add(row.hydrant) { fail invalid("hydrant {row.hydrant} is listed twice") }
   at = @junction(row.at) catch e { fail invalid("hydrant {row.hydrant}: {e.message}") }
-  @network.hydrants.push(Hydrant { name: row.hydrant, at, flow: row.flow_gpm })
+  @network.add_hydrant(Hydrant { name: row.hydrant, at, flow: row.flow_gpm })
 }

@@ -1,3 +1,5 @@
+import ./network { ValveId }
+
 const pipes = "pipe,from,to,length_ft,diameter_in,customers\nP1,Tank,A,500,6,3\nP2,A,B,200,1.5,0\n"
 const valves = "valve,pipe,at,position,broken\nV1,P2,A,open,\nV2,P2,B,closed,yes\n"
 const hydrants = "hydrant,at,flow_gpm\nH1,B,600\n"

@@ -2,18 +2,19 @@
 // take, and calls none of the program's logic.
 import math { pi }
 import random
-import ./network { Hydrant, Junction, JunctionId, Network, Pipe, PipeId, Valve, ValveId }
+import ./network { Hydrant, JunctionId, Network, Pipe, PipeId, Valve, ValveId }
 
 // A small network with a bit of everything: parallel pipes, islands, a second source, valves that
 // are closed, broken or doubled, and hydrants that are weak or missing.
 pub fn random_network(seed: Int) -> Network {
-  var rng = random.new(seed), town = Network {}
+  var rng = random.new(seed), town = Network.new()
   junction_count = 2 + rng.below(6)
   for index in 0..junction_count {
-    town.junctions.push(Junction { name: "J{index}", is_source: index == 0 or rng.chance(0.05) })
+    at = town.add_junction("J{index}")
+    if index == 0 or rng.chance(0.05) { town.make_source(at) }
     for _ in 0..[0, 1, 1, 2][rng.below(4)] {
       flow = [0, 200, 500, 500, 800, 800][rng.below(6)]
-      town.hydrants.push(Hydrant { name: "H{town.hydrants.size}", at: JunctionId(index), flow })
+      town.add_hydrant(Hydrant { name: "H{town.hydrants.size}", at, flow })
     }
   }
 
@@ -32,11 +33,10 @@ pub fn random_network(seed: Int) -> Network {
 
 fn add_pipe(edit town: Network, edit rng: random.Rng, from: JunctionId, to: JunctionId) {
   id = PipeId(town.pipes.size)
-  var valves = List<ValveId>()
+  var valves = List<Valve>()
   for _ in 0..[0, 1, 1, 2][rng.below(4)] {
-    valves.push(ValveId(town.valves.size))
-    town.valves.push(Valve {
-      name: "V{town.valves.size}",
+    valves.push(Valve {
+      name: "V{town.valves.size + valves.size}",
       pipe: id,
       at: if rng.chance(0.5) { from } else { to },
       start: if rng.chance(0.12) { :closed } else { :open },
@@ -44,9 +44,7 @@ fn add_pipe(edit town: Network, edit rng: random.Rng, from: JunctionId, to: Junc
     })
   }
 
-  town.junctions[from].pipes.push(id)
-  town.junctions[to].pipes.push(id)
-  town.pipes.push(Pipe {
+  _ = town.add_pipe(Pipe {
     name: "P{Int(id)}",
     from,
     to,
@@ -54,8 +52,9 @@ fn add_pipe(edit town: Network, edit rng: random.Rng, from: JunctionId, to: Junc
     diameter: if rng.chance(0.15) { 8 } else if rng.chance(0.5) { 6 } else { 4 },
     customers: 1 + rng.below(20),
     starts_flushed: rng.chance(0.12),
-    valves,
   })
+
+  for valve in valves { town.add_valve(valve) }
 }
 
 pub fn pipe_ids(town: Network) -> List<PipeId> { List.filled_by(town.pipes.size, i => PipeId(i)) }

@@ -32,12 +32,62 @@ pub data Valve { name: Text, pipe: PipeId, at: JunctionId, start: Position, is_b
 
 pub data Hydrant { name: Text, at: JunctionId, flow: Gpm }
 
-pub data Network {
-  junctions: List<Junction> = [],
-  pipes: List<Pipe> = [],
-  valves: List<Valve> = [],
-  hydrants: List<Hydrant> = [],
+// Searches follow a junction's list of pipes and a pipe's list of valves, so those have to agree
+// with what the pipes and valves say of themselves.
+pub type Network {
+  pub readonly junctions: List<Junction> = [],
+  pub readonly pipes: List<Pipe> = [],
+  pub readonly valves: List<Valve> = [],
+  pub readonly hydrants: List<Hydrant> = [],
 }
+  // Each junction lists the pipes that end at it, and no others.
+  claim every id: PipeId, pipe in @pipes {
+    lists_pipe(@junctions, pipe.from, id) and lists_pipe(@junctions, pipe.to, id)
+  }
+  claim every at: JunctionId, junction in @junctions {
+    every id in junction.pipes {
+      @pipes.get(Int(id)) is some(pipe) and (pipe.from == at or pipe.to == at)
+    }
+  }
+  // Each pipe lists the valves that are on it, and no others.
+  claim every id: ValveId, valve in @valves {
+    @pipes.get(Int(valve.pipe)) is some(pipe) and pipe.valves.has(id)
+  }
+  claim every on: PipeId, pipe in @pipes {
+    every id in pipe.valves { @valves.get(Int(id)) is some(valve) and valve.pipe == on }
+  }
+
+spec fn lists_pipe(junctions: [Junction], at: JunctionId, pipe: PipeId) -> Bool {
+  junctions.get(Int(at)) is some(junction) and junction.pipes.has(pipe)
+}
+
+pub fn Network.new() -> Network { Network {} }
+
+pub fn Network.add_junction(edit self, name: Str) -> JunctionId {
+  @junctions.push(Junction { name })
+  JunctionId(@junctions.size - 1)
+}
+
+pub fn Network.make_source(edit self, junction: JunctionId) {
+  @junctions[junction].is_source = true
+}
+
+pub fn Network.add_pipe(edit self, take pipe: Pipe) -> PipeId {
+  require pipe.valves.is_empty()
+
+  id = PipeId(@pipes.size)
+  @junctions[pipe.from].pipes.push(id)
+  @junctions[pipe.to].pipes.push(id)
+  @pipes.push(pipe)
+  id
+}
+
+pub fn Network.add_valve(edit self, take valve: Valve) {
+  @pipes[valve.pipe].valves.push(ValveId(@valves.size))
+  @valves.push(valve)
+}
+
+pub fn Network.add_hydrant(edit self, take hydrant: Hydrant) { @hydrants.push(hydrant) }
 
 pub fn Pipe.other_end(self, end: JunctionId) -> JunctionId {
   if end == @from { @to } else { @from }
