@@ -27,7 +27,7 @@ pub spec fn Route.leads_to(self, network: Network, outlet: JunctionId) -> Bool {
     })
 }
 
-spec fn joins(network: Network, id: PipeId, a: JunctionId, b: JunctionId) -> Bool {
+pub spec fn joins(network: Network, id: PipeId, a: JunctionId, b: JunctionId) -> Bool {
   network.pipes.get(Int(id)) is some(pipe)
     and ((pipe.from == a and pipe.to == b) or (pipe.from == b and pipe.to == a))
 }

@@ -94,6 +94,10 @@ pub fn Pipe.other_end(self, end: JunctionId) -> JunctionId {
 }
 
 pub fn Network.sources(self) -> List<JunctionId> {
+  claim every id: JunctionId {
+    result.has(id) == (@junctions.get(Int(id)) is some(junction) and junction.is_source)
+  }
+
   var sources = List<JunctionId>()
   for id: JunctionId, junction in @junctions {
     if junction.is_source { sources.push(id) }
