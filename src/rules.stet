@@ -2,7 +2,7 @@
 // `plan.verify` is proved to enforce.
 import ./flow { Route, is_marked }
 import ./hydraulics { FeetPerSecond, reaches_speed }
-import ./network { Network, PipeFlags, PipeId, Position, ValveId }
+import ./network { JunctionId, Network, PipeFlags, PipeId, Position, ValveId }
 import ./plan { Flush, Step }
 import ./valves { Setting }
 
@@ -68,10 +68,19 @@ pub spec fn is_clean_after(network: Network, steps: [Step], id: PipeId) -> Bool 
   network.pipes.get(Int(id)) is some(pipe) and (pipe.starts_flushed or is_flushed_by(steps, id))
 }
 
-// After these steps, every open route from a source to the flush's hydrant is made of clean pipes
-// and then exactly the stretch.
+// After these steps, some open route leads from a source to the junction.
+pub spec fn has_water_at(network: Network, steps: [Step], junction: JunctionId) -> Bool {
+  any route: Route {
+    route.leads_to(network, junction)
+      and route.pipes.all(pipe => is_open_after(network, steps, pipe))
+  }
+}
+
+// After these steps, an open route leads from a source to the flush's hydrant, and every such route
+// is made of clean pipes and then exactly the stretch.
 pub spec fn has_single_clean_path(network: Network, steps: [Step], flush: Flush) -> Bool {
-  network.hydrants.get(Int(flush.hydrant)) is some(hydrant) and every route: Route {
+  hydrant = network.hydrants.get(Int(flush.hydrant)) else return false
+  has_water_at(network, steps, hydrant.at) and every route: Route {
     if route.leads_to(network, hydrant.at)
         and route.pipes.all(pipe => is_open_after(network, steps, pipe)) {
       feed_size = route.pipes.size - flush.stretch.pipes.size
