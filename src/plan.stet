@@ -1,8 +1,10 @@
 // A plan, and the check that it has to pass before anyone sees it. The check follows the crew's
 // steps one at a time, and takes nothing on trust from the planner.
-import ./flow { Route }
+part proofs/plan
+
+import ./flow { Route, is_marked }
 import ./hydraulics { FeetPerSecond }
-import ./network { HydrantId, Network, PipeFlags, ValveId }
+import ./network { HydrantId, JunctionId, Network, PipeFlags, PipeId, ValveId }
 import ./rules
 import ./supply
 import ./valves { Setting, Turn }
@@ -28,6 +30,7 @@ pub fn verify(network: Network, speed: FeetPerSecond, steps: [Step]) -> Plan {
     result.steps == steps
       and rules.spares_broken_valves(network, steps)
       and rules.restores_valves(network, steps)
+      and rules.never_shuts_water_off(network, steps)
       and rules.flushes_fast_enough(network, speed, steps)
       and rules.flushes_by_single_clean_paths(network, steps)
       and rules.lists_clean_pipes(network, steps, result.is_clean)
@@ -35,10 +38,14 @@ pub fn verify(network: Network, speed: FeetPerSecond, steps: [Step]) -> Plan {
 
   var setting = valves.starting_setting(network), is_clean = network.flushed_at_start()
   had_water = supply.supplied_pipes(network, setting)
+  prove rules.lists_positions(network, [], setting)
+  prove rules.lists_supplied_pipes(network, [], had_water)
   for done, step in steps {
     invariant rules.flushes_by_single_clean_paths(network, steps[..done])
     invariant rules.lists_clean_pipes(network, steps[..done], is_clean)
     invariant rules.lists_positions(network, steps[..done], setting)
+    invariant rules.never_shuts_water_off(network, steps[..done])
+    invariant rules.leaves_water_on(network, steps[..done])
 
     match step {
       :turn(turn) => {
@@ -51,7 +58,23 @@ pub fn verify(network: Network, speed: FeetPerSecond, steps: [Step]) -> Plan {
       :flush(flush) => {
         verify_speed(network, speed, flush)
         if path_violation(network, setting, is_clean, flush) is some(violation) { fail violation }
-        for pipe in flush.stretch.pipes { is_clean[pipe] = true }
+        spec was_clean = is_clean
+        mark_clean(edit is_clean, flush.stretch.pipes)
+        proof flush_cleans_its_stretch(
+          network,
+          steps[..done],
+          steps[..done + 1],
+          flush,
+          was_clean,
+          is_clean,
+        )
+      }
+    }
+
+    prove rules.lists_positions(network, steps[..done + 1], setting)
+    prove rules.leaves_water_on(network, steps[..done + 1]) by {
+      if not (step is :turn(turn) and turn.to == :closed) {
+        only_closing_shuts_water_off(network, steps[..done], steps[..done + 1])
       }
     }
   }
@@ -61,6 +84,12 @@ pub fn verify(network: Network, speed: FeetPerSecond, steps: [Step]) -> Plan {
   }
 
   Plan { steps: copy steps, is_clean }
+}
+
+fn mark_clean(edit is_clean: PipeFlags, pipes: [PipeId]) {
+  claim adds_pipes(old is_clean, pipes, is_clean)
+
+  for pipe in pipes { is_clean[pipe] = true }
 }
 
 fn verify_speed(network: Network, speed: FeetPerSecond, flush: Flush) {

@@ -76,6 +76,36 @@ pub spec fn has_water_at(network: Network, steps: [Step], junction: JunctionId) 
   }
 }
 
+// After these steps, a pipe's customers have water if it gets to an end that no valve shuts.
+pub spec fn has_water(network: Network, steps: [Step], id: PipeId) -> Bool {
+  network.pipes.get(Int(id)) is some(pipe)
+    and (lets_water_in(network, steps, id, pipe.from) or lets_water_in(network, steps, id, pipe.to))
+}
+
+pub spec fn lets_water_in(network: Network, steps: [Step], pipe: PipeId, end: JunctionId) -> Bool {
+  has_water_at(network, steps, end) and every id: ValveId, valve in network.valves {
+    if valve.pipe == pipe and valve.at == end { position_after(steps, id, valve.start) == :open }
+  }
+}
+
+pub spec fn lists_supplied_pipes(network: Network, steps: [Step], is_supplied: PipeFlags) -> Bool {
+  opaque
+  is_supplied.items.size == network.pipes.size
+    and every id: PipeId, _ in network.pipes { is_supplied[id] == has_water(network, steps, id) }
+}
+
+// Whoever had water before the first step has it after these.
+pub spec fn leaves_water_on(network: Network, steps: [Step]) -> Bool {
+  opaque
+  every pipe: PipeId {
+    if has_water(network, [], pipe) { has_water(network, steps, pipe) }
+  }
+}
+
+pub spec fn never_shuts_water_off(network: Network, steps: [Step]) -> Bool {
+  every done in 1..=steps.size { leaves_water_on(network, steps[..done]) }
+}
+
 // After these steps, an open route leads from a source to the flush's hydrant, and every such route
 // is made of clean pipes and then exactly the stretch.
 pub spec fn has_single_clean_path(network: Network, steps: [Step], flush: Flush) -> Bool {

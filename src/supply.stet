@@ -3,6 +3,8 @@ part proofs/supply
 
 import ./flow { Route, is_marked, joins }
 import ./network { JunctionFlags, JunctionId, Network, Pipe, PipeFlags, PipeId }
+import ./plan { Step }
+import ./rules
 import ./valves { Setting }
 
 // Whether some route leads from a source to the junction, through the given pipes alone.
@@ -75,6 +77,12 @@ pub fn reached(network: Network, can_pass: PipeFlags) -> JunctionFlags {
 
 // The pipes whose customers have water.
 pub fn supplied_pipes(network: Network, setting: Setting) -> PipeFlags {
+  claim every steps: List<Step> {
+    if rules.lists_positions(network, steps, setting) {
+      rules.lists_supplied_pipes(network, steps, result)
+    }
+  }
+
   supplied_from(network, setting, reached(network, valves.open_pipes(network, setting)))
 }
 
@@ -91,6 +99,13 @@ pub fn is_open_at(network: Network, setting: Setting, pipe: Pipe, end: JunctionI
 
 // Whether every pipe that had water still has it.
 pub fn keeps_supply(network: Network, setting: Setting, had_water: PipeFlags) -> Bool {
+  claim every steps: List<Step> {
+    if rules.lists_positions(network, steps, setting)
+        and rules.lists_supplied_pipes(network, [], had_water) {
+      result == rules.leaves_water_on(network, steps)
+    }
+  }
+
   has_water = supplied_pipes(network, setting)
-  every index, had in had_water.items { has_water.items[index] or not had }
+  every id: PipeId, _ in network.pipes { has_water[id] or not had_water[id] }
 }
