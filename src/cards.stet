@@ -1,7 +1,7 @@
 // Divides a plan into crew cards, and works out the figures on each.
 import ./hydraulics
 import ./network { Network, PipeId, ValveId }
-import ./plan { Flush, Plan }
+import ./plan { Flush, Plan, Step }
 import ./stretches { Targets }
 import ./supply
 import ./valves { Setting, Turn }
@@ -23,11 +23,28 @@ pub data Card {
 // `branches` are the pipes by which it leaves the stretch for them.
 pub data Affected { on_stretch: Int, downstream: Int, branches: List<PipeId> }
 
+spec fn as_steps(turns: [Turn]) -> [Step] { turns.map(turn => Step.turn(turn)) }
+
+// What a crew does for one card.
+pub spec fn Card.steps(self) -> [Step] {
+  as_steps(@turns_before) + [Step.flush(@flush)] + as_steps(@turns_after)
+}
+
+// What a crew does for all the cards, taken in order.
+pub spec fn steps_on(deck: [Card]) -> [Step] {
+  last = deck.last() else return []
+  steps_on(deck[..deck.size - 1]) + last.steps()
+}
+
 // The turns keep their order. Those that put a valve back straight after a flush go on its card,
 // since the crew is still nearby, and the rest go on the next one.
 pub fn for_plan(network: Network, targets: Targets, plan: Plan) -> List<Card> {
+  claim steps_on(result) == plan.steps
+
   var cards = List<Card>(), turns = List<Turn>(), setting = valves.starting_setting(network)
-  for step in plan.steps {
+  for done, step in plan.steps {
+    invariant steps_on(cards) + as_steps(turns) == plan.steps[..done]
+
     match step {
       :turn(turn) => {
         setting[turn.valve] = turn.to
@@ -54,6 +71,10 @@ fn card_for(
   take turns_before: List<Turn>,
   flush: Flush,
 ) -> Card {
+  claim result.turns_before == old turns_before
+    and result.flush == flush
+    and result.turns_after.is_empty()
+
   pipes = flush.stretch.pipes
   volume = pipes.sum(pipe => hydraulics.gallons_in(pipe.length, pipe.diameter))
   minutes = hydraulics.minutes_to_flush(volume, targets.turnovers, flush.hydrant.flow)
