@@ -1,4 +1,5 @@
 // Explains why a plan leaves a pipe dirty, so that the operator knows what to repair or add.
+import ./flow { is_marked }
 import ./network { JunctionFlags, PipeFlags, PipeId }
 import ./stretches { District, Start }
 
@@ -15,10 +16,19 @@ pub data Leftover { pipe: PipeId, reason: Reason }
 
 // Lists every pipe that isn't clean.
 pub fn find(district: District, is_clean: PipeFlags) -> List<Leftover> {
+  claim every id: PipeId, _ in district.network.pipes {
+    result.count(leftover => leftover.pipe == id) == if is_marked(is_clean, id) { 0 } else { 1 }
+  }
+
   is_fed = district.fed_junctions(is_clean)
   is_connected = district.fed_junctions(PipeFlags.filled(district.network.pipes, true))
   var leftovers = List<Leftover>()
   for pipe: PipeId, _ in district.network.pipes {
+    invariant every id: PipeId {
+      leftovers.count(leftover => leftover.pipe == id)
+        == if Int(id) < pipe and not is_marked(is_clean, id) { 1 } else { 0 }
+    }
+
     if is_clean[pipe] { continue }
     leftovers.push(Leftover {
       pipe,

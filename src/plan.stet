@@ -28,11 +28,7 @@ pub type Violation =
 pub fn verify(network: Network, speed: FeetPerSecond, steps: [Step]) -> Plan {
   claim if succeeds {
     result.steps == steps
-      and rules.spares_broken_valves(network, steps)
-      and rules.restores_valves(network, steps)
-      and rules.never_shuts_water_off(network, steps)
-      and rules.flushes_fast_enough(network, speed, steps)
-      and rules.flushes_by_single_clean_paths(network, steps)
+      and rules.are_kept(network, speed, steps)
       and rules.lists_clean_pipes(network, steps, result.is_clean)
   }
 

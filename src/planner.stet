@@ -5,6 +5,7 @@
 import ./isolation
 import ./network { JunctionId, Network, PipeFlags, PipeId }
 import ./plan { Flush, Plan, Step }
+import ./rules
 import ./stretches { District, Start }
 import ./tidying { Stage }
 import ./valves { Setting }
@@ -17,6 +18,10 @@ const flushes_per_start = 3
 const effort_per_card = 2
 
 pub fn make_plan(district: District) -> Plan {
+  // These hold because of the check at the end, whatever the search finds.
+  claim rules.are_kept(district.network, district.targets.speed, result.steps)
+  claim rules.lists_clean_pipes(district.network, result.steps, result.is_clean)
+
   network = district.network
   var stages = choose_stages(district)
   tidying.restore_early(network, edit stages)

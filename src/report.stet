@@ -5,6 +5,7 @@ import ./cards { Affected, Card }
 import ./hydraulics
 import ./leftovers { Leftover }
 import ./network { Network, PipeId, ValveId }
+import ./rules
 import ./stretches { District }
 import ./valves { Turn }
 
@@ -12,6 +13,9 @@ const page_width = 80
 const label_width = 14
 
 pub fn render(district: District, deck: [Card], left: [Leftover]) -> Text {
+  proved require rules.are_kept(district.network, district.targets.speed, cards.steps_on(deck))
+  proved require rules.accounts_for_every_pipe(district.network, cards.steps_on(deck), left)
+
   var sections: List<Text> = [summary(district, deck, left)]
   if not left.is_empty() { sections.push(leftover_list(district, left)) }
   for index, card in deck {

@@ -1,10 +1,29 @@
 // The rules of a plan, in terms of the crew's steps alone. None of this runs. It's what
-// `plan.verify` is proved to enforce.
+// `plan.verify` is proved to enforce, and what `report.render` requires of the cards.
 import ./flow { Route, is_marked }
 import ./hydraulics { FeetPerSecond, reaches_speed }
+import ./leftovers { Leftover }
 import ./network { JunctionId, Network, PipeFlags, PipeId, Position, ValveId }
 import ./plan { Flush, Step }
 import ./valves { Setting }
+
+// Rules 1 to 6 of NOTES.md.
+pub spec fn are_kept(network: Network, speed: FeetPerSecond, steps: [Step]) -> Bool {
+  opaque
+  flushes_by_single_clean_paths(network, steps)
+    and flushes_fast_enough(network, speed, steps)
+    and spares_broken_valves(network, steps)
+    and restores_valves(network, steps)
+    and never_shuts_water_off(network, steps)
+}
+
+// Rule 7. A pipe is listed as left, once, unless it started flushed or is in a stretch.
+pub spec fn accounts_for_every_pipe(network: Network, steps: [Step], left: [Leftover]) -> Bool {
+  every id: PipeId, _ in network.pipes {
+    left.count(leftover => leftover.pipe == id)
+      == if is_clean_after(network, steps, id) { 0 } else { 1 }
+  }
+}
 
 // Where a valve stands after these steps.
 pub spec fn position_after(steps: [Step], valve: ValveId, start: Position) -> Position {
