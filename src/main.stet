@@ -49,6 +49,20 @@ fn report_error(exit_code: u8, message: Str) -> u8 {
 }
 
 fn main() -> u8 {
+  // The rules that `render` requires are about the operator's own network and targets.
+  claim before report.render(district, _, _) {
+    (any input.parse(_, _) returned network { district.network == network })
+      and any cli.read<Options>(_, _, _, _, _) returned options {
+        district.targets.speed == options.speed and district.targets.turnovers == options.turnovers
+      }
+  }
+
+  // Good input gets a report, which is all that's printed. The exit code says if it leaves a pipe.
+  claim after input.parse(_, _) returned _ { report.render returned _ }
+  claim every report.render(_, _, left) returned text {
+    result == exit_output_lost or (io.printed() == text.bytes and (result == 0) == left.is_empty())
+  }
+
   options = cli.read<Options>("flushplan") catch e { return cli.report(e) }
   tables = read_tables(options.folder.path()) catch e {
     return report_error(exit_bad_input, e.unquoted())
