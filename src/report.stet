@@ -5,6 +5,7 @@ import ./cards { Affected, Card }
 import ./hydraulics
 import ./leftovers { Leftover }
 import ./network { Network, PipeId, ValveId }
+import ./plan { Flush }
 import ./rules
 import ./stretches { District }
 import ./valves { Turn }
@@ -15,14 +16,12 @@ const label_width = 14
 pub fn render(district: District, deck: [Card], left: [Leftover]) -> Text {
   proved require rules.are_kept(district.network, district.targets.speed, cards.steps_on(deck))
   proved require rules.accounts_for_every_pipe(district.network, cards.steps_on(deck), left)
+  claim result.ends_with(card_pages(district.network, deck).join(""))
+  claim left.is_empty() or result.contains(leftover_lines(district, left).join(""))
 
-  var sections: List<Text> = [summary(district, deck, left)]
-  if not left.is_empty() { sections.push(leftover_list(district, left)) }
-  for index, card in deck {
-    sections.push(heading("CARD {index + 1} OF {deck.size}") + card_text(district.network, card))
-  }
-
-  sections.join("\n")
+  summary(district, deck, left)
+    + leftover_list(district, left)
+    + card_pages(district.network, deck).join("")
 }
 
 fn summary(district: District, deck: [Card], left: [Leftover]) -> Text {
@@ -49,19 +48,40 @@ fn summary(district: District, deck: [Card], left: [Leftover]) -> Text {
 }
 
 fn leftover_list(district: District, left: [Leftover]) -> Text {
-  // Those that only wait for others come last, since it's the others that need attention.
-  lines = left.sorted_by(leftover => leftover.reason == :dirty_feed).map(leftover => {
-    hanging("- ", "{district.network.pipes[leftover.pipe].name}: {leftover.explanation(district)}")
-  })
+  if left.is_empty() { return "" }
+  "\n" + heading("PIPES LEFT UNFLUSHED") + leftover_lines(district, left).join("")
+}
 
-  heading("PIPES LEFT UNFLUSHED") + lines.join("")
+fn leftover_lines(district: District, left: [Leftover]) -> List<Text> {
+  claim result.size == left.size
+  claim every leftover in left { result.has(leftover_line(district, leftover)) }
+
+  // Those that only wait for others come last, since it's the others that need attention.
+  left
+    .sorted_by(leftover => leftover.reason == :dirty_feed)
+    .map(leftover => leftover_line(district, leftover))
+}
+
+fn leftover_line(district: District, leftover: Leftover) -> Text {
+  hanging("- ", "{district.network.pipes[leftover.pipe].name}: {leftover.explanation(district)}")
+}
+
+fn card_pages(network: Network, deck: [Card]) -> List<Text> {
+  claim result.size == deck.size
+  claim every index, card in deck { result[index].contains(checklist(network, card).join("")) }
+
+  List.filled_by(deck.size, index => {
+    "\n" + heading("CARD {index + 1} OF {deck.size}") + card_text(network, deck[index])
+  })
 }
 
 fn card_text(network: Network, card: Card) -> Text {
+  claim result.contains(checklist(network, card).join(""))
+
   [
     stretch_table(network, card),
     "\n",
-    checklist(network, card),
+    checklist(network, card).join(""),
     "\n",
     field("Flushing time", minutes(card.minutes)),
     field("Water used", gallons(card.gallons)),
@@ -88,21 +108,59 @@ fn stretch_table(network: Network, card: Card) -> Text {
   unicode.format_table(rows, [:left, :left, :left, :right, :right, :right, :right])
 }
 
-fn checklist(network: Network, card: Card) -> Text {
-  hydrant = network.hydrants[card.flush.hydrant]
-  var steps = card.turns_before.map(turn => instruction(network, turn))
-  steps.push(
-    "Open hydrant {hydrant.name} at {hydrant.at.name}. Expect {hydrant.flow.with_commas()} gpm; the stretch needs {card.flow_needed.with_commas()}."
-  )
-  steps.push("Flush for {minutes(card.minutes)}, then close hydrant {hydrant.name}.")
-  for turn in card.turns_after { steps.push(instruction(network, turn)) }
+fn checklist(network: Network, card: Card) -> List<Text> {
+  claim result.size == instructions(network, card).size
+  claim every index, words in instructions(network, card) {
+    result[index] == hanging("[ ] {index + 1}. ", words)
+  }
 
-  var text = ""
-  for index, step in steps { text += hanging("[ ] {index + 1}. ", step) }
-  text
+  all = instructions(network, card)
+  List.filled_by(all.size, index => hanging("[ ] {index + 1}. ", all[index]))
+}
+
+spec fn tells_to_turn(words: Str, network: Network, turn: Turn) -> Bool {
+  valve = network.valves.get(Int(turn.valve)) else return false
+  if turn.to == :open {
+    words.starts_with("Open valve {valve.name}, ")
+  } else {
+    words.starts_with("Close valve {valve.name}, ")
+  }
+}
+
+spec fn tells_to_flush(opening: Str, closing: Str, network: Network, flush: Flush) -> Bool {
+  hydrant = network.hydrants.get(Int(flush.hydrant)) else return false
+  opening.starts_with("Open hydrant {hydrant.name} at ")
+    and closing.ends_with(" close hydrant {hydrant.name}.")
+}
+
+// What the crew is told to do: one instruction for each turn, and two for the flush.
+fn instructions(network: Network, card: Card) -> List<Text> {
+  claim result.size == card.steps().size + 1
+  claim every index, step in card.steps() {
+    match step {
+      :turn(turn) => tells_to_turn(
+        result[if index < card.turns_before.size { index } else { index + 1 }],
+        network,
+        turn,
+      )
+      :flush(flush) => tells_to_flush(result[index], result[index + 1], network, flush)
+    }
+  }
+
+  hydrant = network.hydrants[card.flush.hydrant]
+  flushing: List<Text> = [
+    "Open hydrant {hydrant.name} at {hydrant.at.name}. Expect {hydrant.flow.with_commas()} gpm; the stretch needs {card.flow_needed.with_commas()}.",
+    "Flush for {minutes(card.minutes)}, then close hydrant {hydrant.name}.",
+  ]
+
+  card.turns_before.map(turn => instruction(network, turn))
+    + flushing
+    + card.turns_after.map(turn => instruction(network, turn))
 }
 
 fn instruction(network: Network, turn: Turn) -> Text {
+  claim tells_to_turn(result, network, turn)
+
   verb = match turn.to {
     :open => "Open"
     :closed => "Close"
