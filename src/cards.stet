@@ -36,10 +36,26 @@ pub spec fn steps_on(deck: [Card]) -> [Step] {
   steps_on(deck[..deck.size - 1]) + last.steps()
 }
 
+// The card's time is the fewest whole minutes that replace the stretch's water as often as asked,
+// and its water is the hydrant's flow for that time.
+pub spec fn Card.is_timed_right(self, network: Network, turnovers: Int) -> Bool {
+  hydrant = network.hydrants.get(Int(@flush.hydrant)) else return false
+  volume = @flush.stretch.pipes.sum(id => {
+    if network.pipes.get(Int(id)) is some(pipe) {
+      hydraulics.gallons_in(pipe.length, pipe.diameter)
+    } else {
+      0
+    }
+  })
+
+  @gallons == @minutes * hydrant.flow and @gallons - hydrant.flow < volume * turnovers <= @gallons
+}
+
 // The turns keep their order. Those that put a valve back straight after a flush go on its card,
 // since the crew is still nearby, and the rest go on the next one.
 pub fn for_plan(network: Network, targets: Targets, plan: Plan) -> List<Card> {
   claim steps_on(result) == plan.steps
+  claim every card in result { card.is_timed_right(network, targets.turnovers) }
 
   var cards = List<Card>(), turns = List<Turn>(), setting = valves.starting_setting(network)
   for done, step in plan.steps {
@@ -74,6 +90,7 @@ fn card_for(
   claim result.turns_before == old turns_before
     and result.flush == flush
     and result.turns_after.is_empty()
+  claim result.is_timed_right(network, targets.turnovers)
 
   pipes = flush.stretch.pipes
   volume = pipes.sum(pipe => hydraulics.gallons_in(pipe.length, pipe.diameter))

@@ -48,8 +48,17 @@ pub fn scours(flow: Gpm, diameter: Inches, required: FeetPerSecond) -> Bool {
   flow >= flow_needed(diameter, required)
 }
 
+// Whether that many gallons would fill the pipe. `pi` is in ten-millionths.
+spec fn fills_pipe(gallons: Int, length: Feet, diameter: Inches, pi: Int) -> Bool {
+  231 * gallons * 4 * 10_000 * 10_000_000 >= pi * diameter.units * diameter.units * 12 * length
+}
+
 // What a pipe holds, rounded up to a whole gallon.
 pub fn gallons_in(length: Feet, diameter: Inches) -> Int {
+  // It's enough, and a gallon less wouldn't have a ten-millionth to spare.
+  claim fills_pipe(result, length, diameter, 31_415_927)
+  claim not fills_pipe(result - 1, length, diameter, 31_415_930)
+
   square = diameter.units * diameter.units
   (pi_numerator * square * length).ceil_div(77 * 10_000 * pi_denominator)
 }

@@ -16,6 +16,10 @@ const label_width = 14
 pub fn render(district: District, deck: [Card], left: [Leftover]) -> Text {
   proved require rules.are_kept(district.network, district.targets.speed, cards.steps_on(deck))
   proved require rules.accounts_for_every_pipe(district.network, cards.steps_on(deck), left)
+  proved require every card in deck {
+    card.is_timed_right(district.network, district.targets.turnovers)
+  }
+
   claim result.ends_with(card_pages(district.network, deck).join(""))
   claim left.is_empty() or result.contains(leftover_lines(district, left).join(""))
 
@@ -127,10 +131,16 @@ spec fn tells_to_turn(words: Str, network: Network, turn: Turn) -> Bool {
   }
 }
 
-spec fn tells_to_flush(opening: Str, closing: Str, network: Network, flush: Flush) -> Bool {
+spec fn tells_to_flush(
+  opening: Str,
+  closing: Str,
+  network: Network,
+  flush: Flush,
+  time: Int,
+) -> Bool {
   hydrant = network.hydrants.get(Int(flush.hydrant)) else return false
   opening.starts_with("Open hydrant {hydrant.name} at ")
-    and closing.ends_with(" close hydrant {hydrant.name}.")
+    and closing == "Flush for {minutes(time)}, then close hydrant {hydrant.name}."
 }
 
 // What the crew is told to do: one instruction for each turn, and two for the flush.
@@ -143,7 +153,8 @@ fn instructions(network: Network, card: Card) -> List<Text> {
         network,
         turn,
       )
-      :flush(flush) => tells_to_flush(result[index], result[index + 1], network, flush)
+      :flush(flush) =>
+        tells_to_flush(result[index], result[index + 1], network, flush, card.minutes)
     }
   }
 
