@@ -2,7 +2,9 @@
 // take, and calls none of the program's logic.
 import math { pi }
 import random
+import ./hydraulics { Hundredths }
 import ./network { Hydrant, JunctionId, Network, Pipe, PipeId, Valve, ValveId }
+import ./stretches { Targets }
 
 // A small network with a bit of everything: parallel pipes, islands, a second source, valves that
 // are closed, broken or doubled, and hydrants that are weak or missing.
@@ -55,6 +57,17 @@ fn add_pipe(edit town: Network, edit rng: random.Rng, from: JunctionId, to: Junc
   })
 
   for valve in valves { town.add_valve(valve) }
+}
+
+// Targets that matter to those networks: speeds from one that any flow reaches to one that few do,
+// and stretches from shorter than a pipe to longer than a route.
+pub fn random_targets(seed: Int) -> Targets {
+  var rng = random.new(~seed)
+  Targets {
+    speed: Hundredths.units(1 + rng.below(1000)),
+    turnovers: if rng.chance(0.1) { 100 } else { 1 + rng.below(5) },
+    stretch_length: if rng.chance(0.1) { 1_000_000 } else { 1 + rng.below(3000) },
+  }
 }
 
 pub fn pipe_ids(town: Network) -> List<PipeId> { List.filled_by(town.pipes.size, i => PipeId(i)) }

@@ -1,13 +1,14 @@
 // Follows the cards for random networks as a crew would, and compares what happens with the model.
+import math { pi }
 import ./cards { Card }
 import ./leftovers
-import ./model { closed_at_start, pipe_ids, random_network, routes_into, routes_to }
+import ./model { closed_at_start, pipe_ids, random_network, random_targets, routes_into, routes_to }
 import ./network { Network, PipeId, ValveId }
 import ./planner
 import ./stretches { District, Targets }
 import ./valves { Turn }
 
-type Crew { town: Network, closed: Set<ValveId>, clean: Set<PipeId> }
+type Crew { town: Network, targets: Targets, closed: Set<ValveId>, clean: Set<PipeId> }
 
 fn Crew.turn(edit self, turn: Turn) {
   expect not turn.valve.is_broken
@@ -18,6 +19,10 @@ fn Crew.turn(edit self, turn: Turn) {
     had_water = routes_into(@town, closed_at_start(@town), pipe).size > 0
     expect routes_into(@town, @closed, pipe).size > 0 or not had_water
   }
+}
+
+fn Crew.scours(self, pipes: [PipeId], gpm: Int) -> Bool {
+  pipes.all(pipe => model.is_fast_enough(@town, pipe, gpm, F64(@targets.speed)))
 }
 
 fn Crew.flush(edit self, card: Card) {
@@ -31,13 +36,27 @@ fn Crew.flush(edit self, card: Card) {
   }
 
   expect stretch.any(pipe => not @clean.has(pipe))
-  expect stretch.all(pipe => model.is_fast_enough(@town, pipe, hydrant.flow, 5.0))
+  expect @scours(stretch, hydrant.flow)
+  expect @scours(stretch, card.flow_needed) and not @scours(stretch, card.flow_needed - 1)
+  expect @town.hydrants.all(other => other.at != hydrant.at or other.flow <= hydrant.flow)
   @clean.extend(stretch)
 
-  // An inch-wide pipe holds 0.0408 gallons a foot.
-  volume = stretch.sum(pipe => 0.0408 * F64(pipe.diameter).powi(2) * F64(pipe.length))
+  // A stretch that's over the target length has passed no hydrant that could have ended it.
+  if stretch.sum(pipe => pipe.length) > @targets.stretch_length {
+    for count in 1..stretch.size {
+      passed = @town.hydrants.filter(other => other.at == card.flush.stretch.junctions[count])
+      expect not passed.any(other => @scours(stretch[..count], other.flow))
+    }
+  }
+
+  // A gallon is 231 cubic inches.
+  volume =
+    stretch.sum(pipe => pi * (F64(pipe.diameter) / 2.0).powi(2) * F64(12 * pipe.length) / 231.0)
+  turnovers = F64(@targets.turnovers)
   expect card.gallons == card.minutes * hydrant.flow
-  expect 2.0 * volume <= F64(card.gallons) < 2.0 * (volume + F64(stretch.size)) + F64(hydrant.flow)
+  expect turnovers * volume
+    <= F64(card.gallons)
+    < turnovers * (volume + F64(stretch.size)) + F64(hydrant.flow)
 
   downstream = pipe_ids(@town).filter(pipe => {
     not stretch.has(pipe) and routes_into(@town, @closed, pipe).any(route => route.has(stretch[0]))
@@ -48,13 +67,13 @@ fn Crew.flush(edit self, card: Card) {
 }
 
 // Returns the pipes that end up clean.
-fn follow_cards(town: Network) -> Set<PipeId> {
-  district = District.new(town, Targets {})
+fn follow_cards(town: Network, targets: Targets) -> Set<PipeId> {
+  district = District.new(town, targets)
   plan = planner.make_plan(district)
   start = closed_at_start(town)
   clean = Set.of(pipe_ids(town).filter(pipe => town.pipes[pipe].starts_flushed))
-  var crew = Crew { town, closed: start, clean }
-  for card in cards.for_plan(town, Targets {}, plan) {
+  var crew = Crew { town, targets, closed: start, clean }
+  for card in cards.for_plan(town, targets, plan) {
     for turn in card.turns_before { crew.turn(turn) }
     crew.flush(card)
     for turn in card.turns_after { crew.turn(turn) }
@@ -69,16 +88,20 @@ fn follow_cards(town: Network) -> Set<PipeId> {
 }
 
 test "a crew that follows the cards breaks no rule" (seed: Int) {
-  _ = follow_cards(random_network(seed))
+  _ = follow_cards(random_network(seed), each(Targets {}, random_targets(seed)))
 }
 
 // The planner's search is limited, so this isn't promised for every network.
 test "the cards clean every pipe that any plan could" {
   set_time_limit(120s)
+  is_usual = each(true, false)
   var missed = List<Int>()
   for seed in 0..2_000 {
     town = random_network(seed)
-    if follow_cards(town) != model.cleanable(town, 5.0) { missed.push(seed) }
+    targets = if is_usual { Targets {} } else { random_targets(seed) }
+    if follow_cards(town, targets) != model.cleanable(town, F64(targets.speed)) {
+      missed.push(seed)
+    }
   }
 
   expect missed == []
