@@ -100,6 +100,28 @@ fn routes_avoiding(
   routes
 }
 
+pub data Way { start: JunctionId, pipes: List<PipeId>, end: JunctionId }
+
+// Every way from `start` to anywhere that keeps out of the shut pipes and has no junction twice.
+pub fn ways_from(
+  town: Network,
+  shut: [PipeId],
+  start: JunctionId,
+  passed: List<JunctionId> = [],
+) -> List<Way> {
+  if passed.has(start) { return [] }
+  var ways: List<Way> = [Way { start, pipes: [], end: start }]
+  for id: PipeId, pipe in town.pipes {
+    if shut.has(id) or (pipe.from != start and pipe.to != start) { continue }
+    next = if pipe.from == start { pipe.to } else { pipe.from }
+    for way in ways_from(town, shut, next, passed + [start]) {
+      ways.push(Way { start, pipes: [id] + way.pipes, end: way.end })
+    }
+  }
+
+  ways
+}
+
 // Every way that water gets to a pipe's customers.
 pub fn routes_into(town: Network, closed: Set<ValveId>, pipe: PipeId) -> List<List<PipeId>> {
   shut = closed.map(valve => valve.pipe)

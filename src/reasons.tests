@@ -1,0 +1,98 @@
+// Checks that what's said of each pipe that's left is true, on random networks.
+import ./leftovers { Reason }
+import ./model { Way, random_network, random_targets, routes_to, ways_from }
+import ./network { JunctionId, Network, PipeId }
+import ./planner
+import ./stretches { District, Targets }
+
+// A network once its plan has been carried out.
+type Outcome { town: Network, speed: F64, left: List<PipeId> }
+
+fn Outcome.stuck_closed(self) -> List<PipeId> {
+  @town.valves.filter(valve => valve.is_broken and valve.start == :closed).map(valve => valve.pipe)
+}
+
+// What's shut if every valve that works is closed, except on the given pipes.
+fn Outcome.all_shut_but(self, pipes: [PipeId]) -> List<PipeId> {
+  closable = @town.valves.filter(valve => not valve.is_broken).map(valve => valve.pipe)
+  @stuck_closed() + closable.filter(pipe => not pipes.has(pipe))
+}
+
+fn Outcome.ends_with_water(self, pipe: PipeId, shut: [PipeId]) -> List<JunctionId> {
+  [pipe.from, pipe.to].filter(end => routes_to(@town, shut, end).size > 0)
+}
+
+fn Outcome.fed_ends(self, pipe: PipeId) -> List<JunctionId> {
+  @ends_with_water(pipe, @stuck_closed() + @left)
+}
+
+// Whether pipes with no working valve join the pipe's ends, or lead from a source to each.
+fn Outcome.has_bypass(self, pipe: PipeId) -> Bool {
+  shut = @all_shut_but([]) + [pipe]
+  @ends_with_water(pipe, shut).size == 2
+    or ways_from(@town, shut, pipe.from).any(way => way.end == pipe.to)
+}
+
+fn Outcome.could_scour(self, pipes: [PipeId], gpm: Int) -> Bool {
+  pipes.all(pipe => model.is_fast_enough(@town, pipe, gpm, @speed))
+}
+
+// The ways from a clean feed along this pipe, to a hydrant that would scour the whole way.
+fn Outcome.ways_to_hydrant(self, pipe: PipeId) -> List<Way> {
+  @fed_ends(pipe).flat_map(end => ways_from(@town, @stuck_closed(), end)).filter(way => {
+    way.pipes.first() == pipe
+      and @town.hydrants.any(
+        hydrant => hydrant.at == way.end and @could_scour(way.pipes, hydrant.flow)
+      )
+  })
+}
+
+// A way is only a stretch if valves can stop water from going around it or joining it partway.
+fn Outcome.is_stretch(self, way: Way) -> Bool {
+  shut = @all_shut_but(way.pipes)
+  ways_from(@town, shut, way.start).count(other => other.end == way.end) == 1
+    and routes_to(@town, shut, way.end).all(route => route.has(way.pipes[0]))
+}
+
+// A pipe's own faults come before those of its feed.
+fn Outcome.first_fault(self, pipe: PipeId) -> Reason? {
+  if @stuck_closed().has(pipe) { return :stuck_closed }
+  if @ends_with_water(pipe, @stuck_closed()).is_empty() { return :cut_off }
+  if not @town.hydrants.any(hydrant => @could_scour([pipe], hydrant.flow)) { return :too_wide }
+  if @has_bypass(pipe) { return :bypassed }
+  if @fed_ends(pipe).is_empty() { return :dirty_feed }
+  none
+}
+
+fn Outcome.bears_out(self, pipe: PipeId, reason: Reason) -> Bool {
+  if @first_fault(pipe) is some(fault) { return reason == fault }
+
+  // If there are ways to a hydrant but none is a stretch, both of these are true.
+  ways = @ways_to_hydrant(pipe)
+  match reason {
+    :no_hydrant => not ways.any(way => @is_stretch(way))
+    :no_single_path => ways.size > 0 and not model.cleanable(@town, @speed).has(pipe)
+    else => false
+  }
+}
+
+test "the reason given for each pipe that's left is true" {
+  set_time_limit(120s)
+  var seen = Set<Reason>(), untrue = List<(Int, Text, Reason)>()
+  for seed in 0..4_000 {
+    town = random_network(seed)
+    targets = if seed % 2 == 0 { Targets {} } else { random_targets(seed) }
+    district = District.new(town, targets)
+    left = leftovers.find(district, planner.make_plan(district).is_clean)
+    outcome = Outcome { town, speed: F64(targets.speed), left: left.map(leftover => leftover.pipe) }
+    for leftover in left {
+      _ = seen.add(leftover.reason)
+      if not outcome.bears_out(leftover.pipe, leftover.reason) {
+        untrue.push((seed, town.pipes[leftover.pipe].name, leftover.reason))
+      }
+    }
+  }
+
+  expect untrue == []
+  expect seen == Set.of(Reason.all)
+}
