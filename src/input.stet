@@ -32,10 +32,15 @@ data ValveRow is csv.Csv { valve: Name, pipe: Name, at: Name, position: Position
 
 data HydrantRow is csv.Csv { hydrant: Name, at: Name, flow_gpm: Gpm }
 
+// A card prints a run of spaces as one, so names that differ only in that would look the same
+// there, and a crew could be sent to the wrong valve.
+fn as_printed(name: Str) -> Text { name.words().list().join(" ") }
+
 // The network so far, with the names that its rows may refer to.
 type Builder {
   network: Network = Network.new(),
   junctions: Map<Text, JunctionId> = Map(),
+  // These go by `as_printed`.
   pipes: Map<Text, PipeId> = Map(),
   valves: Set<Text> = Set(),
   hydrants: Set<Text> = Set(),
@@ -78,12 +83,12 @@ fn Builder.pipe_end(edit self, name: Str) -> JunctionId {
 }
 
 fn Builder.add_pipe(edit self, row: PipeRow) {
-  if @pipes.has(row.pipe) { fail invalid("pipe {row.pipe} is listed twice") }
+  if @pipes.has(as_printed(row.pipe)) { fail invalid("pipe {row.pipe} is listed twice") }
   if row.from == row.to { fail invalid("pipe {row.pipe} has both ends at {row.from}") }
 
   from = @pipe_end(row.from)
   to = @pipe_end(row.to)
-  @pipes[row.pipe] = @network.add_pipe(Pipe {
+  @pipes[as_printed(row.pipe)] = @network.add_pipe(Pipe {
     name: row.pipe,
     from,
     to,
@@ -95,8 +100,9 @@ fn Builder.add_pipe(edit self, row: PipeRow) {
 }
 
 fn Builder.add_valve(edit self, row: ValveRow) {
-  if not @valves.add(row.valve) { fail invalid("valve {row.valve} is listed twice") }
-  pipe = @pipes.get(row.pipe) else fail invalid("valve {row.valve}: there's no pipe {row.pipe}")
+  if not @valves.add(as_printed(row.valve)) { fail invalid("valve {row.valve} is listed twice") }
+  pipe = @pipes.get(as_printed(row.pipe))
+    else fail invalid("valve {row.valve}: there's no pipe {row.pipe}")
   ends = [@network.pipes[pipe].from, @network.pipes[pipe].to]
   at = ends.first_where(end => @network.junctions[end].name == row.at)
     else fail invalid("valve {row.valve}: pipe {row.pipe} doesn't end at {row.at}")
@@ -111,7 +117,10 @@ fn Builder.add_valve(edit self, row: ValveRow) {
 }
 
 fn Builder.add_hydrant(edit self, row: HydrantRow) {
-  if not @hydrants.add(row.hydrant) { fail invalid("hydrant {row.hydrant} is listed twice") }
+  if not @hydrants.add(as_printed(row.hydrant)) {
+    fail invalid("hydrant {row.hydrant} is listed twice")
+  }
+
   at = @junction(row.at) catch e { fail invalid("hydrant {row.hydrant}: {e.message}") }
   @network.add_hydrant(Hydrant { name: row.hydrant, at, flow: row.flow_gpm })
 }

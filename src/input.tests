@@ -47,6 +47,14 @@ test "names that clash or refer to nothing are refused" {
   expect problem(tables, "Well") == "--source: no pipe ends at Well"
 }
 
+test "names that a card would print alike are refused" {
+  expect valve_problem("V 3,P1,A,open,yes\nV  3,P1,A,closed,no")
+    == "valves.csv: valve V  3 is listed twice"
+  expect hydrant_problem("H  2,A,5\nH 2,A,900") == "hydrants.csv: hydrant H 2 is listed twice"
+  expect pipe_problem("P 3,B,C,1,6,0\nP  3,C,D,1,6,0") == "pipes.csv: pipe P  3 is listed twice"
+  expect valve_problem("V 3,P1,A,open,yes\nV3,P1,A,closed,no\nV  4,P1,A,open,no") == "accepted"
+}
+
 test "a bad cell is refused with its column and line" {
   expect pipe_problem("P3,B,C,0,6,0") == "pipes.csv: length_ft: must be 1 to 1000000, on line 4"
   expect pipe_problem("P3,B,C,1,0,0") == "pipes.csv: diameter_in: must be 0.25 to 240, on line 4"
