@@ -14,6 +14,10 @@ def table(folder, name):
         return list(csv.DictReader(file))
 
 
+def names_where(rows, column, value):
+    return {name for name, row in rows.items() if row[column] == value}
+
+
 def number(text):
     return int(text.replace(",", ""))
 
@@ -63,10 +67,11 @@ class Crew:
         self.pipes = {row["pipe"]: row for row in table(folder, "pipes")}
         self.valves = {row["valve"]: row for row in table(folder, "valves")}
         self.hydrants = {row["hydrant"]: row for row in table(folder, "hydrants")}
-        self.closed_at_start = {name for name, row in self.valves.items() if row["position"] == "closed"}
-        self.clean_at_start = {name for name, row in self.pipes.items() if row.get("flushed") == "yes"}
+        self.closed_at_start = names_where(self.valves, "position", "closed")
+        self.clean_at_start = names_where(self.pipes, "flushed", "yes")
         self.closed, self.clean = set(self.closed_at_start), set(self.clean_at_start)
         self.turns = self.minutes = self.gallons = 0
+        self.seen = set()  # The less usual things that the cards have called for.
         self.pipes_at = {}
         for pipe in self.pipes.values():
             for end in pipe["from"], pipe["to"]:
@@ -91,6 +96,9 @@ class Crew:
     def gallons_a_foot(self, pipe):
         return math.pi * (float(self.pipes[pipe]["diameter_in"]) / 2) ** 2 * 12 / 231
 
+    def volume(self, pipe):
+        return math.ceil(self.gallons_a_foot(pipe) * int(self.pipes[pipe]["length_ft"]))
+
     def flow_needed(self, pipe):
         return math.ceil(self.gallons_a_foot(pipe) * self.speed * 60)
 
@@ -101,6 +109,8 @@ class Crew:
         assert (name in self.closed) == (verb == "Open"), instruction
         self.closed ^= {name}
         self.turns += 1
+        if name in self.closed_at_start:
+            self.seen.add("a valve that starts closed")
         assert self.had_water <= self.pipes_with_water(), instruction
 
     def check_path(self, rows, outlet):
@@ -108,14 +118,24 @@ class Crew:
         stretch = {row[0] for row in rows}
         junctions = [rows[0][1]] + [row[2] for row in rows]
         for (name, start, end, *_), previous in zip(rows, junctions):
-            assert start == previous and {start, end} == {self.pipes[name]["from"], self.pipes[name]["to"]}
+            assert start == previous
+            assert {start, end} == {self.pipes[name]["from"], self.pipes[name]["to"]}
         assert junctions[-1] == outlet and not set(junctions[1:]) & set(self.sources)
 
         shut = {self.valves[name]["pipe"] for name in self.closed}
         open_pipes = [pipe for name, pipe in self.pipes.items() if name not in shut]
         flowing = flowing_pipes(open_pipes, [outlet], self.sources)
         assert stretch <= flowing <= self.clean | stretch
-        assert {pipe["pipe"] for end in junctions[1:] for pipe in self.pipes_at[end]} & flowing == stretch
+        joining = {pipe["pipe"] for end in junctions[1:] for pipe in self.pipes_at[end]}
+        assert joining & flowing == stretch
+
+        feeding = {at for at in self.sources for pipe in self.pipes_at[at] if pipe["pipe"] in flowing}
+        if len(feeding) > 1:
+            self.seen.add("a feed from two sources")
+        if (flowing - stretch) & self.clean_at_start:
+            self.seen.add("a feed that starts flushed")
+        if stretch & self.clean_at_start:
+            self.seen.add("a stretch through a pipe that starts flushed")
 
     def flush(self, rows, opening, closing):
         """Returns the minutes and the gallons that it takes."""
@@ -129,15 +149,15 @@ class Crew:
 
         stretch = [row[0] for row in rows]
         assert flow >= number(needed) == max(map(self.flow_needed, stretch))
-        volume = sum(math.ceil(self.gallons_a_foot(pipe) * int(self.pipes[pipe]["length_ft"])) for pipe in stretch)
-        assert minutes == math.ceil(volume * self.turnovers / flow)
+        assert minutes == math.ceil(sum(map(self.volume, stretch)) * self.turnovers / flow)
         self.clean.update(stretch)
         return minutes, minutes * flow
 
     def do_card(self, card):
         layout, checklist, figures = card.strip().split("\n\n")
         rows = [re.split("  +", line) for line in layout.splitlines()[2:]]
-        steps = [match(rf"\[ \] {n}\. (.*)", line)[0] for n, line in enumerate(checklist.splitlines(), 1)]
+        numbered = enumerate(checklist.splitlines(), 1)
+        steps = [match(rf"\[ \] {n}\. (.*)", line)[0] for n, line in numbered]
         [opening] = [n for n, step in enumerate(steps) if step.startswith("Open hydrant ")]
         for step in steps[:opening]:
             self.turn(step)
@@ -149,9 +169,10 @@ class Crew:
         self.minutes += minutes
         self.gallons += gallons
         turned = self.closed ^ self.closed_at_start
-        states = [f"{name} {'closed' if name in self.closed else 'open'}" for name in self.valves if name in turned]
-        after = ", ".join(states + ["until a later card"]) if turned else "all as they started"
-        assert field(figures, "Valves after") == after
+        *states, ending = field(figures, "Valves after").split(", ")
+        expected = [f"{name} {'closed' if name in self.closed else 'open'}" for name in turned]
+        assert sorted(states) == sorted(expected)
+        assert ending == ("until a later card" if turned else "all as they started")
 
 
 def check_totals(text, minutes, gallons):
@@ -183,7 +204,8 @@ def follow_cards(folder, sources=("J0",), speed=None, turnovers=None):
     assert run.returncode == (1 if left else 0), run.stderr
 
     counts = len(crew.clean - crew.clean_at_start), len(crew.clean_at_start), len(left)
-    assert field(summary, "Pipes") == "{:,} to flush, {:,} already flushed, {:,} left".format(*counts)
+    expected = "{:,} to flush, {:,} already flushed, {:,} left".format(*counts)
+    assert field(summary, "Pipes") == expected
     assert number(field(summary, "Valve turns")) == crew.turns
     check_totals(summary, crew.minutes, crew.gallons)
     return crew

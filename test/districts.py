@@ -6,7 +6,7 @@ import random
 def write(folder, pipes, valves, hydrants):
     os.makedirs(folder)
     tables = {
-        "pipes": ("pipe,from,to,length_ft,diameter_in,customers", pipes),
+        "pipes": ("pipe,from,to,length_ft,diameter_in,customers,flushed", pipes),
         "valves": ("valve,pipe,at,position,broken", valves),
         "hydrants": ("hydrant,at,flow_gpm", hydrants),
     }
@@ -15,10 +15,9 @@ def write(folder, pipes, valves, hydrants):
             print(header, *(",".join(map(str, row)) for row in rows), sep="\n", file=file)
 
 
-def roads(folder, side, loop_share, hydrant_share=1.0, valve_share=1.0, broken_share=0.0, seed=1):
-    """Mains along a square of roads: a random tree, and a share of the roads that would close a
-    loop. The source is J0."""
-    rng = random.Random(seed)
+def mains(rng, side, loop_share):
+    """Yields the ends of the mains along a square of roads: a random tree, and a share of the roads
+    that would close a loop."""
     count = side * side
     links = [(a, a + 1) for a in range(count) if (a + 1) % side]
     links += [(a, a + side) for a in range(count - side)]
@@ -31,17 +30,46 @@ def roads(folder, side, loop_share, hydrant_share=1.0, valve_share=1.0, broken_s
             junction = parent[junction]
         return junction
 
-    pipes, valves = [], []
     for a, b in links:
         root_a, root_b = root(a), root(b)
         if root_a == root_b and rng.random() >= loop_share:
             continue
         parent[root_a] = root_b
+        yield a, b
+
+
+def roads(folder, side, loop_share, hydrant_share=1.0, valve_share=1.0, broken_share=0.0, seed=1):
+    """A plain district, with every valve open and nothing flushed. The source is J0."""
+    rng = random.Random(seed)
+    pipes, valves = [], []
+    for a, b in mains(rng, side, loop_share):
         name = f"P{len(pipes)}"
-        pipes.append((name, f"J{a}", f"J{b}", rng.randrange(300, 1500), rng.choice([4, 6]), 5))
+        pipes.append((name, f"J{a}", f"J{b}", rng.randrange(300, 1500), rng.choice([4, 6]), 5, ""))
         if rng.random() < valve_share:
             is_broken = "yes" if rng.random() < broken_share else "no"
             valves.append((f"V{len(valves)}", name, f"J{rng.choice([a, b])}", "open", is_broken))
 
-    hydrants = [(f"H{a}", f"J{a}", 600) for a in range(count) if rng.random() < hydrant_share]
+    hydrants = [(f"H{a}", f"J{a}", 600) for a in range(side * side) if rng.random() < hydrant_share]
     write(folder, pipes, valves, hydrants)
+
+
+def mixed(folder, side, seed):
+    """A district with valves that start closed, are broken or are doubled, pipes that start flushed,
+    weak hydrants, and names that make a card's lines wrap. Returns its sources, one to three."""
+    rng = random.Random(seed)
+    junctions = [f"Corner {a} of the old county road" for a in range(side * side)]
+    pipes, valves = [], []
+    for a, b in mains(rng, side, rng.choice([0.2, 0.5, 1])):
+        name, ends = f"Main {len(pipes)}", [junctions[a], junctions[b]]
+        diameter = rng.choice([2.5, 4, 4, 6, 6, 6, 8])
+        flushed = "yes" if rng.random() < 0.15 else rng.choice(["no", ""])
+        pipes.append((name, *ends, rng.randrange(100, 1500), diameter, rng.randrange(20), flushed))
+        for _ in range(rng.choice([0, 1, 1, 1, 1, 2])):
+            position = "closed" if rng.random() < 0.12 else "open"
+            is_broken = "yes" if rng.random() < 0.06 else "no"
+            valves.append((f"Gate {len(valves)}", name, rng.choice(ends), position, is_broken))
+
+    places = rng.choices(junctions, k=len(junctions))
+    hydrants = [(f"Plug {n}", at, rng.choice([200, 600, 900, 1200])) for n, at in enumerate(places)]
+    write(folder, pipes, valves, hydrants)
+    return rng.sample(junctions, rng.choice([1, 2, 2, 3]))
