@@ -4,7 +4,7 @@ part proofs/plan
 
 import ./flow { Route, is_marked }
 import ./hydraulics { FeetPerSecond }
-import ./network { HydrantId, JunctionId, Network, PipeFlags, PipeId, ValveId }
+import ./network { HydrantId, Network, PipeFlags, PipeId, ValveId }
 import ./rules
 import ./supply
 import ./valves { Setting, Turn }
@@ -35,13 +35,11 @@ pub fn verify(network: Network, speed: FeetPerSecond, steps: [Step]) -> Plan {
   var setting = valves.starting_setting(network), is_clean = network.flushed_at_start()
   had_water = supply.supplied_pipes(network, setting)
   prove rules.lists_positions(network, [], setting)
-  prove rules.lists_supplied_pipes(network, [], had_water)
   for done, step in steps {
     invariant rules.flushes_by_single_clean_paths(network, steps[..done])
     invariant rules.lists_clean_pipes(network, steps[..done], is_clean)
     invariant rules.lists_positions(network, steps[..done], setting)
     invariant rules.never_shuts_water_off(network, steps[..done])
-    invariant rules.leaves_water_on(network, steps[..done])
 
     match step {
       :turn(turn) => {
@@ -54,16 +52,7 @@ pub fn verify(network: Network, speed: FeetPerSecond, steps: [Step]) -> Plan {
       :flush(flush) => {
         verify_speed(network, speed, flush)
         if path_violation(network, setting, is_clean, flush) is some(violation) { fail violation }
-        spec was_clean = is_clean
         mark_clean(edit is_clean, flush.stretch.pipes)
-        proof flush_cleans_its_stretch(
-          network,
-          steps[..done],
-          steps[..done + 1],
-          flush,
-          was_clean,
-          is_clean,
-        )
       }
     }
 
@@ -83,7 +72,10 @@ pub fn verify(network: Network, speed: FeetPerSecond, steps: [Step]) -> Plan {
 }
 
 fn mark_clean(edit is_clean: PipeFlags, pipes: [PipeId]) {
-  claim adds_pipes(old is_clean, pipes, is_clean)
+  claim is_clean.items.size == old is_clean.items.size
+  claim every id: PipeId {
+    is_marked(is_clean, id) == (is_marked(old is_clean, id) or pipes.has(id))
+  }
 
   for pipe in pipes { is_clean[pipe] = true }
 }

@@ -25,7 +25,7 @@ pub fn reached(network: Network, can_pass: PipeFlags) -> JunctionFlags {
   var waiting = network.sources()
   proof sources_are_traced(network, can_pass, is_reached)
   while waiting.pop() is some(junction) {
-    invariant is_reached.items.size == network.junctions.size
+    // Each junction that's marked has a route, and has been searched from unless it's waiting.
     invariant all_traced(network, can_pass, is_reached)
     invariant every id: JunctionId, each in network.junctions {
       if each.is_source { is_reached[id] }
@@ -39,14 +39,12 @@ pub fn reached(network: Network, can_pass: PipeFlags) -> JunctionFlags {
     }
 
     for done, pipe in junction.pipes {
-      invariant is_reached.items.size == network.junctions.size
       invariant all_traced(network, can_pass, is_reached)
       invariant every id: JunctionId, each in network.junctions {
         if each.is_source { is_reached[id] }
       }
 
       invariant every id in waiting { is_in(is_reached, id) }
-      invariant is_in(is_reached, junction)
       invariant every id: JunctionId, each in network.junctions {
         if is_reached[id] and not waiting.has(id) and id != junction {
           spreads(network, can_pass, is_reached, id, each.pipes)

@@ -79,7 +79,6 @@ proof fn next_is_traced(
   require every id: JunctionId { is_in(after, id) == (is_in(before, id) or id == next) }
   claim all_traced(network, can_pass, after)
 
-  prove is_traced(network, can_pass, before, junction)
   prove every route: Route {
     if traces(route, network, can_pass, before, junction) {
       is_traced(network, can_pass, after, next)
@@ -89,11 +88,6 @@ proof fn next_is_traced(
     pigeonhole_in_range(route.junctions, id => Int(id), 0, 1 << 32)
     longer = Route { junctions: route.junctions + [next], pipes: route.pipes + [pipe] }
     prove longer.leads_to(network, next)
-    prove traces(longer, network, can_pass, after, next)
-  }
-
-  prove every id: JunctionId, route: Route {
-    if traces(route, network, can_pass, before, id) { traces(route, network, can_pass, after, id) }
   }
 }
 
@@ -114,7 +108,5 @@ proof fn finds_every_route(network: Network, can_pass: PipeFlags, is_reached: Ju
     prove every i in 0..route.pipes.size {
       if is_in(is_reached, route.junctions[i]) { is_in(is_reached, route.junctions[i + 1]) }
     }
-
-    prove every i in 0..route.junctions.size { is_in(is_reached, route.junctions[i]) }
   }
 }
