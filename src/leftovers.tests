@@ -35,3 +35,11 @@ test "a hydrant on the feed is no use to a loop beyond it" {
   valves = "S-A@A A-B@A B-C@B C-D@C D-B@B"
   expect left(sketch("S-A* A-B* B-C* C-D D-B*", valves, hydrants: "A")) == "C-D no_single_path"
 }
+
+test "the two reasons that blame the valves say so" {
+  district = District.new(sketch("S-A"), Targets {})
+  expect Leftover { pipe: PipeId(0), reason: :bypassed }.explanation(district)
+    == "water can go around it through pipes that have no working valve"
+  expect Leftover { pipe: PipeId(0), reason: :no_single_path }.explanation(district)
+    == "no setting of the working valves was found that gives it a single, clean feed"
+}
