@@ -48,21 +48,43 @@ bad input and 3 if the output couldn't be written. It takes under a second for 7
 seconds for 2,000, and up to a minute for 5,000.
 
 ## How far it can be trusted
-**Checked on every run.** Before anything is printed, the plan is followed step by step, and the
-program stops if it breaks a rule. It's proved that in any plan that passes this check:
-- Every open route from a source to a flushing hydrant is made of flushed pipes and then exactly the
-  stretch. So no water comes through a dirty pipe, and none gets around the stretch.
-- A pipe counts as clean only if it started so, or was in a stretch whose hydrant's flow reaches the
-  required speed in its diameter.
+**Checked on every run, by a check that's proved.** The planner isn't proved. Its plan is followed
+step by step before anything is printed, and the program stops if it breaks a rule. It's proved that
+if cards are printed, then doing their steps in order keeps these rules, for the network that was
+read and the speed that was asked for:
+- An open route leads from a source to each flushing hydrant, and every such route is made of
+  flushed pipes and then exactly the stretch. So no flush is dry, no water comes through a dirty
+  pipe, and none gets around the stretch.
+- The hydrant's flow reaches the required speed in the diameter of each pipe of its stretch.
 - No broken valve is turned, and every valve ends where it started.
+- Every pipe that had water at the start has it after each step. That means an open route to an end
+  of the pipe that no valve shuts. Pressure isn't modeled.
 
-The same check makes sure that water reaches each hydrant, and that no turn cuts off a pipe that had
-water. Those two parts are tested, and not proved.
+**Proved outright.**
+- The cards hold exactly the checked plan's steps, in order. A card's checklist has one instruction
+  for each turn, with the valve's name and whether to open or close it, and two for the flush, with
+  the hydrant's name and the minutes. It has no others.
+- Each pipe that didn't start flushed and is on no card is listed as left, once, and no other is.
+- A card's time is the fewest whole minutes that replace its stretch's water as often as asked, with
+  each pipe's volume rounded up to a gallon. Its water is the hydrant's flow for that time.
+- The speed test accepts any flow that has a ten-millionth to spare.
+- Unless output is lost, the report is all that's printed on standard output, and its exit code is 0
+  just when it lists no pipe as left.
 
-**Proved outright.** The speed test accepts any flow that has a ten-millionth to spare. A flushing
-time is the fewest whole minutes that give the turnovers of the volume that it's asked about.
+**Where the proofs stop.** They begin with the network once it has been read, and end with the words
+of each instruction, before those are wrapped into lines. They don't say that the check accepts
+every sound plan, or that the program finishes without stopping.
 
-**Only tested.** Reading the tables, copying the plan onto the cards, volumes, customer counts and
-the list of pipes that are left. So is the planner, which is a limited search. It cleans every pipe
-that an exhaustive search can on thousands of small networks, but that isn't guaranteed, and it aims
-for few valve turns without promising the fewest.
+**Only tested.**
+- Reading the tables, and wrapping the lines.
+- The rest of what's printed: the summary, each card's table of pipes, where a valve or hydrant is,
+  the flows, the customers, the valves that it leaves turned, and how its totals are shown.
+- The name and reason on the line for a pipe that's left. The reasons are compared with a plain
+  model's on thousands of small networks.
+- The planner, which is a limited search. It cleans every pipe that an exhaustive search can on
+  thousands of small networks, at many speeds, turnovers and stretch lengths. That isn't guaranteed,
+  and it aims for few valve turns without promising the fewest.
+
+Scripts also follow the built program's printed cards as a crew would, and check every rule against
+the tables. Their districts have up to 1,700 pipes, and the smaller ones have valves that start
+closed, several sources and pipes that start flushed.
