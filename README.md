@@ -76,7 +76,7 @@ of each instruction, before those are wrapped into lines. They don't say that th
 every sound plan, or that the program finishes without stopping.
 
 **Only tested.**
-- Reading the tables, and wrapping the lines.
+- Reading the tables, writing out numbers and wrapping the lines.
 - The rest of what's printed: the summary, each card's table of pipes, where a valve or hydrant is,
   the flows, the customers, the valves that it leaves turned, and how its totals are shown.
 - The name and reason on the line for a pipe that's left. The reasons are compared with a plain
@@ -86,5 +86,5 @@ every sound plan, or that the program finishes without stopping.
   and it aims for few valve turns without promising the fewest.
 
 Scripts also follow the built program's printed cards as a crew would, and check every rule against
-the tables. Their districts have up to 1,700 pipes, and the smaller ones have valves that start
+the tables. Their districts have up to 1,750 pipes, and the smaller ones have valves that start
 closed, several sources and pipes that start flushed.
