@@ -55,6 +55,18 @@ test "names that a card would print alike are refused" {
   expect valve_problem("V 3,P1,A,open,yes\nV3,P1,A,closed,no\nV  4,P1,A,open,no") == "accepted"
 }
 
+test "a stray space in a junction's name doesn't hide a loop" {
+  loop_pipes = pipes + "P3,B,Mill Rd,100,6,0\nP4,{each("Mill  Rd", "Mill Rd\u{a0}")},A,100,6,0\n"
+  read = parse(Tables { ..tables, pipes: loop_pipes }, ["Tank"])
+  expect read.junctions.map(junction => junction.name) == ["Tank", "A", "B", "Mill Rd"]
+}
+
+test "a no-break space doesn't pass a valve off as another, or as having a name" {
+  expect valve_problem("V 3,P1,A,open,yes\nV\u{a0}3,P1,A,closed,no")
+    == "valves.csv: valve V\u{a0}3 is listed twice"
+  expect valve_problem("\u{a0},P1,A,open,") == "valves.csv: valve: can't be blank, on line 4"
+}
+
 test "a bad cell is refused with its column and line" {
   expect pipe_problem("P3,B,C,0,6,0") == "pipes.csv: length_ft: must be 1 to 1000000, on line 4"
   expect pipe_problem("P3,B,C,1,0,0") == "pipes.csv: diameter_in: must be 0.25 to 240, on line 4"
