@@ -1,0 +1,98 @@
+// Two names that look the same on paper have to mean the same thing, wherever they're written.
+import random
+import ./input { Tables }
+import ./network { Network }
+
+// `name` as a person might have typed or pasted it, with nothing changed that a reader could see.
+fn respelled(name: Str, edit rng: random.Rng) -> Text {
+  spaces: List<Text> = [" ", "  ", "\u{a0}", " \u{a0}", "\u{2009}", "\u{202f}", "\u{3000}"]
+  invisible: List<Text> = ["", "", "", "\u{ad}", "\u{200b}", "\u{200d}", "\u{2060}", "\u{feff}"]
+  margins = spaces + invisible
+  var text = copy margins[rng.below(margins.size)]
+  for letter in name.chars {
+    if letter == ' ' {
+      text += spaces[rng.below(spaces.size)]
+    } else if letter == 'ñ' and rng.chance(0.5) {
+      text += "n\u{303}"
+    } else {
+      text.push_char(letter)
+    }
+
+    text += invisible[rng.below(invisible.size)]
+  }
+
+  text + margins[rng.below(margins.size)]
+}
+
+// Respells each name that's between angle brackets.
+fn fill(template: Str, edit rng: random.Rng) -> Text {
+  var text = ""
+  for piece in template.split('>') {
+    (before, name) = piece.cut('<')
+    text += before
+    if name is some(word) { text += respelled(word, edit rng) }
+  }
+
+  text
+}
+
+// Each of these names differs from another in just one way that can be seen.
+const plain = Tables {
+  pipes: """
+    pipe,from,to,length_ft,diameter_in,customers
+    <Main 1>,<Old Tank>,<Peña Rd>,500,6,3
+    <Main1>,<Peña Rd>,<Pena Rd>,500,6,3
+    <Main ¹>,<Pena Rd>,<PeñaRd>,500,6,3
+    <MAIN 1>,<PeñaRd>,<Old Tank>,500,6,3
+
+    """,
+  valves: """
+    valve,pipe,at,position,broken
+    <Caño 1>,<Main 1>,<Peña Rd>,open,yes
+    <Cano 1>,<Main1>,<Pena Rd>,closed,no
+    <Caño1>,<Main ¹>,<PeñaRd>,open,no
+
+    """,
+  hydrants: "hydrant,at,flow_gpm\n<Plug 1>,<Peña Rd>,600\n<Plug1>,<PeñaRd>,600\n",
+}
+
+fn read_respelled(tables: Tables, seed: Int) -> Network {
+  var rng = random.new(seed)
+  pipes = fill(tables.pipes, edit rng)
+  valves = fill(tables.valves, edit rng)
+  hydrants = fill(tables.hydrants, edit rng)
+  input.parse(Tables { pipes, valves, hydrants }, [respelled("Old Tank", edit rng)])
+}
+
+fn problem(tables: Tables, seed: Int) -> Text {
+  _ = read_respelled(tables, seed) catch e { return e.message }
+  "accepted"
+}
+
+test "the tables are linked by how their names look" (seed: Int) {
+  town = read_respelled(plain, seed)
+  expect town.junctions.map(junction => junction.is_source) == [true, false, false, false]
+  expect town.pipes.map(pipe => (Int(pipe.from), Int(pipe.to))) == [(0, 1), (1, 2), (2, 3), (3, 0)]
+  expect town.valves.map(valve => (Int(valve.pipe), Int(valve.at))) == [(0, 1), (1, 2), (2, 3)]
+  expect town.hydrants.map(hydrant => Int(hydrant.at)) == [1, 3]
+}
+
+test "a row is refused if its name looks like another's, or like none" (seed: Int) {
+  (pipes, valves, hydrants, wanted) = each(
+    ("<Main 1>,A,B,1,6,0", "", "", "is listed twice"),
+    ("", "<Caño 1>,<Main1>,<Peña Rd>,open,", "", "is listed twice"),
+    ("", "", "<Plug 1>,<Pena Rd>,5", "is listed twice"),
+    ("P,<Peña Rd>,<Peña Rd>,1,6,0", "", "", "has both ends at"),
+    ("<>,A,B,1,6,0", "", "", "can't be blank"),
+    ("P,<>,B,1,6,0", "", "", "can't be blank"),
+    ("", "<>,<Main1>,<Peña Rd>,open,", "", "can't be blank"),
+    ("", "", "<>,<Pena Rd>,5", "can't be blank"),
+  )
+  tables = Tables {
+    pipes: plain.pipes + pipes,
+    valves: plain.valves + valves,
+    hydrants: plain.hydrants + hydrants,
+  }
+
+  expect problem(tables, seed).contains(wanted)
+}
