@@ -38,7 +38,8 @@
 - The next stretch starts near the crew's latest work, and not at the pipe nearest the source.
 - Speeds are rounded down. Each pipe's volume is rounded up to a gallon and each time to a minute,
   and the water used is the hydrant's flow for that time.
-- Names are case-sensitive. A card prints a run of spaces as one, so two pipes, valves or hydrants
-  whose names differ only in that are refused as listed twice.
+- Names are case-sensitive. Two names are the same if they differ only in the kind or number of
+  spaces in a gap or at an end, in invisible characters, or in how an accent was typed. So they mean
+  one junction, and two pipes, valves or hydrants with such names are refused as listed twice.
 - A number is refused if it's absurd: a length, flow or customer count over a million, or a diameter
   outside 0.25 to 240 inches.

@@ -1,5 +1,6 @@
 // Reads a network from the operator's three tables, and refuses one that doesn't make sense.
 import csv
+import unicode
 import ./hydraulics { Feet, Gpm, Inches }
 import ./network { Customers, Hydrant, JunctionId, Network, Pipe, PipeId, Position, Valve }
 
@@ -14,7 +15,7 @@ pub data InvalidInput { message: Text }
 
 // Names are printed on the cards, where a control character could hide or forge an instruction.
 type Name = Text
-  where not it.is_empty(), "can't be blank",
+  where not look_of(it).text.is_empty(), "can't be blank",
     not it.char_list().any(c => c.is_unsafe_to_print()), "can't have control characters"
 
 data PipeRow is csv.Csv {
@@ -32,18 +33,26 @@ data ValveRow is csv.Csv { valve: Name, pipe: Name, at: Name, position: Position
 
 data HydrantRow is csv.Csv { hydrant: Name, at: Name, flow_gpm: Gpm }
 
-// A card prints a run of spaces as one, so names that differ only in that would look the same
-// there, and a crew could be sent to the wrong valve.
-fn as_printed(name: Str) -> Text { name.words().list().join(" ") }
+// What a reader sees of a name. Names are only compared by this. Otherwise a difference that nobody
+// can see could split a junction and hide a loop, or send a crew to the wrong valve.
+type Look { text: Text }
+
+fn look_of(name: Str) -> Look {
+  var visible = ""
+  for letter in name.chars {
+    if not unicode.is_default_ignorable(letter) { visible.push_char(letter) }
+  }
+
+  Look { text: unicode.nfc(unicode.words(visible).join(" ")) }
+}
 
 // The network so far, with the names that its rows may refer to.
 type Builder {
   network: Network = Network.new(),
-  junctions: Map<Text, JunctionId> = Map(),
-  // These go by `as_printed`.
-  pipes: Map<Text, PipeId> = Map(),
-  valves: Set<Text> = Set(),
-  hydrants: Set<Text> = Set(),
+  junctions: Map<Look, JunctionId> = Map(),
+  pipes: Map<Look, PipeId> = Map(),
+  valves: Set<Look> = Set(),
+  hydrants: Set<Look> = Set(),
 }
 
 pub fn parse(tables: Tables, sources: [Text]) -> Network {
@@ -71,24 +80,24 @@ fn each_row<Row: csv.Csv + Owned>(file: Str, text: Str, add: fn(Row) fails Inval
 }
 
 fn Builder.junction(self, name: Str) -> JunctionId {
-  @junctions.get(name) else fail invalid("no pipe ends at {name}")
+  @junctions.get(look_of(name)) else fail invalid("no pipe ends at {name}")
 }
 
 // The junction with this name, which is added if it's new.
 fn Builder.pipe_end(edit self, name: Str) -> JunctionId {
-  if @junctions.get(name) is some(known) { return known }
+  if @junctions.get(look_of(name)) is some(known) { return known }
   added = @network.add_junction(name)
-  @junctions[name] = added
+  @junctions[look_of(name)] = added
   added
 }
 
 fn Builder.add_pipe(edit self, row: PipeRow) {
-  if @pipes.has(as_printed(row.pipe)) { fail invalid("pipe {row.pipe} is listed twice") }
-  if row.from == row.to { fail invalid("pipe {row.pipe} has both ends at {row.from}") }
-
+  if @pipes.has(look_of(row.pipe)) { fail invalid("pipe {row.pipe} is listed twice") }
   from = @pipe_end(row.from)
   to = @pipe_end(row.to)
-  @pipes[as_printed(row.pipe)] = @network.add_pipe(Pipe {
+  if from == to { fail invalid("pipe {row.pipe} has both ends at {row.from}") }
+
+  @pipes[look_of(row.pipe)] = @network.add_pipe(Pipe {
     name: row.pipe,
     from,
     to,
@@ -100,11 +109,11 @@ fn Builder.add_pipe(edit self, row: PipeRow) {
 }
 
 fn Builder.add_valve(edit self, row: ValveRow) {
-  if not @valves.add(as_printed(row.valve)) { fail invalid("valve {row.valve} is listed twice") }
-  pipe = @pipes.get(as_printed(row.pipe))
-    else fail invalid("valve {row.valve}: there's no pipe {row.pipe}")
+  if not @valves.add(look_of(row.valve)) { fail invalid("valve {row.valve} is listed twice") }
+  pipe =
+    @pipes.get(look_of(row.pipe)) else fail invalid("valve {row.valve}: there's no pipe {row.pipe}")
   ends = [@network.pipes[pipe].from, @network.pipes[pipe].to]
-  at = ends.first_where(end => @network.junctions[end].name == row.at)
+  at = ends.first_where(end => @junctions.get(look_of(row.at)) == end)
     else fail invalid("valve {row.valve}: pipe {row.pipe} doesn't end at {row.at}")
 
   @network.add_valve(Valve {
@@ -117,7 +126,7 @@ fn Builder.add_valve(edit self, row: ValveRow) {
 }
 
 fn Builder.add_hydrant(edit self, row: HydrantRow) {
-  if not @hydrants.add(as_printed(row.hydrant)) {
+  if not @hydrants.add(look_of(row.hydrant)) {
     fail invalid("hydrant {row.hydrant} is listed twice")
   }
 
