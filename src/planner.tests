@@ -36,3 +36,16 @@ test "nothing is flushed beyond a main that can't be, unless it starts flushed" 
   expect outline(sketch("S-A/12 A-B", hydrants: "A B")) == ""
   expect outline(sketch("S-A/12* A-B", hydrants: "A B")) == "AB"
 }
+
+// The last pipes of a network, from B to H. They're doubled, so there are eight ways along them.
+const braid = "B-F* F-B* F-G* G-F* G-H* H-G*"
+
+fn with_a_valve_on_each(pipes: Str, hydrants: Str) -> Network {
+  valves = pipes.words().map(pipe => "{pipe.first_bytes(3)}@{pipe.first_bytes(1)}")
+  sketch(pipes, valves.join(" "), hydrants)
+}
+
+test "a shortcut that's too wide for a hydrant doesn't hide the narrow way to it" {
+  town = with_a_valve_on_each("S-A A-B/8* A-C* C-B* {braid}", hydrants: "S=900 H=500")
+  expect outline(town).contains("SACBFGH")
+}
