@@ -1,0 +1,65 @@
+// Tries the planner on networks that are too large for the model, by building each around a flush
+// that's known to work.
+import random
+import ./hydraulics { Inches }
+import ./leftovers { Reason }
+import ./network { Hydrant, JunctionId, Network, Pipe, PipeId, Valve }
+import ./planner
+import ./stretches { District, Targets }
+
+fn add_valved_pipe(
+  edit town: Network,
+  from: Int,
+  to: Int,
+  diameter: Inches,
+  length: Int,
+  starts_flushed: Bool,
+) {
+  name = "P{town.pipes.size}"
+  pipe = town.add_pipe(Pipe {
+    name,
+    from: JunctionId(from),
+    to: JunctionId(to),
+    length,
+    diameter,
+    customers: 1,
+    starts_flushed,
+  })
+
+  town.add_valve(Valve { name, pipe, at: JunctionId(from), start: :open, is_broken: false })
+}
+
+// A line of 6-inch pipes leads from the source to a hydrant that can scour them, and one is dirty.
+// Every pipe has a valve that works, so the line can be made the single path. The other pipes are
+// shortcuts, and some are too wide for that hydrant, though not for the one at the source.
+fn planted_network(seed: Int) -> Network {
+  var rng = random.new(seed), town = Network.new()
+  last = rng.between(10, 24)
+  for index in 0..=last { _ = town.add_junction("J{index}") }
+  town.make_source(JunctionId(0))
+  town.add_hydrant(Hydrant { name: "strong", at: JunctionId(0), flow: 900 })
+  town.add_hydrant(Hydrant { name: "weak", at: JunctionId(last), flow: 500 })
+
+  dirty = rng.below(last / 2)
+  for from in 0..last {
+    add_valved_pipe(edit town, from, from + 1, 6, rng.between(300, 1500), from != dirty)
+  }
+
+  for _ in 0..last / 2 {
+    from = rng.below(last)
+    to = min(from + rng.between(1, 5), last)
+    diameter: Inches = if rng.chance(0.5) { 8 } else { 6 }
+    add_valved_pipe(edit town, from, to, diameter, rng.between(300, 1500), true)
+  }
+
+  town
+}
+
+fn reasons_left(town: Network) -> List<Reason> {
+  district = District.new(town, Targets {})
+  leftovers.find(district, planner.make_plan(district).is_clean).map(leftover => leftover.reason)
+}
+
+test "a pipe with a way to a hydrant that's strong enough is never said to lack one" (seed: Int) {
+  expect not reasons_left(planted_network(seed)).has(:no_hydrant)
+}
