@@ -49,3 +49,8 @@ test "a shortcut that's too wide for a hydrant doesn't hide the narrow way to it
   town = with_a_valve_on_each("S-A A-B/8* A-C* C-B* {braid}", hydrants: "S=900 H=500")
   expect outline(town).contains("SACBFGH")
 }
+
+test "a stretch goes the long way around if the short ways would cut off its feed" {
+  town = with_a_valve_on_each("S-A* A-C* C-D D-A* A-B* D-E* E-J* J-B* {braid}", hydrants: "H")
+  expect outline(town).contains("CDEJBFGH")
+}
