@@ -63,3 +63,14 @@ fn reasons_left(town: Network) -> List<Reason> {
 test "a pipe with a way to a hydrant that's strong enough is never said to lack one" (seed: Int) {
   expect not reasons_left(planted_network(seed)).has(:no_hydrant)
 }
+
+// The planner's search is limited, so this isn't promised for every network.
+test "the planted pipe gets flushed" {
+  set_time_limit(120s)
+  var missed = List<Int>()
+  for seed in 0..20_000 {
+    if not reasons_left(planted_network(seed)).is_empty() { missed.push(seed) }
+  }
+
+  expect missed == []
+}
