@@ -19,21 +19,30 @@ pub fn isolate(
   is_clean: PipeFlags,
   stretch: Route,
 ) -> Setting? {
-  is_open = valves.open_pipes(network, setting)
+  route = try cheapest_route(network, segments, setting, is_clean, stretch)
+  must_be_open = open_for(segments, route)
+  anchors = flow.find_anchors(network, must_be_open, route.junctions[0])
+  closers = loop_closers(network, valves.open_pipes(network, setting), must_be_open, anchors)
+  setting_for(network, setting, route, closers)
+}
 
-  // The search runs against the water, from the hydrant to a source.
+// A route that valves could make the single path. It runs against the water, from the stretch's end
+// to a source.
+pub fn cheapest_route(
+  network: Network,
+  segments: Segments,
+  setting: Setting,
+  is_clean: PipeFlags,
+  stretch: Route,
+) -> Route? {
+  is_open = valves.open_pipes(network, setting)
   var feeds = Search.new(network, segments, stretch.reversed())
   while feeds.next() is some(trail) {
     end = feeds.end(trail)
     if end.is_source {
       route = feeds.route(trail)
-      var must_be_open = PipeFlags.filled_by(segments.control.items, each => each == :stuck_open)
-      for pipe in route.pipes { must_be_open[pipe] = true }
-      if not flow.is_single_path(network, must_be_open, is_clean, stretch) { continue }
-
-      anchors = flow.find_anchors(network, must_be_open, route.junctions[0])
-      closers = loop_closers(network, is_open, must_be_open, anchors)
-      return setting_for(network, setting, route, closers)
+      if flow.is_single_path(network, open_for(segments, route), is_clean, stretch) { return route }
+      continue
     }
 
     // Water from a source's segment would get past a route that went on to another source.
@@ -47,6 +56,13 @@ pub fn isolate(
   }
 
   none
+}
+
+// The route's pipes, and those that can't be closed.
+fn open_for(segments: Segments, route: Route) -> PipeFlags {
+  var is_open = PipeFlags.filled_by(segments.control.items, each => each == :stuck_open)
+  for pipe in route.pipes { is_open[pipe] = true }
+  is_open
 }
 
 fn is_normally_closed(network: Network, pipe: PipeId) -> Bool {

@@ -82,20 +82,43 @@ fn Progress.add(edit self, take stage: Stage) {
 fn Progress.best_stage(edit self, district: District) -> Stage? {
   var options = List<Stage>(), useful_starts = 0
   for start in @starts(district) {
-    count_before = options.size
-    district.each_flush(@is_clean, start, flushes_per_start, flush => {
-      setting = isolation.isolate(
-        district.network, district.segments, @setting, @is_clean, flush.stretch,
-      ) else return false
-      options.push(Stage { flush, setting })
-      true
-    })
-
-    if options.size == count_before { _ = @shelved.add(start) } else { useful_starts += 1 }
+    stages = @stages_from(district, start)
+    if stages.is_empty() { _ = @shelved.add(start) } else { useful_starts += 1 }
+    options += stages
     if useful_starts == starts_compared { break }
   }
 
   options.min_by(stage => @effort_per_foot(district.network, stage))
+}
+
+// The shortest stretches may all cut off their own feed. So if none of them works, a feed is chosen
+// first, and the stretch has to go around it.
+fn Progress.stages_from(self, district: District, start: Start) -> List<Stage> {
+  shortest = @try_stretches(district, start, [])
+  if not shortest.stages.is_empty() or shortest.tried == 0 { return shortest.stages }
+
+  first_pipe = start.route(district.network)
+  route = isolation.cheapest_route(
+    district.network, district.segments, @setting, @is_clean, first_pipe,
+  ) else return []
+  @try_stretches(district, start, route.junctions[1..]).stages
+}
+
+// How many stretches were tried, and a stage for each one that valves could isolate.
+type Attempt { tried: Int = 0, stages: List<Stage> = [] }
+
+fn Progress.try_stretches(self, district: District, start: Start, feed: [JunctionId]) -> Attempt {
+  var attempt = Attempt {}
+  district.each_flush(@is_clean, start, flushes_per_start, flush => {
+    attempt.tried += 1
+    setting = isolation.isolate(
+      district.network, district.segments, @setting, @is_clean, flush.stretch,
+    ) else return false
+    attempt.stages.push(Stage { flush, setting })
+    true
+  }, feed)
+
+  attempt
 }
 
 // The places where a stretch could begin, with those nearest the crew's latest work first.

@@ -39,6 +39,10 @@ pub fn District.new(take network: Network, targets: Targets) -> District {
 // Where a stretch may begin: a dirty pipe, and an end of it that clean water can get to.
 pub data Start { junction: JunctionId, pipe: PipeId }
 
+pub fn Start.route(self, network: Network) -> Route {
+  Route { junctions: [@junction, network.pipes[@pipe].other_end(@junction)], pipes: [@pipe] }
+}
+
 pub fn District.flow_needed(self, pipe: PipeId) -> Int {
   hydraulics.flow_needed(pipe.diameter, @targets.speed)
 }
@@ -62,18 +66,20 @@ pub fn District.may_scour(self, pipe: PipeId) -> Bool {
 
 // Passes `try_flush` the flushes that begin at `start`, shortest first, until it has accepted
 // `wanted` of them. A stretch may go through clean pipes to get to its hydrant. Those have to reach
-// the speed too, or the sediment would settle in them.
+// the speed too, or the sediment would settle in them. It keeps clear of the junctions in `feed`.
 pub fn District.each_flush(
   self,
   is_clean: PipeFlags,
   start: Start,
   wanted: Int,
   try_flush: fn(Flush) -> Bool,
+  feed: [JunctionId] = [],
 ) {
-  first_end = @network.pipes[start.pipe].other_end(start.junction)
-  if not @may_step(start.pipe, first_end) { return }
+  var supplying = Set.of(feed.map(junction => @segments.number[junction]))
+  _ = supplying.add(source_segment)
+  trunk = start.route(@network)
+  if not @may_step(start.pipe, trunk.junctions[1], supplying) { return }
 
-  trunk = Route { junctions: [start.junction, first_end], pipes: [start.pipe] }
   var search = Search.new(@network, @segments, trunk), accepted = 0
   while accepted < wanted and search.next() is some(trail) {
     stretch = search.route(trail)
@@ -85,16 +91,16 @@ pub fn District.each_flush(
     }
 
     search.extend(@network, @segments, trail, (pipe, next) => {
-      if not @may_step(pipe, next) { return none }
+      if not @may_step(pipe, next, supplying) { return none }
       if is_clean[pipe] { detour_penalty * pipe.length } else { pipe.length }
     })
   }
 }
 
-// Nothing could keep a source's water out of a stretch that led into its segment.
-fn District.may_step(self, pipe: PipeId, to: JunctionId) -> Bool {
+// Nothing could keep the water of a source or the feed out of a stretch that led into its segment.
+fn District.may_step(self, pipe: PipeId, to: JunctionId, supplying: Set<Size>) -> Bool {
   @may_scour(pipe)
-    and (@segments.number[to] != source_segment or @segments.control[pipe] == :stuck_open)
+    and (not supplying.has(@segments.number[to]) or @segments.control[pipe] == :stuck_open)
 }
 
 // The hydrant that could scour the stretch's first `count` pipes, if it ended there.
