@@ -13,6 +13,23 @@
   second and twice the stretch's volume, and both are options. Units are feet, inches and US gallons.
 - **Who is "affected"?** Customers on the stretch, and those whose water comes through it.
   Nobody's water is ever shut off.
+- **Should a narrow feed rule a flush out?** It doesn't, since the tables have no pressures. So a
+  card may close an 8-inch main and expect 500 gpm through a mile of flushed 2-inch pipe, even if
+  the stretch could be flushed from its other end. Only the flow that the crew measures would show
+  it. A top speed for the feed would prevent that, but it needs a number from the district.
+- **Should junction names that are nearly the same be refused?** "Mill" and "mill", a straight and a
+  curly apostrophe, or a Latin and a Cyrillic A make two junctions. A loop through them goes unseen,
+  so a card may let water come around through a dirty pipe, with no warning. Refusing them would
+  also refuse a district that really has both "A" and "a".
+- **Should a blank `broken` cell be refused?** It means that the valve works. So if a file is cut
+  short just before a "yes", or the "yes" is in the wrong column, a crew may be told to turn it.
+- **Should a cell be allowed several lines?** It is, for a spreadsheet's notes. So in a file that's
+  typed by hand, two ditto marks (") in a notes column swallow the rows up to the second one.
+- **Can one source be shut off for a flush?** It's taken that it can't. So if a dirty pipe with no
+  working valve joins two sources, nothing that they feed is flushed until it's marked flushed.
+- **Is a rare missed pipe acceptable?** About one made-up district in 2,000 has a pipe that's listed
+  as left though it could be flushed. Running it again with the finished pipes marked often finds
+  it. A search that missed nothing could take exponential time.
 
 ## Rules that must always hold
 1. A stretch is never fed through a pipe that hasn't been flushed yet.

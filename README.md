@@ -27,6 +27,9 @@ Each card looks like this one:
 The folder has three CSV files, as in example/. A junction is any name that a pipe ends at. To put a
 valve or a hydrant partway along a pipe, split the pipe there. Other columns are ignored.
 
+Spell a junction the same way in every row, capitals included. A mistyped name is a new junction,
+which can hide a loop from the plan.
+
 | File | Columns | Notes |
 |-|-|-|
 | pipes.csv | `pipe`, `from`, `to`, `length_ft`, `diameter_in`, `customers`, and optionally `flushed` | Lengths are whole feet. `flushed` is `yes` for a pipe that's already clean. |
@@ -40,12 +43,12 @@ valve or a hydrant partway along a pipe, split the pipe there. Other columns are
 | `--turnovers N` | 2 | How many times each stretch's water is replaced. |
 | `--stretch FEET` | 2500 | How long a stretch may get by passing a hydrant that could have ended it. |
 
-If a crew finds a broken valve, put the other valves back, mark that one broken and the finished
-pipes flushed, and run it again.
+If a crew finds a broken valve, put the other valves back. Mark that one broken, and give the
+position that it's stuck in. Then mark the finished pipes flushed, and run it again.
 
 It exits with 0 if every pipe is covered, 1 if the plan leaves some (as the example's does), 2 for
-bad input and 3 if the output couldn't be written. It takes under a second for 700 pipes, a few
-seconds for 2,000, and up to a minute for 5,000.
+bad input and 3 if the output couldn't be written. It takes about a second for 700 pipes, up to 15
+seconds for 2,000, and up to two minutes for 5,000.
 
 ## How far it can be trusted
 **Checked on every run, by a check that's proved.** The planner isn't proved. Its plan is followed
@@ -82,8 +85,10 @@ every sound plan, or that the program finishes without stopping.
 - The name and reason on the line for a pipe that's left. The reasons are compared with a plain
   model's on thousands of small networks.
 - The planner, which is a limited search. It cleans every pipe that an exhaustive search can on
-  thousands of small networks, at many speeds, turnovers and stretch lengths. That isn't guaranteed,
-  and it aims for few valve turns without promising the fewest.
+  thousands of small networks, at many speeds, turnovers and stretch lengths. It also finds a flush
+  that was planted in each of 20,000 larger ones. But it does now and then leave a pipe that could
+  be flushed, and says that no setting "was found". It aims for few valve turns without promising
+  the fewest.
 
 Scripts also follow the built program's printed cards as a crew would, and check every rule against
 the tables. Their districts have up to 1,750 pipes, and the smaller ones have valves that start
