@@ -1,18 +1,6 @@
 # Notes
 
 ## Open questions about the spec
-- **How far does the "single path" reach?** It's taken to cover the stretch: all of the hydrant's
-  water passes through every pipe of it. On its way there, water may divide among pipes that are
-  already flushed, which saves valve turns and pressure.
-- **What if a main can't be flushed, such as a trunk too wide for any hydrant?** The rule is kept, so
-  the pipes that depend on it aren't flushed either. The operator can mark a pipe as flushed if it
-  was cleaned another way.
-- **May a valve that starts closed be opened?** Yes, if it works. One that has to stay closed, as at
-  the edge of a pressure zone, should be marked broken.
-- **What speed is required, and for how long?** The spec gives no numbers. The defaults are 5 feet a
-  second and twice the stretch's volume, and both are options. Units are feet, inches and US gallons.
-- **Who is "affected"?** Customers on the stretch, and those whose water comes through it.
-  Nobody's water is ever shut off.
 - **Should a narrow feed rule a flush out?** It doesn't, since the tables have no pressures. So a
   card may close an 8-inch main and expect 500 gpm through a mile of flushed 2-inch pipe, even if
   the stretch could be flushed from its other end. Only the flow that the crew measures would show
@@ -21,15 +9,8 @@
   curly apostrophe, or a Latin and a Cyrillic A make two junctions. A loop through them goes unseen,
   so a card may let water come around through a dirty pipe, with no warning. Refusing them would
   also refuse a district that really has both "A" and "a".
-- **Should a blank `broken` cell be refused?** It means that the valve works. So if a file is cut
-  short just before a "yes", or the "yes" is in the wrong column, a crew may be told to turn it.
 - **Should a cell be allowed several lines?** It is, for a spreadsheet's notes. So in a file that's
   typed by hand, two ditto marks (") in a notes column swallow the rows up to the second one.
-- **Can one source be shut off for a flush?** It's taken that it can't. So if a dirty pipe with no
-  working valve joins two sources, nothing that they feed is flushed until it's marked flushed.
-- **Is a rare missed pipe acceptable?** About one made-up district in 2,000 has a pipe that's listed
-  as left though it could be flushed. Running it again with the finished pipes marked often finds
-  it. A search that missed nothing could take exponential time.
 
 ## Rules that must always hold
 1. A stretch is never fed through a pipe that hasn't been flushed yet.
@@ -41,10 +22,23 @@
 7. No pipe is skipped silently: it's on a card, was already flushed, or is listed as left.
 
 ## Other rules
+- The "single path" covers the stretch. On its way there, water may divide among pipes that are
+  already flushed, which saves valve turns and pressure.
+- If a main can't be flushed, such as a trunk too wide for any hydrant, the pipes that depend on it
+  aren't flushed either. The operator can mark it as flushed if it was cleaned another way.
+- A valve that starts closed may be opened, if it works. One that has to stay closed, as at the edge
+  of a pressure zone, should be marked broken.
+- A blank `broken` cell means that the valve works.
+- The customers that a flush affects are those on the stretch, and those whose water comes through
+  it.
+- Gallons are US gallons.
+- A rare pipe that could be flushed may be missed, as long as it's listed as left. Running it again
+  with the finished pipes marked often finds it.
 - Customers' own use is ignored, so water is taken to flow only on routes from a source to the open
   hydrant. One hydrant is open at a time.
-- Every source is taken to be running, and able to supply anyone. A dirty pipe between two sources
-  counts as part of the feed unless it's closed.
+- No source is ever shut off, and each can supply anyone. A dirty pipe between two sources counts as
+  part of the feed unless it's closed. So if it has no working valve, nothing that they feed is
+  flushed until it's marked flushed.
 - A stretch may pass through clean pipes to reach a hydrant, so a pipe can be on several cards. They
   have to reach the speed too, or the sediment would settle there.
 - A stretch is as long as it takes to reach a hydrant that's strong enough, whatever `--stretch` is.
