@@ -20,6 +20,7 @@
 5. Every valve ends in the position it started in.
 6. No customer's water is shut off, even between two turns.
 7. No pipe is skipped silently: it's on a card, was already flushed, or is listed as left.
+8. No pipe counts as cleaned by a flush whose water has only too narrow a way to the hydrant.
 
 ## Other rules
 - The "single path" covers the stretch. On its way there, water may divide among pipes that are

@@ -2,13 +2,14 @@
 // take, and calls none of the program's logic.
 import math { pi }
 import random
-import ./hydraulics { Hundredths }
+import ./hydraulics { Hundredths, Inches }
 import ./network { Hydrant, JunctionId, Network, Pipe, PipeId, Valve, ValveId }
 import ./stretches { Targets }
 
 // A small network with a bit of everything: parallel pipes, islands, a second source, valves that
-// are closed, broken or doubled, and hydrants that are weak or missing.
-pub fn random_network(seed: Int) -> Network {
+// are closed, broken or doubled, and hydrants that are weak or missing. Its pipes are 4 to 8 inches
+// wide, apart from those that `has_narrow_pipes` asks for.
+pub fn random_network(seed: Int, has_narrow_pipes: Bool) -> Network {
   var rng = random.new(seed), town = Network.new()
   junction_count = 2 + rng.below(6)
   for index in 0..junction_count {
@@ -27,13 +28,21 @@ pub fn random_network(seed: Int) -> Network {
       1 + rng.below(junction_count - 1)
     }
 
-    add_pipe(edit town, edit rng, JunctionId(rng.below(to)), JunctionId(to))
+    add_pipe(edit town, edit rng, JunctionId(rng.below(to)), JunctionId(to), has_narrow_pipes)
   }
 
   town
 }
 
-fn add_pipe(edit town: Network, edit rng: random.Rng, from: JunctionId, to: JunctionId) {
+const narrow_diameters: List<Inches> = [2, 2, 3, 3.01]
+
+fn add_pipe(
+  edit town: Network,
+  edit rng: random.Rng,
+  from: JunctionId,
+  to: JunctionId,
+  may_be_narrow: Bool,
+) {
   id = PipeId(town.pipes.size)
   var valves = List<Valve>()
   for _ in 0..[0, 1, 1, 2][rng.below(4)] {
@@ -51,9 +60,17 @@ fn add_pipe(edit town: Network, edit rng: random.Rng, from: JunctionId, to: Junc
     from,
     to,
     length: 100 + rng.below(1500),
-    diameter: if rng.chance(0.15) { 8 } else if rng.chance(0.5) { 6 } else { 4 },
+    diameter: if may_be_narrow and rng.chance(0.35) {
+      narrow_diameters[rng.below(narrow_diameters.size)]
+    } else if rng.chance(0.15) {
+      8
+    } else if rng.chance(0.5) {
+      6
+    } else {
+      4
+    },
     customers: 1 + rng.below(20),
-    starts_flushed: rng.chance(0.12),
+    starts_flushed: rng.chance(if may_be_narrow { 0.3 } else { 0.12 }),
   })
 
   for valve in valves { town.add_valve(valve) }
@@ -134,9 +151,28 @@ pub fn closed_at_start(town: Network) -> Set<ValveId> {
   Set.of(List.filled_by(town.valves.size, i => ValveId(i)).filter(valve => valve.start == :closed))
 }
 
-// The pipes that any plan at all could have clean, found by trying every hydrant with every choice
-// of pipes to shut, until nothing more gets cleaned.
-pub fn cleanable(town: Network, speed: F64) -> Set<PipeId> {
+// A route is as wide as its narrowest pipe.
+fn widest_of(town: Network, routes: [List<PipeId>]) -> Inches? {
+  routes.filter_map(route => route.map(pipe => pipe.diameter).min()).max()
+}
+
+// Whether one of these routes to `outlet` is wide enough to flush the stretch.
+pub fn is_wide_enough(
+  town: Network,
+  routes: [List<PipeId>],
+  outlet: JunctionId,
+  stretch: [PipeId],
+) -> Bool {
+  width = widest_of(town, routes) else return false
+  if stretch.all(pipe => width * 2 > pipe.diameter) { return true }
+  usual_routes = routes_to(town, closed_at_start(town).map(valve => valve.pipe), outlet)
+  widest_of(town, usual_routes) is some(usual) and width >= usual
+}
+
+// A hydrant, and the water's routes to it with some choice of pipes shut.
+pub data Trial { hydrant: Hydrant, routes: List<List<PipeId>> }
+
+pub fn all_trials(town: Network) -> List<Trial> {
   var choices: List<List<PipeId>> = [[]]
   for id: PipeId, pipe in town.pipes {
     shutting = choices.map(shut => shut + [id])
@@ -147,25 +183,31 @@ pub fn cleanable(town: Network, speed: F64) -> Set<PipeId> {
     }
   }
 
-  var trials = List<(Int, List<List<PipeId>>)>()
-  for shut in choices {
-    for hydrant in town.hydrants {
-      trials.push((hydrant.flow, routes_to(town, shut, hydrant.at)))
-    }
-  }
+  choices.flat_map(shut => {
+    town.hydrants.map(hydrant => Trial { hydrant, routes: routes_to(town, shut, hydrant.at) })
+  })
+}
 
+// The stretch that the trial would clean, if its routes were wide enough.
+pub fn Trial.stretch(self, town: Network, speed: F64, clean: Set<PipeId>) -> List<PipeId>? {
+  tails = @routes.map(
+    route => copy route[(route.find_where(pipe => not clean.has(pipe)) else route.size)..]
+  )
+  stretch = try tails.first()
+  if tails.any(tail => tail != stretch) { return none }
+  if stretch.all(pipe => is_fast_enough(town, pipe, @hydrant.flow, speed)) { stretch } else { none }
+}
+
+// The pipes that any plan at all could have clean, found by trying every hydrant with every choice
+// of pipes to shut, until nothing more gets cleaned.
+pub fn cleanable(town: Network, speed: F64) -> Set<PipeId> {
+  trials = all_trials(town)
   var clean = Set.of(pipe_ids(town).filter(pipe => pipe.starts_flushed))
   loop {
     count_before = clean.size
-    for (gpm, routes) in trials {
-      tails = routes.map(
-        route => copy route[(route.find_where(pipe => not clean.has(pipe)) else route.size)..]
-      )
-      stretch = tails.first() else continue
-      if tails.all(tail => tail == stretch)
-          and stretch.all(pipe => is_fast_enough(town, pipe, gpm, speed)) {
-        clean.extend(stretch)
-      }
+    for trial in trials {
+      stretch = trial.stretch(town, speed, clean) else continue
+      if is_wide_enough(town, trial.routes, trial.hydrant.at, stretch) { clean.extend(stretch) }
     }
 
     if clean.size == count_before { return clean }

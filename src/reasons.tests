@@ -78,9 +78,10 @@ fn Outcome.bears_out(self, pipe: PipeId, reason: Reason) -> Bool {
 
 test "the reason given for each pipe that's left is true" {
   set_time_limit(120s)
+  has_narrow_pipes = each(false, true)
   var seen = Set<Reason>(), untrue = List<(Int, Text, Reason)>()
   for seed in 0..4_000 {
-    town = random_network(seed)
+    town = random_network(seed, has_narrow_pipes)
     targets = if seed % 2 == 0 { Targets {} } else { random_targets(seed) }
     district = District.new(town, targets)
     left = leftovers.find(district, planner.make_plan(district).is_clean)

@@ -7,7 +7,7 @@ import ./network { JunctionId, Network, PipeFlags, PipeId, Position, ValveId }
 import ./plan { Flush, Step }
 import ./valves { Setting }
 
-// Rules 1 to 6 of NOTES.md.
+// Rules 1 to 6 and 8 of NOTES.md.
 pub spec fn are_kept(network: Network, speed: FeetPerSecond, steps: [Step]) -> Bool {
   opaque
   flushes_by_single_clean_paths(network, steps)
@@ -15,6 +15,7 @@ pub spec fn are_kept(network: Network, speed: FeetPerSecond, steps: [Step]) -> B
     and spares_broken_valves(network, steps)
     and restores_valves(network, steps)
     and never_shuts_water_off(network, steps)
+    and flushes_by_wide_routes(network, steps)
 }
 
 // Rule 7. A pipe is listed as left, once, unless it started flushed or is in a stretch.
@@ -143,5 +144,47 @@ pub spec fn has_single_clean_path(network: Network, steps: [Step], flush: Flush)
 pub spec fn flushes_by_single_clean_paths(network: Network, steps: [Step]) -> Bool {
   every i, step in steps {
     if step is :flush(flush) { has_single_clean_path(network, steps[..i], flush) }
+  }
+}
+
+// After these steps, some open route from a source to the junction has no pipe narrower than
+// `width`, which is in hundredths of an inch.
+pub spec fn has_route_as_wide(
+  network: Network,
+  steps: [Step],
+  junction: JunctionId,
+  width: Int,
+) -> Bool {
+  any route: Route {
+    route.leads_to(network, junction) and route.pipes.all(id => {
+      is_open_after(network, steps, id)
+        and network.pipes.get(Int(id)) is some(pipe)
+        and pipe.diameter.units >= width
+    })
+  }
+}
+
+// Before any valve was turned, the junction had water, and no open route to it was wider than this.
+pub spec fn began_no_wider(network: Network, junction: JunctionId, width: Int) -> Bool {
+  has_water_at(network, [], junction) and not has_route_as_wide(network, [], junction, width + 1)
+}
+
+// After these steps, an open route to the flush's hydrant is more than half as wide as each pipe of
+// the stretch, or else as wide as any that the hydrant began with.
+pub spec fn has_wide_route(network: Network, steps: [Step], flush: Flush) -> Bool {
+  hydrant = network.hydrants.get(Int(flush.hydrant)) else return false
+  any width: Int {
+    is_over_half = flush.stretch.pipes.all(id => {
+      network.pipes.get(Int(id)) is some(pipe) and 2 * width > pipe.diameter.units
+    })
+
+    has_route_as_wide(network, steps, hydrant.at, width)
+      and (is_over_half or began_no_wider(network, hydrant.at, width))
+  }
+}
+
+pub spec fn flushes_by_wide_routes(network: Network, steps: [Step]) -> Bool {
+  every i, step in steps {
+    if step is :flush(flush) { has_wide_route(network, steps[..i], flush) }
   }
 }

@@ -35,6 +35,7 @@ fn Crew.flush(edit self, card: Card) {
     expect route[..route.size - stretch.size].all(pipe => @clean.has(pipe))
   }
 
+  expect model.is_wide_enough(@town, routes, hydrant.at, stretch)
   expect stretch.any(pipe => not @clean.has(pipe))
   expect @scours(stretch, hydrant.flow)
   expect @scours(stretch, card.flow_needed) and not @scours(stretch, card.flow_needed - 1)
@@ -88,16 +89,17 @@ fn follow_cards(town: Network, targets: Targets) -> Set<PipeId> {
 }
 
 test "a crew that follows the cards breaks no rule" (seed: Int) {
-  _ = follow_cards(random_network(seed), each(Targets {}, random_targets(seed)))
+  _ = follow_cards(random_network(seed, each(false, true)), each(Targets {}, random_targets(seed)))
 }
 
 // The planner's search is limited, so this isn't promised for every network.
 test "the cards clean every pipe that any plan could" {
   set_time_limit(120s)
   is_usual = each(true, false)
+  has_narrow_pipes = each(false, true)
   var missed = List<Int>()
   for seed in 0..2_000 {
-    town = random_network(seed)
+    town = random_network(seed, has_narrow_pipes)
     targets = if is_usual { Targets {} } else { random_targets(seed) }
     if follow_cards(town, targets) != model.cleanable(town, F64(targets.speed)) {
       missed.push(seed)

@@ -1,5 +1,6 @@
 """Does what the built program's cards say, knowing only the tables and the printed text."""
 import csv
+import heapq
 import math
 import os
 import re
@@ -77,6 +78,7 @@ class Crew:
             for end in pipe["from"], pipe["to"]:
                 self.pipes_at.setdefault(end, []).append(pipe)
         self.had_water = self.pipes_with_water()
+        self.usual_widths = self.route_widths()
 
     def pipes_with_water(self):
         shut_ends = {(self.valves[name]["pipe"], self.valves[name]["at"]) for name in self.closed}
@@ -93,8 +95,32 @@ class Crew:
                     waiting.append(other)
         return supplied
 
+    def diameter(self, pipe):
+        return float(self.pipes[pipe]["diameter_in"])
+
+    def route_widths(self):
+        """The width of the widest open route to each junction that has water."""
+        shut = {self.valves[name]["pipe"] for name in self.closed}
+        widths, waiting = {}, sorted((-math.inf, source) for source in self.sources)
+        while waiting:
+            negated, junction = heapq.heappop(waiting)
+            if junction in widths:
+                continue
+            widths[junction] = -negated
+            for pipe in self.pipes_at[junction]:
+                if pipe["pipe"] not in shut:
+                    other = pipe["to"] if pipe["from"] == junction else pipe["from"]
+                    heapq.heappush(waiting, (max(negated, -self.diameter(pipe["pipe"])), other))
+        return widths
+
+    def check_width(self, stretch, outlet):
+        width = self.route_widths()[outlet]
+        if 2 * width <= max(map(self.diameter, stretch)):
+            assert width >= self.usual_widths.get(outlet, math.inf), f"a {width}-inch route"
+            self.seen.add("a narrow route that's no worse than usual")
+
     def gallons_a_foot(self, pipe):
-        return math.pi * (float(self.pipes[pipe]["diameter_in"]) / 2) ** 2 * 12 / 231
+        return math.pi * (self.diameter(pipe) / 2) ** 2 * 12 / 231
 
     def volume(self, pipe):
         return math.ceil(self.gallons_a_foot(pipe) * int(self.pipes[pipe]["length_ft"]))
@@ -148,6 +174,7 @@ class Crew:
         self.check_path(rows, at)
 
         stretch = [row[0] for row in rows]
+        self.check_width(stretch, at)
         assert flow >= number(needed) == max(map(self.flow_needed, stretch))
         assert minutes == math.ceil(sum(map(self.volume, stretch)) * self.turnovers / flow)
         self.clean.update(stretch)

@@ -17,5 +17,5 @@ for seed, side in enumerate([2, 3, 4, 5, 6] * 40 + [14] * 4):
     flushed += len(crew.clean - crew.clean_at_start)
 
 # Plans that did little or nothing would break no rule either.
-assert len(seen) == 4 and min(seen.values()) >= 20, seen
+assert len(seen) == 5 and min(seen.values()) >= 20, seen
 assert flushed > 0.8 * dirty, (flushed, dirty)
