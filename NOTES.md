@@ -1,10 +1,6 @@
 # Notes
 
 ## Open questions about the spec
-- **Should a narrow feed rule a flush out?** It doesn't, since the tables have no pressures. So a
-  card may close an 8-inch main and expect 500 gpm through a mile of flushed 2-inch pipe, even if
-  the stretch could be flushed from its other end. Only the flow that the crew measures would show
-  it. A top speed for the feed would prevent that, but it needs a number from the district.
 - **Should junction names that are nearly the same be refused?** "Mill" and "mill", a straight and a
   curly apostrophe, or a Latin and a Cyrillic A make two junctions. A loop through them goes unseen,
   so a card may let water come around through a dirty pipe, with no warning. Refusing them would
@@ -21,6 +17,7 @@
 6. No customer's water is shut off, even between two turns.
 7. No pipe is skipped silently: it's on a card, was already flushed, or is listed as left.
 8. No pipe counts as cleaned by a flush whose water has only too narrow a way to the hydrant.
+   README.md says what's too narrow.
 
 ## Other rules
 - The "single path" covers the stretch. On its way there, water may divide among pipes that are
@@ -42,7 +39,10 @@
   flushed until it's marked flushed.
 - A stretch may pass through clean pipes to reach a hydrant, so a pipe can be on several cards. They
   have to reach the speed too, or the sediment would settle there.
-- A stretch is as long as it takes to reach a hydrant that's strong enough, whatever `--stretch` is.
+- A stretch is as long as it takes to reach a hydrant that's strong enough and has a wide enough
+  route, whatever `--stretch` is. It only passes one that would be choked as a last resort.
+- A pipe that's left is blamed on a narrow pipe just if that alone stopped a stretch that would begin
+  with it. The pipes that wait for it keep their own reasons.
 - There's no top speed. Of several hydrants at a junction, the strongest is used.
 - A valve may stay turned across several cards, to save turning it twice. Each card lists those that
   it leaves turned.

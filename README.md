@@ -50,6 +50,23 @@ It exits with 0 if every pipe is covered, 1 if the plan leaves some (as the exam
 bad input and 3 if the output couldn't be written. It takes about a second for 700 pipes, up to 15
 seconds for 2,000, and up to two minutes for 5,000.
 
+## Narrow pipes
+A hydrant can't give its flow through a pipe that's much too narrow. The tables have no pressures, so
+there's one simple rule:
+- A route from a source to the hydrant is as wide as its narrowest pipe, in the feed or the stretch.
+- During a flush, the widest open route has to be more than half as wide as the stretch's widest
+  pipe. Exactly half is too narrow. Valves that earlier cards left turned count.
+- It's also enough to be as wide as the widest open route that the hydrant had before any valve was
+  turned, since its flow was measured that way. A hydrant that had no water then gets no exception.
+
+A pipe is flushed another way if one is found, and is otherwise listed as left. The rule has limits:
+- It ignores length, height, roughness and pressure. A mile of 4-inch pipe may feed a 6-inch stretch
+  and still not deliver the flow, so the crew should measure it. And a foot of 3-inch pipe rules out
+  a flush that might have worked.
+- Narrow routes side by side don't add up.
+- The exception ignores length too. A hydrant behind 20 feet of 2-inch pipe may be fed through a mile
+  of it.
+
 ## How far it can be trusted
 **Checked on every run, by a check that's proved.** The planner isn't proved. Its plan is followed
 step by step before anything is printed, and the program stops if it breaks a rule. It's proved that
@@ -59,6 +76,7 @@ read and the speed that was asked for:
   flushed pipes and then exactly the stretch. So no flush is dry, no water comes through a dirty
   pipe, and none gets around the stretch.
 - The hydrant's flow reaches the required speed in the diameter of each pipe of its stretch.
+- Some open route to each flushing hydrant is wide enough, by the rule above.
 - No broken valve is turned, and every valve ends where it started.
 - Every pipe that had water at the start has it after each step. That means an open route to an end
   of the pipe that no valve shuts. Pressure isn't modeled.

@@ -1,7 +1,8 @@
 // Chooses the valve setting for one flush, changing the last one as little as it can.
 import graph { UnionFind }
 import ./flow { Anchors, Route }
-import ./network { JunctionId, Network, PipeFlags, PipeId }
+import ./hydraulics { Hundredths }
+import ./network { JunctionFlags, JunctionId, Network, PipeFlags, PipeId }
 import ./search { Search }
 import ./segments { Segments, source_segment }
 import ./valves { Setting }
@@ -11,32 +12,41 @@ import ./valves { Setting }
 const cost_to_reopen = 1 << 20
 const cost_to_open = 1 << 40
 
-// Returns a setting in which the stretch is the water's single path, if one is found.
+// Returns a setting in which the stretch is the water's single path, and some route along it has
+// no pipe narrower than `width`, if one is found.
 pub fn isolate(
   network: Network,
   segments: Segments,
   setting: Setting,
   is_clean: PipeFlags,
   stretch: Route,
+  width: Hundredths,
 ) -> Setting? {
-  route = try cheapest_route(network, segments, setting, is_clean, stretch)
+  route = try cheapest_route(network, segments, setting, is_clean, stretch, width)
   must_be_open = open_for(segments, route)
   anchors = flow.find_anchors(network, must_be_open, route.junctions[0])
   closers = loop_closers(network, valves.open_pipes(network, setting), must_be_open, anchors)
   setting_for(network, setting, route, closers)
 }
 
-// A route that valves could make the single path. It runs against the water, from the stretch's end
-// to a source.
+// A route that valves could make the single path, with no pipe narrower than `width`. It runs
+// against the water, from the stretch's end to a source.
 pub fn cheapest_route(
   network: Network,
   segments: Segments,
   setting: Setting,
   is_clean: PipeFlags,
   stretch: Route,
+  width: Hundredths,
 ) -> Route? {
+  if not may_have_route(network, segments, is_clean, stretch, width) { return none }
+
+  // Water may divide among clean pipes. So a feed can go around one that's too narrow and can't be
+  // closed, though that brings it back to the same segment.
+  wide = segments.split_at(network, pipe => is_clean[pipe] and pipe.diameter < width)
   is_open = valves.open_pipes(network, setting)
-  var feeds = Search.new(network, segments, stretch.reversed())
+  is_downstream = downstream_segments(segments, stretch)
+  var feeds = Search.new(network, wide, stretch.reversed())
   while feeds.next() is some(trail) {
     end = feeds.end(trail)
     if end.is_source {
@@ -46,16 +56,69 @@ pub fn cheapest_route(
     }
 
     // Water from a source's segment would get past a route that went on to another source.
-    is_near_source = segments.number[end] == source_segment
-    feeds.extend(network, segments, trail, (pipe, next) => {
-      if not is_clean[pipe] or segments.control[pipe] == :stuck_closed { return none }
-      if is_near_source and segments.number[next] != source_segment { return none }
+    is_near_source = wide.number[end] == source_segment
+    feeds.extend(network, wide, trail, (pipe, next) => {
+      if not may_feed(network, segments, is_clean, pipe, width)
+          or is_downstream[segments.number[next]] {
+        return none
+      }
+
+      if is_near_source and wide.number[next] != source_segment { return none }
       if is_normally_closed(network, pipe) { return cost_to_open }
       if is_open[pipe] { 1 } else { cost_to_reopen }
     })
   }
 
   none
+}
+
+fn may_feed(
+  network: Network,
+  segments: Segments,
+  is_clean: PipeFlags,
+  pipe: PipeId,
+  width: Hundredths,
+) -> Bool {
+  is_clean[pipe] and segments.control[pipe] != :stuck_closed and pipe.diameter >= width
+}
+
+// The segments that the stretch leads into, which its feed has to keep out of.
+fn downstream_segments(segments: Segments, stretch: Route) -> List<Bool> {
+  var is_downstream = List.filled(segments.number.items.size + 1, false)
+  for junction in stretch.junctions { is_downstream[segments.number[junction]] = true }
+  is_downstream[segments.number[stretch.junctions[0]]] = false
+  is_downstream
+}
+
+// A quick test that spares most hopeless stretches the search.
+pub fn may_have_route(
+  network: Network,
+  segments: Segments,
+  is_clean: PipeFlags,
+  stretch: Route,
+  width: Hundredths,
+) -> Bool {
+  if stretch.pipes.any(pipe => pipe.diameter < width) { return false }
+  is_downstream = downstream_segments(segments, stretch)
+  var is_seen = JunctionFlags.filled(network.junctions, false)
+  for junction in stretch.junctions { is_seen[junction] = true }
+  var waiting: List<JunctionId> = [stretch.junctions[0]]
+  while waiting.pop() is some(junction) {
+    if junction.is_source { return true }
+    for pipe in junction.pipes {
+      next = network.pipes[pipe].other_end(junction)
+      if is_seen[next]
+          or is_downstream[segments.number[next]]
+          or not may_feed(network, segments, is_clean, pipe, width) {
+        continue
+      }
+
+      is_seen[next] = true
+      waiting.push(next)
+    }
+  }
+
+  false
 }
 
 // The route's pipes, and those that can't be closed.

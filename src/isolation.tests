@@ -1,10 +1,10 @@
 import ./sketch { route, sketch }
 
 // The turns from the starting setting that isolate the stretch.
-fn turns(town: Network, stretch: Str) -> Text {
+fn turns(town: Network, stretch: Str, width: Hundredths = 0) -> Text {
   start = valves.starting_setting(town)
   is_clean = town.flushed_at_start()
-  setting = isolate(town, Segments.new(town), start, is_clean, route(town, stretch))
+  setting = isolate(town, Segments.new(town), start, is_clean, route(town, stretch), width)
     else return "impossible"
   valves.turns_between(start, setting)
     .map(turn => "{turn.to.name} {town.valves[turn.valve].name}")
@@ -46,4 +46,16 @@ test "the feed goes around a segment that would bypass the stretch" {
 
 test "a clean loop with no valves can be part of the feed" {
   expect turns(sketch("S-A* S-B* B-A* B-C C-A A-D", valves: "C-A@C"), "A D") == "closed C-A@C"
+}
+
+test "the feed is wide enough, even if that opens a valve" {
+  town = sketch("S-A/2* S-C* C-A* A-B", valves: "S-A@A C-A@A:closed")
+  expect turns(town, "A B", 2) == ""
+  expect turns(town, "A B", 2.01) == "open C-A@A, closed S-A@A"
+  expect turns(town, "A B", 6.01) == "impossible"
+}
+
+test "the feed goes around a narrow pipe that has no valve" {
+  expect turns(sketch("S-A/2* S-C* C-A* A-B", valves: "S-C@C C-A@A"), "A B", 6) == ""
+  expect turns(sketch("S-C* C-A/2* C-D* D-A* A-B", valves: "S-C@C C-D@D D-A@A"), "A B", 6) == ""
 }

@@ -1,6 +1,7 @@
 // Explains why a plan leaves a pipe dirty, so that the operator knows what to repair or add.
 import ./flow { is_marked }
 import ./network { JunctionFlags, PipeFlags, PipeId }
+import ./planner
 import ./stretches { District, Start }
 
 pub type Reason =
@@ -11,6 +12,7 @@ pub type Reason =
   | dirty_feed
   | no_hydrant
   | no_single_path
+  | too_narrow
 
 pub data Leftover { pipe: PipeId, reason: Reason }
 
@@ -56,15 +58,12 @@ fn reason_for(
   fed_ends = ends.filter(end => is_fed[end])
   if fed_ends.is_empty() { return :dirty_feed }
 
-  var has_stretch = false
-  for junction in fed_ends {
-    district.each_flush(is_clean, Start { junction, pipe }, 1, _ => {
-      has_stretch = true
-      true
-    })
-  }
-
-  if has_stretch { :no_single_path } else { :no_hydrant }
+  // If there would be a flush but for the widths, then they alone have stopped it.
+  lenient = district.ignoring_widths()
+  attempts =
+    fed_ends.map(junction => planner.attempt_from(lenient, is_clean, Start { junction, pipe }))
+  if attempts.any(attempt => not attempt.stages.is_empty()) { return :too_narrow }
+  if attempts.any(attempt => attempt.tried > 0) { :no_single_path } else { :no_hydrant }
 }
 
 pub fn Leftover.explanation(self, district: District) -> Text {
@@ -85,5 +84,6 @@ pub fn Leftover.explanation(self, district: District) -> Text {
       "no stretch was found from it to a hydrant with enough flow ({needed} gpm or more)"
     :no_single_path =>
       "no setting of the working valves was found that gives it a single, clean feed"
+    :too_narrow => "the only way found to flush it has a pipe too narrow for the flow"
   }
 }

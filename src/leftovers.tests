@@ -36,6 +36,16 @@ test "a hydrant on the feed is no use to a loop beyond it" {
   expect left(sketch("S-A* A-B* B-C* C-D D-B*", valves, hydrants: "A")) == "C-D no_single_path"
 }
 
+test "a narrow pipe is only blamed if nothing else is in the way" {
+  valves = "S-A@A A-B@A S-B@B"
+  expect left(sketch("S-A/2* A-B S-B*", valves, hydrants: "B")) == "A-B too_narrow"
+  expect left(sketch("S-A/2* A-B S-B* S-C*", valves, hydrants: "B=440 C")) == "A-B no_hydrant"
+
+  loop_valves = "S-A@A A-B@A B-C@B C-D@C D-B@B"
+  expect left(sketch("S-A* A-B* B-C/2* C-D D-B*", loop_valves, hydrants: "A"))
+    == "C-D no_single_path"
+}
+
 test "the two reasons that blame the valves say so" {
   district = District.new(sketch("S-A"), Targets {})
   expect Leftover { pipe: PipeId(0), reason: :bypassed }.explanation(district)

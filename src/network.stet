@@ -109,3 +109,8 @@ pub fn Network.sources(self) -> List<JunctionId> {
 pub fn Network.flushed_at_start(self) -> PipeFlags {
   PipeFlags.filled_by(@pipes, pipe => pipe.starts_flushed)
 }
+
+// Each size of pipe, narrowest first.
+pub fn Network.diameters(self) -> List<Inches> {
+  Set.of(@pipes.map(pipe => pipe.diameter)).keys().sorted()
+}

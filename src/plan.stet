@@ -8,6 +8,7 @@ import ./network { HydrantId, Network, PipeFlags, PipeId, ValveId }
 import ./rules
 import ./supply
 import ./valves { Setting, Turn }
+import ./widths { UsualWidths }
 
 // The stretch runs the way the water does, and ends at the hydrant.
 pub data Flush { hydrant: HydrantId, stretch: Route }
@@ -23,6 +24,7 @@ pub type Violation =
   | no_water_at_hydrant
   | too_slow
   | not_a_single_clean_path
+  | too_narrow
   | valve_not_restored
 
 pub fn verify(network: Network, speed: FeetPerSecond, steps: [Step]) -> Plan {
@@ -34,9 +36,11 @@ pub fn verify(network: Network, speed: FeetPerSecond, steps: [Step]) -> Plan {
 
   var setting = valves.starting_setting(network), is_clean = network.flushed_at_start()
   had_water = supply.supplied_pipes(network, setting)
+  usual_widths = widths.usual(network)
   prove rules.lists_positions(network, [], setting)
   for done, step in steps {
     invariant rules.flushes_by_single_clean_paths(network, steps[..done])
+    invariant rules.flushes_by_wide_routes(network, steps[..done])
     invariant rules.lists_clean_pipes(network, steps[..done], is_clean)
     invariant rules.lists_positions(network, steps[..done], setting)
     invariant rules.never_shuts_water_off(network, steps[..done])
@@ -51,7 +55,10 @@ pub fn verify(network: Network, speed: FeetPerSecond, steps: [Step]) -> Plan {
       }
       :flush(flush) => {
         verify_speed(network, speed, flush)
-        if path_violation(network, setting, is_clean, flush) is some(violation) { fail violation }
+        if path_violation(network, usual_widths, setting, is_clean, flush) is some(violation) {
+          fail violation
+        }
+
         mark_clean(edit is_clean, flush.stretch.pipes)
       }
     }
@@ -91,13 +98,17 @@ fn verify_speed(network: Network, speed: FeetPerSecond, flush: Flush) {
 // What's wrong with the way that water gets to the flush's hydrant, if anything.
 pub fn path_violation(
   network: Network,
+  usual_widths: UsualWidths,
   setting: Setting,
   is_clean: PipeFlags,
   flush: Flush,
 ) -> Violation? {
   is_open = valves.open_pipes(network, setting)
   outlet = flush.hydrant.at
-  if not supply.reached(network, is_open)[outlet] { return :no_water_at_hydrant }
+  if not widths.is_wide_enough(network, usual_widths, setting, flush) {
+    return if supply.reached(network, is_open)[outlet] { :too_narrow } else { :no_water_at_hydrant }
+  }
+
   if flush.stretch.junctions.last() != outlet
       or not flow.is_single_path(network, is_open, is_clean, flush.stretch) {
     return :not_a_single_clean_path

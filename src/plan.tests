@@ -6,8 +6,7 @@ fn town() -> Network {
 }
 
 // Reads steps such as "close B-S@B, flush S A B, open B-S@B".
-fn verify_text(text: Str) -> Plan {
-  network = town()
+fn verify_text(text: Str, network: Network = town()) -> Plan {
   steps = text.split_text(", ").map(step => {
     (verb, some(rest)) = step.cut(' ') else panic("a step has two parts")
     if verb == "flush" {
@@ -45,4 +44,30 @@ test "a hydrant needs water, and has to be at the end of its stretch" {
 
   elsewhere = Flush { ..dry, hydrant: hydrant(network, "A") }
   expect verify(network, 5, [:flush(elsewhere)]) fails :not_a_single_clean_path
+}
+
+fn verify_detour(pipes: Str) -> Plan {
+  verify_text("close S-B@B, flush A B, open S-B@B", sketch(pipes, valves: "S-B@B", hydrants: "B"))
+}
+
+test "a route has to be over half as wide as the stretch, or as wide as the hydrant's used to" {
+  expect verify_detour("S-A/3.01* A-B S-B*") succeeds
+  expect verify_detour("S-A/3* A-B S-B*") fails :too_narrow
+  expect verify_detour("S-A/2* A-B S-B/2*") succeeds
+  expect verify_detour("S-A/2* A-B S-B/2.01*") fails :too_narrow
+
+  // The widest route counts, and two narrow ones don't add up.
+  expect verify_detour("S-A/2* A-S/4* A-B S-B*") succeeds
+  expect verify_detour("S-A/3* A-S/3* A-B S-B*") fails :too_narrow
+}
+
+test "a hydrant that had no water gets no exception" {
+  network = sketch("S-A/2* A-B", valves: "A-B@A:closed", hydrants: "B")
+  expect verify_text("open A-B@A, flush A B, close A-B@A", network) fails :too_narrow
+}
+
+test "a valve that's still closed from an earlier flush can choke a later one" {
+  network = sketch("S-A A-B* S-B/2* B-C", valves: "A-B@A", hydrants: "A C")
+  expect verify_text("close A-B@A, flush S A, open A-B@A, flush B C", network) succeeds
+  expect verify_text("close A-B@A, flush S A, flush B C, open A-B@A", network) fails :too_narrow
 }

@@ -2,6 +2,7 @@
 //
 // Cleaning a pipe never makes another flush impossible, so no choice has to be taken back. The
 // order only affects how much work there is.
+import ./hydraulics { Hundredths }
 import ./isolation
 import ./network { JunctionId, Network, PipeFlags, PipeId }
 import ./plan { Flush, Plan, Step }
@@ -51,23 +52,33 @@ type Progress {
   is_clean: PipeFlags,
   // The number of the last stage that passed each junction, or 0.
   last_visit: SideTable<JunctionId, Int>,
-  // The starts that have led nowhere in this round.
+  // The starts that have led nowhere in this round, and those that a narrow pipe may have stopped.
   shelved: Set<Start> = Set(),
+  choked: Set<Start> = Set(),
+  // The starts that get a harder search in this round.
+  last_resorts: Set<Start> = Set(),
+}
+
+fn Progress.new(network: Network, take is_clean: PipeFlags) -> Progress {
+  Progress {
+    setting: valves.starting_setting(network),
+    is_clean,
+    last_visit: SideTable.filled(network.junctions, 0),
+  }
 }
 
 fn choose_stages(district: District) -> List<Stage> {
-  network = district.network
-  var progress = Progress {
-    setting: valves.starting_setting(network),
-    is_clean: network.flushed_at_start(),
-    last_visit: SideTable.filled(network.junctions, 0),
-  }
+  var progress = Progress.new(district.network, district.network.flushed_at_start())
 
   // A start that led nowhere may get another feed later, so rounds go on until one adds nothing.
+  // Only then are the choked ones searched harder, since that's slow and makes long stretches.
   loop {
     count_before = progress.stages.size
     while progress.best_stage(district) is some(stage) { progress.add(stage) }
-    if progress.stages.size == count_before { return progress.stages }
+    is_stuck = progress.stages.size == count_before
+    if is_stuck and progress.last_resorts.has_all(progress.choked) { return progress.stages }
+    choked = replace(edit progress.choked, Set())
+    progress.last_resorts = if is_stuck { choked } else { Set() }
     progress.shelved.clear()
   }
 }
@@ -91,34 +102,78 @@ fn Progress.best_stage(edit self, district: District) -> Stage? {
   options.min_by(stage => @effort_per_foot(district.network, stage))
 }
 
+fn Progress.stages_from(edit self, district: District, start: Start) -> List<Stage> {
+  network = district.network
+  nearest = @attempt(district, start, none)
+  if not nearest.stages.is_empty()
+      or network.pipes.all(pipe => pipe.diameter >= nearest.width_needed) {
+    return nearest.stages
+  }
+
+  _ = @choked.add(start)
+  if not @last_resorts.has(start) { return [] }
+
+  // A longer stretch may avoid the narrow pipes, or get to a hydrant that's usually fed by them.
+  first_pipe = start.route(network)
+  for width in reverse network.diameters() {
+    if not isolation.may_have_route(network, district.segments, @is_clean, first_pipe, width) {
+      continue
+    }
+
+    stages = @attempt(district, start, width).stages
+    if not stages.is_empty() { return stages }
+  }
+
+  []
+}
+
+// How many stretches were tried, the widest route that any of them needed, and a stage for each one
+// that valves could isolate.
+pub data Attempt { tried: Int = 0, width_needed: Hundredths = 0, stages: List<Stage> = [] }
+
+// What the planner finds at `start`, once those pipes are clean.
+pub fn attempt_from(district: District, is_clean: PipeFlags, start: Start) -> Attempt {
+  Progress.new(district.network, is_clean).attempt(district, start, none)
+}
+
 // The shortest stretches may all cut off their own feed. So if none of them works, a feed is chosen
-// first, and the stretch has to go around it.
-fn Progress.stages_from(self, district: District, start: Start) -> List<Stage> {
-  shortest = @try_stretches(district, start, [])
-  if not shortest.stages.is_empty() or shortest.tried == 0 { return shortest.stages }
+// first, and the stretch has to go around it. Both keep to pipes of any `width` that's given.
+fn Progress.attempt(self, district: District, start: Start, width: Hundredths?) -> Attempt {
+  var attempt = Attempt {}
+  @try_stretches(district, start, [], width, edit attempt)
+  if not attempt.stages.is_empty() or attempt.tried == 0 { return attempt }
 
   first_pipe = start.route(district.network)
   route = isolation.cheapest_route(
-    district.network, district.segments, @setting, @is_clean, first_pipe,
-  ) else return []
-  @try_stretches(district, start, route.junctions[1..]).stages
+    district.network,
+    district.segments,
+    @setting,
+    @is_clean,
+    first_pipe,
+    width else attempt.width_needed,
+  ) else return attempt
+  @try_stretches(district, start, route.junctions[1..], width, edit attempt)
+  attempt
 }
 
-// How many stretches were tried, and a stage for each one that valves could isolate.
-type Attempt { tried: Int = 0, stages: List<Stage> = [] }
-
-fn Progress.try_stretches(self, district: District, start: Start, feed: [JunctionId]) -> Attempt {
-  var attempt = Attempt {}
+fn Progress.try_stretches(
+  self,
+  district: District,
+  start: Start,
+  feed: [JunctionId],
+  width: Hundredths?,
+  edit attempt: Attempt,
+) {
   district.each_flush(@is_clean, start, flushes_per_start, flush => {
+    needed = district.width_needed(flush)
     attempt.tried += 1
+    attempt.width_needed = max(attempt.width_needed, needed)
     setting = isolation.isolate(
-      district.network, district.segments, @setting, @is_clean, flush.stretch,
+      district.network, district.segments, @setting, @is_clean, flush.stretch, needed,
     ) else return false
     attempt.stages.push(Stage { flush, setting })
     true
-  }, feed)
-
-  attempt
+  }, feed, width)
 }
 
 // The places where a stretch could begin, with those nearest the crew's latest work first.

@@ -54,3 +54,18 @@ test "a stretch goes the long way around if the short ways would cut off its fee
   town = with_a_valve_on_each("S-A* A-C* C-D D-A* A-B* D-E* E-J* J-B* {braid}", hydrants: "H")
   expect outline(town).contains("CDEJBFGH")
 }
+
+test "a stretch waits for a wide feed, and isn't sent to a distant hydrant" {
+  town = with_a_valve_on_each("S-A/2* A-B S-C C-A B-D/2*", hydrants: "A B D")
+  expect outline(town) == "closed S-A@S, SCA, open S-A@S, AB"
+}
+
+test "a stretch passes a hydrant that it would choke, for one that's used to a narrow route" {
+  expect outline(with_a_valve_on_each("S-A/2* A-B S-B* B-C/2*", hydrants: "B C"))
+    == "closed S-B@S, ABC, open S-B@S"
+}
+
+test "a narrow shortcut doesn't hide the wide way to a hydrant" {
+  town = with_a_valve_on_each("S-A A-B/2* A-C* C-B* {braid}", hydrants: "H")
+  expect outline(town).contains("SACBFGH")
+}

@@ -31,8 +31,9 @@ fn add_valved_pipe(
 
 // A line of 6-inch pipes leads from the source to a hydrant that can scour them, and one is dirty.
 // Every pipe has a valve that works, so the line can be made the single path. The other pipes are
-// shortcuts, and some are too wide for that hydrant, though not for the one at the source.
-fn planted_network(seed: Int) -> Network {
+// shortcuts, and about half are `odd_diameter` wide. At 8 inches they're too wide for that hydrant,
+// though not for the one at the source, and at 2 they would choke it.
+fn planted_network(seed: Int, odd_diameter: Inches) -> Network {
   var rng = random.new(seed), town = Network.new()
   last = rng.between(10, 24)
   for index in 0..=last { _ = town.add_junction("J{index}") }
@@ -48,7 +49,7 @@ fn planted_network(seed: Int) -> Network {
   for _ in 0..last / 2 {
     from = rng.below(last)
     to = min(from + rng.between(1, 5), last)
-    diameter: Inches = if rng.chance(0.5) { 8 } else { 6 }
+    diameter: Inches = if rng.chance(0.5) { odd_diameter } else { 6 }
     add_valved_pipe(edit town, from, to, diameter, rng.between(300, 1500), true)
   }
 
@@ -61,15 +62,16 @@ fn reasons_left(town: Network) -> List<Reason> {
 }
 
 test "a pipe with a way to a hydrant that's strong enough is never said to lack one" (seed: Int) {
-  expect not reasons_left(planted_network(seed)).has(:no_hydrant)
+  expect not reasons_left(planted_network(seed, each(8, 2))).has(:no_hydrant)
 }
 
 // The planner's search is limited, so this isn't promised for every network.
 test "the planted pipe gets flushed" {
   set_time_limit(120s)
+  odd_diameter: Inches = each(8, 2)
   var missed = List<Int>()
   for seed in 0..20_000 {
-    if not reasons_left(planted_network(seed)).is_empty() { missed.push(seed) }
+    if not reasons_left(planted_network(seed, odd_diameter)).is_empty() { missed.push(seed) }
   }
 
   expect missed == []

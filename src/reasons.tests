@@ -54,6 +54,13 @@ fn Outcome.is_stretch(self, way: Way) -> Bool {
     and routes_to(@town, shut, way.end).all(route => route.has(way.pipes[0]))
 }
 
+// Whether some setting of the valves would flush a stretch that begins with this pipe, if no route
+// were too narrow.
+fn Outcome.has_choked_flush(self, pipe: PipeId) -> Bool {
+  clean = Set.of(model.pipe_ids(@town).filter(other => not @left.has(other)))
+  model.all_trials(@town).any(trial => trial.stretch(@town, @speed, clean)?.first() == pipe)
+}
+
 // A pipe's own faults come before those of its feed.
 fn Outcome.first_fault(self, pipe: PipeId) -> Reason? {
   if @stuck_closed().has(pipe) { return :stuck_closed }
@@ -66,6 +73,9 @@ fn Outcome.first_fault(self, pipe: PipeId) -> Reason? {
 
 fn Outcome.bears_out(self, pipe: PipeId, reason: Reason) -> Bool {
   if @first_fault(pipe) is some(fault) { return reason == fault }
+  if @has_choked_flush(pipe) {
+    return reason == :too_narrow and not model.cleanable(@town, @speed).has(pipe)
+  }
 
   // If there are ways to a hydrant but none is a stretch, both of these are true.
   ways = @ways_to_hydrant(pipe)

@@ -164,6 +164,10 @@ pub spec fn has_route_as_wide(
   }
 }
 
+pub spec fn is_over_half(network: Network, width: Int, stretch: [PipeId]) -> Bool {
+  stretch.all(id => network.pipes.get(Int(id)) is some(pipe) and 2 * width > pipe.diameter.units)
+}
+
 // Before any valve was turned, the junction had water, and no open route to it was wider than this.
 pub spec fn began_no_wider(network: Network, junction: JunctionId, width: Int) -> Bool {
   has_water_at(network, [], junction) and not has_route_as_wide(network, [], junction, width + 1)
@@ -174,17 +178,30 @@ pub spec fn began_no_wider(network: Network, junction: JunctionId, width: Int) -
 pub spec fn has_wide_route(network: Network, steps: [Step], flush: Flush) -> Bool {
   hydrant = network.hydrants.get(Int(flush.hydrant)) else return false
   any width: Int {
-    is_over_half = flush.stretch.pipes.all(id => {
-      network.pipes.get(Int(id)) is some(pipe) and 2 * width > pipe.diameter.units
-    })
-
     has_route_as_wide(network, steps, hydrant.at, width)
-      and (is_over_half or began_no_wider(network, hydrant.at, width))
+      and (is_over_half(network, width, flush.stretch.pipes)
+        or began_no_wider(network, hydrant.at, width))
   }
 }
 
 pub spec fn flushes_by_wide_routes(network: Network, steps: [Step]) -> Bool {
   every i, step in steps {
     if step is :flush(flush) { has_wide_route(network, steps[..i], flush) }
+  }
+}
+
+// The harm that rule 8 is there to stop. If a hydrant's flow was measured through pipes as wide as
+// the one that's being cleaned, it never has to squeeze through a quarter of that area.
+pub proof fn never_chokes_a_good_hydrant(
+  network: Network,
+  steps: [Step],
+  flush: Flush,
+  id: PipeId,
+) {
+  require has_wide_route(network, steps, flush), flush.stretch.pipes.has(id)
+  claim if network.hydrants.get(Int(flush.hydrant)) is some(hydrant)
+      and network.pipes.get(Int(id)) is some(pipe)
+      and has_route_as_wide(network, [], hydrant.at, pipe.diameter.units) {
+    has_route_as_wide(network, steps, hydrant.at, pipe.diameter.units / 2 + 1)
   }
 }

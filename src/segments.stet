@@ -20,7 +20,20 @@ data Branch { segment: Size, depth: Int, parent_pipe: PipeId? }
 type Forest = SideTable<JunctionId, Branch?>
 
 pub fn Segments.new(network: Network) -> Segments {
-  control = SideTable<PipeId, Control>.filled_by(network.pipes, pipe => control_of(network, pipe))
+  with_control(network, SideTable.filled_by(network.pipes, pipe => control_of(network, pipe)))
+}
+
+// The segments that there would be if the pipes that `should_split` picks could be closed.
+pub fn Segments.split_at(self, network: Network, should_split: fn(PipeId) -> Bool) -> Segments {
+  var control = copy @control
+  for id: PipeId, _ in network.pipes {
+    if control[id] == :stuck_open and should_split(id) { control[id] = :operable }
+  }
+
+  if control.items == @control.items { self } else { with_control(network, control) }
+}
+
+fn with_control(network: Network, take control: SideTable<PipeId, Control>) -> Segments {
   var forest = Forest.filled(network.junctions, none)
   grow(network, control, edit forest, network.sources(), source_segment)
   for id: JunctionId, _ in network.junctions {

@@ -1,11 +1,12 @@
 // Finds the stretches that could be flushed next.
 import ./flow { Route }
-import ./hydraulics { Feet, FeetPerSecond, Turnovers }
+import ./hydraulics { Feet, FeetPerSecond, Hundredths, Turnovers }
 import ./network { HydrantId, JunctionFlags, JunctionId, Network, PipeFlags, PipeId }
 import ./plan { Flush }
 import ./search { Search }
 import ./segments { Segments, source_segment }
 import ./supply
+import ./widths { UsualWidths }
 
 // A foot of pipe that's flushed a second time counts as this many, when stretches are compared.
 const detour_penalty = 3
@@ -22,6 +23,7 @@ pub type District {
   // The most that any hydrant gives.
   pub readonly best_flow: Int,
   strongest_hydrant: SideTable<JunctionId, HydrantId?>,
+  usual_widths: UsualWidths,
 }
 
 pub fn District.new(take network: Network, targets: Targets) -> District {
@@ -33,7 +35,14 @@ pub fn District.new(take network: Network, targets: Targets) -> District {
     strongest_hydrant[hydrant.at] = id
   }
 
-  District { segments: Segments.new(network), network, targets, best_flow, strongest_hydrant }
+  District {
+    segments: Segments.new(network),
+    usual_widths: widths.usual(network),
+    network,
+    targets,
+    best_flow,
+    strongest_hydrant,
+  }
 }
 
 // Where a stretch may begin: a dirty pipe, and an end of it that clean water can get to.
@@ -45,6 +54,15 @@ pub fn Start.route(self, network: Network) -> Route {
 
 pub fn District.flow_needed(self, pipe: PipeId) -> Int {
   hydraulics.flow_needed(pipe.diameter, @targets.speed)
+}
+
+// The district as it would be if no route were too narrow.
+pub fn District.ignoring_widths(self) -> District {
+  District { ..self, usual_widths: UsualWidths.filled(@network.junctions, Hundredths.units(0)) }
+}
+
+pub fn District.width_needed(self, flush: Flush) -> Hundredths {
+  widths.needed(@network, @usual_widths[flush.hydrant.at], flush.stretch.pipes)
 }
 
 // The junctions that water could get to through clean pipes alone.
@@ -67,6 +85,8 @@ pub fn District.may_scour(self, pipe: PipeId) -> Bool {
 // Passes `try_flush` the flushes that begin at `start`, shortest first, until it has accepted
 // `wanted` of them. A stretch may go through clean pipes to get to its hydrant. Those have to reach
 // the speed too, or the sediment would settle in them. It keeps clear of the junctions in `feed`.
+//
+// Given a `width`, it keeps to pipes that wide, and passes the hydrants that need a wider route.
 pub fn District.each_flush(
   self,
   is_clean: PipeFlags,
@@ -74,23 +94,25 @@ pub fn District.each_flush(
   wanted: Int,
   try_flush: fn(Flush) -> Bool,
   feed: [JunctionId] = [],
+  width: Hundredths? = none,
 ) {
   var supplying = Set.of(feed.map(junction => @segments.number[junction]))
   _ = supplying.add(source_segment)
   trunk = start.route(@network)
   if not @may_step(start.pipe, trunk.junctions[1], supplying) { return }
 
-  var search = Search.new(@network, @segments, trunk), accepted = 0
-  while accepted < wanted and search.next() is some(trail) {
+  var search = Search.new(@network, @segments, trunk), accepted = List<Route>()
+  while accepted.size < wanted and search.next() is some(trail) {
     stretch = search.route(trail)
-    if @runs_on_needlessly(is_clean, stretch) { continue }
-    if @hydrant_after(stretch, stretch.pipes.size) is some(hydrant) {
-      // If valves can't isolate this stretch, they can't isolate a longer one.
-      if not try_flush(Flush { hydrant, stretch }) { continue }
-      accepted += 1
+    if @runs_on_needlessly(is_clean, stretch, accepted) { continue }
+    if @flush_of(stretch, width) is some(flush) {
+      // If valves can't isolate this stretch, they can't isolate a longer one, nor feed it better.
+      if not try_flush(flush) { continue }
+      accepted.push(stretch)
     }
 
     search.extend(@network, @segments, trail, (pipe, next) => {
+      if width is some(least) and pipe.diameter < least { return none }
       if not @may_step(pipe, next, supplying) { return none }
       if is_clean[pipe] { detour_penalty * pipe.length } else { pipe.length }
     })
@@ -103,21 +125,24 @@ fn District.may_step(self, pipe: PipeId, to: JunctionId, supplying: Set<Size>) -
     and (not supplying.has(@segments.number[to]) or @segments.control[pipe] == :stuck_open)
 }
 
-// The hydrant that could scour the stretch's first `count` pipes, if it ended there.
-fn District.hydrant_after(self, stretch: Route, count: Size) -> HydrantId? {
-  hydrant = try @strongest_hydrant[stretch.junctions[count]]
-  if stretch.pipes[..count].all(pipe => hydrant.flow >= @flow_needed(pipe)) {
-    hydrant
-  } else {
-    none
-  }
+// The stretch's flush, if it ends at a hydrant that could scour it by a route of this width.
+fn District.flush_of(self, stretch: Route, width: Hundredths?) -> Flush? {
+  hydrant = try @strongest_hydrant[stretch.junctions[stretch.pipes.size]]
+  if stretch.pipes.any(pipe => hydrant.flow < @flow_needed(pipe)) { return none }
+  flush = Flush { hydrant, stretch }
+  if width is some(given) and given < @width_needed(flush) { none } else { flush }
 }
 
 // Whether the stretch has passed a hydrant that could have ended it, and has then got too long or
 // gone into a clean pipe.
-fn District.runs_on_needlessly(self, is_clean: PipeFlags, stretch: Route) -> Bool {
+fn District.runs_on_needlessly(
+  self,
+  is_clean: PipeFlags,
+  stretch: Route,
+  accepted: [Route],
+) -> Bool {
   last = stretch.pipes.size - 1
   is_wasteful = is_clean[stretch.pipes[last]]
     or stretch.pipes.sum(pipe => pipe.length) > @targets.stretch_length
-  is_wasteful and any count in 1..=last { @hydrant_after(stretch, count) is not none }
+  is_wasteful and accepted.any(shorter => stretch.pipes.starts_with(shorter.pipes))
 }

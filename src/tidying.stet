@@ -4,6 +4,7 @@ import ./network { Network, PipeFlags, PipeId }
 import ./plan { Flush }
 import ./supply
 import ./valves { Setting, Turn }
+import ./widths
 
 // A flush, and where the valves stand for it.
 pub data Stage { flush: Flush, setting: Setting }
@@ -13,6 +14,7 @@ pub data Stage { flush: Flush, setting: Setting }
 pub fn restore_early(network: Network, edit stages: List<Stage>) {
   start = valves.starting_setting(network)
   had_water = supply.supplied_pipes(network, start)
+  usual_widths = widths.usual(network)
   cleaned_by = cleaning_stages(network, stages)
   var next = start
   for index in reverse 0..stages.size {
@@ -26,7 +28,7 @@ pub fn restore_early(network: Network, edit stages: List<Stage>) {
       if group.is_empty() { continue }
       var trial = copy stage.setting
       for turn in group { trial[turn.valve] = turn.to }
-      if plan.path_violation(network, trial, is_clean, stage.flush) is none
+      if plan.path_violation(network, usual_widths, trial, is_clean, stage.flush) is none
           and supply.keeps_supply(network, trial, had_water) {
         stage.setting = trial
       } else if group.size > 1 {

@@ -39,3 +39,8 @@ test "two valves that only work as a pair go back together" {
   town = sketch("S-A A-B S-B B-C", valves: "A-B@A S-B@S:closed", hydrants: "A")
   expect turned_after_tidying(town, "A-B@A S-B@S", ["S A"]) == [""]
 }
+
+test "a valve isn't closed again while a flush needs its width" {
+  town = sketch("S-A/2* S-C* C-A* A-B S-B*", valves: "C-A@A:closed S-B@B", hydrants: "B")
+  expect turned_after_tidying(town, "C-A@A S-B@B", ["A B"]) == ["C-A@A S-B@B"]
+}

@@ -28,7 +28,8 @@ fn Crew.scours(self, pipes: [PipeId], gpm: Int) -> Bool {
 fn Crew.flush(edit self, card: Card) {
   hydrant = card.flush.hydrant
   stretch = card.flush.stretch.pipes
-  routes = routes_to(@town, @closed.map(valve => valve.pipe), hydrant.at)
+  shut = @closed.map(valve => valve.pipe)
+  routes = routes_to(@town, shut, hydrant.at)
   expect routes.size > 0
   for route in routes {
     expect route.last_items(stretch.size) == stretch
@@ -45,8 +46,10 @@ fn Crew.flush(edit self, card: Card) {
   // A stretch that's over the target length has passed no hydrant that could have ended it.
   if stretch.sum(pipe => pipe.length) > @targets.stretch_length {
     for count in 1..stretch.size {
-      passed = @town.hydrants.filter(other => other.at == card.flush.stretch.junctions[count])
+      at = card.flush.stretch.junctions[count]
+      passed = @town.hydrants.filter(other => other.at == at)
       expect not passed.any(other => @scours(stretch[..count], other.flow))
+        or not model.is_wide_enough(@town, routes_to(@town, shut, at), at, stretch[..count])
     }
   }
 

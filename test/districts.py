@@ -38,18 +38,21 @@ def mains(rng, side, loop_share):
         yield a, b
 
 
-def roads(folder, side, loop_share, hydrant_share=1.0, valve_share=1.0, broken_share=0.0, seed=1):
+def roads(folder, side, loop_share, hydrant_share=1.0, valve_share=1.0, broken_share=0.0, seed=1,
+          diameters=(4, 6), flow=600):
     """A plain district, with every valve open and nothing flushed. The source is J0."""
     rng = random.Random(seed)
     pipes, valves = [], []
     for a, b in mains(rng, side, loop_share):
         name = f"P{len(pipes)}"
-        pipes.append((name, f"J{a}", f"J{b}", rng.randrange(300, 1500), rng.choice([4, 6]), 5, ""))
+        length, diameter = rng.randrange(300, 1500), rng.choice(diameters)
+        pipes.append((name, f"J{a}", f"J{b}", length, diameter, 5, ""))
         if rng.random() < valve_share:
             is_broken = "yes" if rng.random() < broken_share else "no"
             valves.append((f"V{len(valves)}", name, f"J{rng.choice([a, b])}", "open", is_broken))
 
-    hydrants = [(f"H{a}", f"J{a}", 600) for a in range(side * side) if rng.random() < hydrant_share]
+    places = [a for a in range(side * side) if rng.random() < hydrant_share]
+    hydrants = [(f"H{a}", f"J{a}", flow) for a in places]
     write(folder, pipes, valves, hydrants)
 
 

@@ -16,3 +16,9 @@ pipe_count = len(table("rural", "pipes"))
 crew = follow_cards("rural")
 assert len(crew.clean) > 0.85 * pipe_count
 assert crew.turns <= 5 * (pipe_count - (40 * 40 - 1)), crew.turns
+
+# Most ways through this one have a 2-inch pipe, but nearly every hydrant has a wider one too.
+districts.roads("narrow", 28, 1, hydrant_share=0.5, seed=2, diameters=(2, 4, 6, 8), flow=900)
+crew = follow_cards("narrow")
+assert sum(crew.usual_widths[each["at"]] > 2 for each in crew.hydrants.values()) > 350
+assert len(crew.clean) > 0.95 * len(crew.pipes), len(crew.clean)

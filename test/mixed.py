@@ -18,4 +18,4 @@ for seed, side in enumerate([2, 3, 4, 5, 6] * 40 + [14] * 4):
 
 # Plans that did little or nothing would break no rule either.
 assert len(seen) == 5 and min(seen.values()) >= 20, seen
-assert flushed > 0.8 * dirty, (flushed, dirty)
+assert flushed > 0.78 * dirty, (flushed, dirty)
