@@ -194,6 +194,23 @@ test "bad input prints one line and no plan" with scenarios {
   })
 }
 
+test "a junction that's spelled with other capitals doesn't hide a loop" with scenarios {
+  with_tool(() => {
+    write_file(
+      "town/pipes.csv",
+      """
+        pipe,from,to,length_ft,diameter_in,customers
+        A,Tank,Mill,1000,6,1
+        B,Tank,Farm,1000,6,1
+        C,Farm,mill,1000,6,1
+        """,
+    )
+    write_file("town/hydrants.csv", "hydrant,at,flow_gpm\nH1,Mill,500\n")
+    expect run_command("town --source Tank")
+      == refusal("pipes.csv: junctions Mill and mill differ only in capitals or apostrophes")
+  })
+}
+
 test "a reader that goes away ends the tool with 141" with scenarios {
   with_tool(() => {
     process = start_command("town --source Tank")
