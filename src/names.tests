@@ -1,5 +1,6 @@
 // Two names that look the same on paper have to mean the same thing, wherever they're written.
 import random
+import unicode
 import ./input { Tables }
 import ./network { Network }
 
@@ -95,4 +96,55 @@ test "a row is refused if its name looks like another's, or like none" (seed: In
   }
 
   expect problem(tables, seed).contains(wanted)
+}
+
+// `name` with any capitals and apostrophes.
+fn retyped(name: Str, edit rng: random.Rng) -> Text {
+  apostrophes: List<Text> = ["'", "\u{2018}", "\u{2019}", "\u{2bc}"]
+  var text = ""
+  for letter in name.chars {
+    if letter == '\'' {
+      text += apostrophes[rng.below(apostrophes.size)]
+    } else {
+      text += if rng.chance(0.2) { unicode.upper("{letter}") } else { "{letter}" }
+    }
+  }
+
+  text
+}
+
+fn with_pipes(rows: Str) -> Tables {
+  Tables {
+    pipes: "pipe,from,to,length_ft,diameter_in,customers\n" + rows,
+    valves: "valve,pipe,at,position,broken",
+    hydrants: "hydrant,at,flow_gpm",
+  }
+}
+
+test "two spellings of a junction are one junction or are refused, and never two" (seed: Int) {
+  var rng = random.new(seed)
+  name = each("mill", "o'neil's farm", "peña rd", "straße", "мост")
+  (first, second) = (retyped(name, edit rng), retyped(name, edit rng))
+  (one, other) = (respelled(first, edit rng).trim(), respelled(second, edit rng).trim())
+  rows =
+    each("A,Tank,{one},1,6,0\nB,Tank,{other},1,6,0", "A,{one},Tank,1,6,0\nB,{other},Tank,1,6,0")
+  town = input.parse(with_pipes(rows), ["Tank"]) catch e {
+    expect first != second
+    expect e.message.contains(one) and e.message.contains(other)
+    return
+  }
+
+  expect first == second and town.junctions.size == 2
+}
+
+test "pipes, valves and hydrants may differ only in capitals or apostrophes" {
+  tables = Tables {
+    pipes: with_pipes("A's,Tank,Neil's,1,6,0\na's,Tank,Neils,1,6,0\nA’s,Tank,Néil's,1,6,0").pipes,
+    valves: "valve,pipe,at,position,broken\nV',A's,Tank,open,\nv',a's,Tank,open,\nV’,A’s,Tank,open,",
+    hydrants: "hydrant,at,flow_gpm\nH',Tank,1\nh',Tank,1\nH’,Tank,1",
+  }
+
+  town = input.parse(tables, ["Tank"])
+  expect town.valves.map(valve => Int(valve.pipe)) == [0, 1, 2]
+  expect (town.junctions.size, town.hydrants.size) == (4, 3)
 }
