@@ -1,10 +1,6 @@
 # Notes
 
 ## Open questions about the spec
-- **Should junction names that are nearly the same be refused?** "Mill" and "mill", a straight and a
-  curly apostrophe, or a Latin and a Cyrillic A make two junctions. A loop through them goes unseen,
-  so a card may let water come around through a dirty pipe, with no warning. Refusing them would
-  also refuse a district that really has both "A" and "a".
 - **Should a cell be allowed several lines?** It is, for a spreadsheet's notes. So in a file that's
   typed by hand, two ditto marks (") in a notes column swallow the rows up to the second one.
 
@@ -53,5 +49,7 @@
 - Names are case-sensitive. Two names are the same if they differ only in the kind or number of
   spaces in a gap or at an end, in invisible characters, or in how an accent was typed. So they mean
   one junction, and two pipes, valves or hydrants with such names are refused as listed twice.
+- The curly apostrophes are ‘, ’ and ʼ. A valve, a hydrant or a source has to spell its junction as
+  pipes.csv does, capitals and apostrophes included.
 - A number is refused if it's absurd: a length, flow or customer count over a million, or a diameter
   outside 0.25 to 240 inches.

@@ -27,8 +27,10 @@ Each card looks like this one:
 The folder has three CSV files, as in example/. A junction is any name that a pipe ends at. To put a
 valve or a hydrant partway along a pipe, split the pipe there. Other columns are ignored.
 
-Spell a junction the same way in every row, capitals included. A mistyped name is a new junction,
-which can hide a loop from the plan.
+Spell a junction the same way in every row. Two junctions whose names differ only in capitals, or in
+straight or curly apostrophes, are refused. Any other mistyped name is a new junction, which can hide
+a loop from the plan. That includes a letter of another alphabet that looks the same, such as a
+Cyrillic A for a Latin one.
 
 | File | Columns | Notes |
 |-|-|-|

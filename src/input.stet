@@ -46,10 +46,24 @@ fn look_of(name: Str) -> Look {
   Look { text: unicode.nfc(unicode.words(visible).join(" ")) }
 }
 
+// What's left of a name without its capitals, or the shape of its apostrophes. Two junctions that
+// share this are more likely a slip than two places, and a slip could hide a loop.
+type Gist { text: Text }
+
+fn gist_of(name: Str) -> Gist {
+  var straight = ""
+  for letter in look_of(name).text.chars {
+    straight.push_char(if letter is '\u{2018}' | '\u{2019}' | '\u{2bc}' { '\'' } else { letter })
+  }
+
+  Gist { text: unicode.name_key(straight) }
+}
+
 // The network so far, with the names that its rows may refer to.
 type Builder {
   network: Network = Network.new(),
   junctions: Map<Look, JunctionId> = Map(),
+  junction_names: Map<Gist, Text> = Map(),
   pipes: Map<Look, PipeId> = Map(),
   valves: Set<Look> = Set(),
   hydrants: Set<Look> = Set(),
@@ -86,6 +100,11 @@ fn Builder.junction(self, name: Str) -> JunctionId {
 // The junction with this name, which is added if it's new.
 fn Builder.pipe_end(edit self, name: Str) -> JunctionId {
   if @junctions.get(look_of(name)) is some(known) { return known }
+  if @junction_names.get(gist_of(name)) is some(other) {
+    fail invalid("junctions {other} and {name} differ only in capitals or apostrophes")
+  }
+
+  @junction_names[gist_of(name)] = name
   added = @network.add_junction(name)
   @junctions[look_of(name)] = added
   added
