@@ -211,6 +211,24 @@ test "a junction that's spelled with other capitals doesn't hide a loop" with sc
   })
 }
 
+test "two ditto marks don't swallow a pipe" with scenarios {
+  with_tool(() => {
+    write_file(
+      "town/pipes.csv",
+      """
+        pipe,from,to,length_ft,diameter_in,customers,notes
+        A,Tank,Mill,1000,6,1,PVC
+        B,Tank,Farm,1000,6,1,"
+        C,Farm,Mill,1000,6,1,"
+        """,
+    )
+    write_file("town/hydrants.csv", "hydrant,at,flow_gpm\nH1,Mill,500\nH2,Farm,500\n")
+    expect run_command("town --source Tank") == refusal(
+      "pipes.csv: a cell runs over more than one line, or a quote isn't closed, on line 3"
+    )
+  })
+}
+
 test "a reader that goes away ends the tool with 141" with scenarios {
   with_tool(() => {
     process = start_command("town --source Tank")
