@@ -1,8 +1,7 @@
 # Notes
 
 ## Open questions about the spec
-- **Should a cell be allowed several lines?** It is, for a spreadsheet's notes. So in a file that's
-  typed by hand, two ditto marks (") in a notes column swallow the rows up to the second one.
+None.
 
 ## Rules that must always hold
 1. A stretch is never fed through a pipe that hasn't been flushed yet.
@@ -14,6 +13,7 @@
 7. No pipe is skipped silently: it's on a card, was already flushed, or is listed as left.
 8. No pipe counts as cleaned by a flush whose water has only too narrow a way to the hydrant.
    README.md says what's too narrow.
+9. Every row of a table is read, or the table is refused.
 
 ## Other rules
 - The "single path" covers the stretch. On its way there, water may divide among pipes that are

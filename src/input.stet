@@ -86,11 +86,24 @@ fn invalid(take message: Text) -> InvalidInput { InvalidInput { message } }
 
 // Passes each row to `add`, and puts the file's name and line in front of any problem.
 fn each_row<Row: csv.Csv + Owned>(file: Str, text: Str, add: fn(Row) fails InvalidInput) {
+  if text.lines().find_where(line => runs_on(line)) is some(index) {
+    fail invalid(
+      "{file}: a cell runs over more than one line, or a quote isn't closed, on line {index + 1}"
+    )
+  }
+
   options = csv.RecordOptions { allow_missing: ["flushed"], trim_cells: true }
   rows = csv.decode<Row>(text, ',', options) catch e { fail invalid("{file}: {e}") }
   for row in rows {
     add(row) catch e { fail invalid("{file}: {e.message}") }
   }
+}
+
+// Whether a quoted cell begins on this line and goes past its end, or past a lone CR. CSV allows
+// that, but then two ditto marks would swallow the rows between them.
+fn runs_on(line: Str) -> Bool {
+  rows = csv.rows(line, ',') catch e { return e.kind == :unclosed_quote }
+  rows.any(row => row.any(cell => cell.has('\r')))
 }
 
 fn Builder.junction(self, name: Str) -> JunctionId {
