@@ -229,6 +229,26 @@ test "two ditto marks don't swallow a pipe" with scenarios {
   })
 }
 
+test "a heading with a capital isn't ignored" with scenarios {
+  with_tool(() => {
+    write_file(
+      "town/pipes.csv",
+      """
+        pipe,from,to,length_ft,diameter_in,customers,Flushed
+        Trunk,Tank,Mill,1000,12,0,yes
+        Road,Mill,A,1000,6,10,
+        """,
+    )
+    first = run_command("town --source Tank")
+    expect first.exit_code == 0
+    expect first.stdout.contains("1 to flush, 1 already flushed, 0 left")
+
+    write_file("town/valves.csv", "Valve,Pipe,At,Position,Broken\nV1,Road,Mill,Open,\n")
+    write_file("town/hydrants.csv", "HYDRANT,AT,FLOW_GPM\nH1,A,500\n")
+    expect run_command("town --source Tank") == first
+  })
+}
+
 test "a reader that goes away ends the tool with 141" with scenarios {
   with_tool(() => {
     process = start_command("town --source Tank")
