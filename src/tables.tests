@@ -1,5 +1,6 @@
 // However a table was typed, every row of it has to be read as it was meant, or the table refused.
 import random
+import unicode
 import ./input { Tables }
 
 // The lines of each table, with a `#` for each cell of a column that's ignored.
@@ -78,4 +79,52 @@ test "every row is read, or the table is refused at the line where a cell runs o
 
   expect (town.pipes.size, town.valves.size, town.hydrants.size) == (3, 3, 2)
   expect fault is none
+}
+
+fn with_any_capitals(word: Str, edit rng: random.Rng) -> Text {
+  word.char_list()
+    .map(letter => if rng.chance(0.3) { unicode.upper("{letter}") } else { "{letter}" })
+    .join("")
+}
+
+// A table with no notes. If there's a seed, its words in lower case get capitals. Those are its
+// headings, positions, yeses and noes.
+fn typed(lines: [Text], seed: Int?) -> Text {
+  text = lines.join("\n").replace("#", "")
+  var rng = random.new(seed else return text)
+  text.lines()
+    .map(line => {
+      line.split(',')
+        .map(cell => if cell == cell.lower_ascii() {
+          with_any_capitals(cell, edit rng)
+        } else {
+          "{cell}"
+        })
+        .join(",")
+    })
+    .join("\n")
+}
+
+fn typed_tables(seed: Int?) -> Tables {
+  Tables {
+    pipes: typed(pipe_lines, seed),
+    valves: typed(valve_lines, seed),
+    hydrants: typed(hydrant_lines, seed),
+  }
+}
+
+test "capitals in a heading or a position change nothing" (seed: Int) {
+  town = input.parse(typed_tables(seed), ["Tank"])
+  plain = input.parse(typed_tables(none), ["Tank"])
+  expect (town.pipes, town.valves, town.hydrants) == (plain.pipes, plain.valves, plain.hydrants)
+}
+
+test "a heading that's there twice is refused, whatever its capitals" (seed: Int) {
+  var rng = random.new(seed)
+  heading = each("flushed", "pipe", "notes", "año")
+  first = with_any_capitals(heading, edit rng)
+  pipes = "from,to,length_ft,diameter_in,customers,{first},{with_any_capitals(heading, edit rng)}"
+  expect input.parse(Tables { ..typed_tables(none), pipes }, ["Tank"]) fails input.InvalidInput {
+    message: "pipes.csv: two columns have the same name, on line 1",
+  }
 }
