@@ -25,8 +25,9 @@ Each card looks like this one:
 
 ## Input
 The folder has three CSV files, as in example/. A junction is any name that a pipe ends at. To put a
-valve or a hydrant partway along a pipe, split the pipe there. Other columns are ignored. No cell in any
-column may run over more than one line, so a ditto mark (") that's typed by hand is refused.
+valve or a hydrant partway along a pipe, split the pipe there. Other columns are ignored. Headings,
+`open` and `closed` may have any capitals, and two headings that differ only in those are refused.
+So is a cell that runs over more than one line, in any column, or a ditto mark (") typed by hand.
 
 Spell a junction the same way in every row. Two junctions whose names differ only in capitals, or in
 straight or curly apostrophes, are refused. Any other mistyped name is a new junction, which can hide

@@ -93,7 +93,10 @@ fn each_row<Row: csv.Csv + Owned>(file: Str, text: Str, add: fn(Row) fails Inval
   }
 
   options = csv.RecordOptions { allow_missing: ["flushed"], trim_cells: true }
-  rows = csv.decode<Row>(text, ',', options) catch e { fail invalid("{file}: {e}") }
+  rows = csv.decode<Row>(without_capitals(text), ',', options) catch e {
+    fail invalid("{file}: {e}")
+  }
+
   for row in rows {
     add(row) catch e { fail invalid("{file}: {e.message}") }
   }
@@ -104,6 +107,24 @@ fn each_row<Row: csv.Csv + Owned>(file: Str, text: Str, add: fn(Row) fails Inval
 fn runs_on(line: Str) -> Bool {
   rows = csv.rows(line, ',') catch e { return e.kind == :unclosed_quote }
   rows.any(row => row.any(cell => cell.has('\r')))
+}
+
+// The table with no capitals in its headings, or in the positions under them. No line is moved.
+fn without_capitals(text: Str) -> Text {
+  var reader = csv.reader(text, ','), changes = List<csv.Change>()
+  if not reader.next() { return text }
+  headings = reader.row.map(heading => unicode.fold_full(heading))
+  for column, heading in headings { changes.push(:set(reader.row_number, column, heading)) }
+  if headings.find_where(heading => heading.trim() == "position") is some(column) {
+    while reader.next() {
+      position = reader.row.get(column) else continue  // `decode` refuses a short row.
+      changes.push(:set(reader.row_number, column, position.lower_ascii()))
+    }
+  }
+
+  csv.with_changes(text, csv.Writer.for_programs(','), changes) catch csv.MissingRow(_) {
+    panic("only rows that were read are changed")
+  }
 }
 
 fn Builder.junction(self, name: Str) -> JunctionId {

@@ -36,6 +36,13 @@ test "a spreadsheet's spaces, blank rows and extra columns are accepted" {
   expect read.pipes.map(pipe => pipe.starts_flushed) == [true, false]
 }
 
+test "capitals are read after a byte-order mark, a blank line or a space, and in quotes" {
+  sheet = "\u{feff}\r\n\"VALVE\", Pipe, At, Position, Broken\r\n\r\nV1,P2,A, CLOSED ,\r\nV2,P2,B,\"Open\",\r\n"
+  read = parse(Tables { ..tables, valves: sheet }, ["Tank"])
+  expect read.valves.map(valve => valve.start) == [Position.closed, :open]
+  expect problem(Tables { ..tables, valves: sheet + "V3,P2,B,Ajar," }).ends_with("on line 6")
+}
+
 test "names that clash or refer to nothing are refused" {
   expect pipe_problem("P1,B,C,1,6,0") == "pipes.csv: pipe P1 is listed twice"
   expect pipe_problem("P3,B,B,1,6,0") == "pipes.csv: pipe P3 has both ends at B"
