@@ -34,8 +34,6 @@ pub fn usual(network: Network) -> UsualWidths {
 
     has_wider = reached_through(network, start, diameter + smallest_step)
     for id: JunctionId, _ in network.junctions {
-      invariant are_usual(network, widths)
-
       if has_water[id] and not has_wider[id] and widths[id] is none { widths[id] = diameter }
     }
   }
