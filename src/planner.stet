@@ -52,10 +52,10 @@ type Progress {
   is_clean: PipeFlags,
   // The number of the last stage that passed each junction, or 0.
   last_visit: SideTable<JunctionId, Int>,
-  // The starts that have led nowhere in this round, and those that a narrow pipe may have stopped.
+  // The starts that have led nowhere in this round.
   shelved: Set<Start> = Set(),
+  // The starts that a narrow pipe may have stopped, and those that get a harder search this round.
   choked: Set<Start> = Set(),
-  // The starts that get a harder search in this round.
   last_resorts: Set<Start> = Set(),
 }
 
@@ -77,8 +77,7 @@ fn choose_stages(district: District) -> List<Stage> {
     while progress.best_stage(district) is some(stage) { progress.add(stage) }
     is_stuck = progress.stages.size == count_before
     if is_stuck and progress.last_resorts.has_all(progress.choked) { return progress.stages }
-    choked = replace(edit progress.choked, Set())
-    progress.last_resorts = if is_stuck { choked } else { Set() }
+    progress.last_resorts = if is_stuck { progress.choked } else { Set() }
     progress.shelved.clear()
   }
 }
@@ -103,23 +102,27 @@ fn Progress.best_stage(edit self, district: District) -> Stage? {
 }
 
 fn Progress.stages_from(edit self, district: District, start: Start) -> List<Stage> {
-  network = district.network
-  nearest = @attempt(district, start, none)
-  if not nearest.stages.is_empty()
-      or network.pipes.all(pipe => pipe.diameter >= nearest.width_needed) {
-    return nearest.stages
-  }
+  if @choked.has(start) { return @retry_choked(district, start) }
+  Attempt { stages, width_needed, .. } = @attempt(district, start, none)
+  if stages.is_empty() and district.diameters[0] < width_needed { _ = @choked.add(start) }
+  stages
+}
 
-  _ = @choked.add(start)
-  if not @last_resorts.has(start) { return [] }
+// Most choked starts stay so for many rounds, so they're only searched if quick tests leave hope.
+fn Progress.retry_choked(self, district: District, start: Start) -> List<Stage> {
+  is_last_resort = @last_resorts.has(start)
+  first_pipe = start.route(district.network)
+  hopeful_widths = district.diameters.filter(width => {
+    isolation.may_have_route(district.network, district.segments, @is_clean, first_pipe, width)
+      and district.may_have_hydrant(start, width, allows_exception: is_last_resort)
+  })
+
+  if hopeful_widths.is_empty() { return [] }
+  nearest = @attempt(district, start, none).stages
+  if not nearest.is_empty() or not is_last_resort { return nearest }
 
   // A longer stretch may avoid the narrow pipes, or get to a hydrant that's usually fed by them.
-  first_pipe = start.route(network)
-  for width in reverse network.diameters() {
-    if not isolation.may_have_route(network, district.segments, @is_clean, first_pipe, width) {
-      continue
-    }
-
+  for width in reverse hopeful_widths {
     stages = @attempt(district, start, width).stages
     if not stages.is_empty() { return stages }
   }

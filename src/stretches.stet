@@ -1,6 +1,7 @@
 // Finds the stretches that could be flushed next.
+import graph
 import ./flow { Route }
-import ./hydraulics { Feet, FeetPerSecond, Hundredths, Turnovers }
+import ./hydraulics { Feet, FeetPerSecond, Hundredths, Inches, Turnovers }
 import ./network { HydrantId, JunctionFlags, JunctionId, Network, PipeFlags, PipeId }
 import ./plan { Flush }
 import ./search { Search }
@@ -22,6 +23,8 @@ pub type District {
   pub readonly targets: Targets,
   // The most that any hydrant gives.
   pub readonly best_flow: Int,
+  // Each size of pipe, narrowest first.
+  pub readonly diameters: List<Inches>,
   strongest_hydrant: SideTable<JunctionId, HydrantId?>,
   usual_widths: UsualWidths,
 }
@@ -37,6 +40,7 @@ pub fn District.new(take network: Network, targets: Targets) -> District {
 
   District {
     segments: Segments.new(network),
+    diameters: network.diameters(),
     usual_widths: widths.usual(network),
     network,
     targets,
@@ -103,12 +107,18 @@ pub fn District.each_flush(
 
   var search = Search.new(@network, @segments, trunk), accepted = List<Route>()
   while accepted.size < wanted and search.next() is some(trail) {
-    stretch = search.route(trail)
-    if @runs_on_needlessly(is_clean, stretch, accepted) { continue }
-    if @flush_of(stretch, width) is some(flush) {
-      // If valves can't isolate this stretch, they can't isolate a longer one, nor feed it better.
-      if not try_flush(flush) { continue }
-      accepted.push(stretch)
+    // A route is slow to write out, so that's only done for the few trails that need it.
+    if not accepted.is_empty() and @runs_on_needlessly(is_clean, search.route(trail), accepted) {
+      continue
+    }
+
+    if @strongest_hydrant[search.end(trail)] is some(hydrant) {
+      flush = Flush { hydrant, stretch: search.route(trail) }
+      if @may_try(flush, width) {
+        // A longer stretch can't be isolated if this one can't, nor be given a wider route.
+        if not try_flush(flush) { continue }
+        accepted.push(flush.stretch)
+      }
     }
 
     search.extend(@network, @segments, trail, (pipe, next) => {
@@ -125,12 +135,51 @@ fn District.may_step(self, pipe: PipeId, to: JunctionId, supplying: Set<Size>) -
     and (not supplying.has(@segments.number[to]) or @segments.control[pipe] == :stuck_open)
 }
 
-// The stretch's flush, if it ends at a hydrant that could scour it by a route of this width.
-fn District.flush_of(self, stretch: Route, width: Hundredths?) -> Flush? {
-  hydrant = try @strongest_hydrant[stretch.junctions[stretch.pipes.size]]
-  if stretch.pipes.any(pipe => hydrant.flow < @flow_needed(pipe)) { return none }
-  flush = Flush { hydrant, stretch }
-  if width is some(given) and given < @width_needed(flush) { none } else { flush }
+// Whether the hydrant could scour the stretch, by a route of any `width` that's given.
+fn District.may_try(self, flush: Flush, width: Hundredths?) -> Bool {
+  if width is some(given) and given < @width_needed(flush) { return false }
+  flush.stretch.pipes.all(pipe => flush.hydrant.flow >= @flow_needed(pipe))
+}
+
+// A quick test of whether pipes this wide lead from `start` to a hydrant that they'd do for. The
+// exception is a hydrant whose usual route is no wider.
+pub fn District.may_have_hydrant(
+  self,
+  start: Start,
+  width: Hundredths,
+  allows_exception: Bool,
+) -> Bool {
+  if @leads_to_hydrant(start, diameter => width <= diameter < width * 2, _ => true) { return true }
+  allows_exception
+    and @leads_to_hydrant(
+      start,
+      diameter => width <= diameter,
+      at => @usual_widths[at] is some(usual) and usual <= width,
+    )
+}
+
+fn District.leads_to_hydrant(
+  self,
+  start: Start,
+  allows_diameter: fn(Hundredths) -> Bool,
+  allows_end: fn(JunctionId) -> Bool,
+) -> Bool {
+  end = graph.first_reachable(
+    [start.junction],
+    at => at != start.junction and @strongest_hydrant[at] is not none and allows_end(at),
+    at => {
+      at.pipes
+        .filter(
+          pipe => (at != start.junction or pipe == start.pipe)
+            and @may_scour(pipe)
+            and allows_diameter(pipe.diameter)
+        )
+        .map(pipe => @network.pipes[pipe].other_end(at))
+        .filter(next => not next.is_source)
+    },
+  )
+
+  end is not none
 }
 
 // Whether the stretch has passed a hydrant that could have ended it, and has then got too long or
