@@ -1,7 +1,10 @@
 # Notes
 
 ## Open questions about the spec
-None.
+- **Should the exception for a narrow route depend on its length?** It doesn't, as the ticket says.
+  So if a hydrant is on a short 2-inch spur, a card may close an 8-inch main and expect that
+  hydrant's flow through a mile of 2-inch pipe. The planner will also run a stretch on to such a
+  hydrant if it finds no other way. Only the flow that the crew measures would show a shortfall.
 
 ## Rules that must always hold
 1. A stretch is never fed through a pipe that hasn't been flushed yet.
@@ -37,8 +40,8 @@ None.
   have to reach the speed too, or the sediment would settle there.
 - A stretch is as long as it takes to reach a hydrant that's strong enough and has a wide enough
   route, whatever `--stretch` is. It only passes one that would be choked as a last resort.
-- A pipe that's left is blamed on a narrow pipe just if that alone stopped a stretch that would begin
-  with it. The pipes that wait for it keep their own reasons.
+- A pipe that's left is blamed on a narrow pipe if that alone stopped a stretch that was found to
+  begin with it. The pipes that wait for it keep their own reasons.
 - There's no top speed. Of several hydrants at a junction, the strongest is used.
 - A valve may stay turned across several cards, to save turning it twice. Each card lists those that
   it leaves turned.
@@ -46,9 +49,10 @@ None.
 - The next stretch starts near the crew's latest work, and not at the pipe nearest the source.
 - Speeds are rounded down. Each pipe's volume is rounded up to a gallon and each time to a minute,
   and the water used is the hydrant's flow for that time.
-- Names are case-sensitive. Two names are the same if they differ only in the kind or number of
-  spaces in a gap or at an end, in invisible characters, or in how an accent was typed. So they mean
-  one junction, and two pipes, valves or hydrants with such names are refused as listed twice.
+- The names of pipes, valves and hydrants may differ only in capitals or apostrophes. Any two names
+  are the same if they differ only in the kind or number of spaces in a gap or at an end, in
+  invisible characters, or in how an accent was typed. So they mean one junction, and two pipes,
+  valves or hydrants with such names are refused as listed twice.
 - The curly apostrophes are ‘, ’ and ʼ. A valve, a hydrant or a source has to spell its junction as
   pipes.csv does, capitals and apostrophes included.
 - A number is refused if it's absurd: a length, flow or customer count over a million, or a diameter

@@ -52,7 +52,7 @@ position that it's stuck in. Then mark the finished pipes flushed, and run it ag
 
 It exits with 0 if every pipe is covered, 1 if the plan leaves some (as the example's does), 2 for
 bad input and 3 if the output couldn't be written. It takes about a second for 700 pipes, up to 15
-seconds for 2,000, and up to two minutes for 5,000.
+seconds for 2,000, and up to about two minutes for 5,000.
 
 ## Narrow pipes
 A hydrant can't give its flow through a pipe that's much too narrow. The tables have no pressures, so
@@ -104,14 +104,15 @@ every sound plan, or that the program finishes without stopping.
 - Reading the tables, writing out numbers and wrapping the lines.
 - The rest of what's printed: the summary, each card's table of pipes, where a valve or hydrant is,
   the flows, the customers, the valves that it leaves turned, and how its totals are shown.
+- That the rule on narrow pipes refuses nothing more than it should.
 - The name and reason on the line for a pipe that's left. The reasons are compared with a plain
   model's on thousands of small networks.
 - The planner, which is a limited search. It cleans every pipe that an exhaustive search can on
   thousands of small networks, at many speeds, turnovers and stretch lengths. It also finds a flush
-  that was planted in each of 20,000 larger ones. But it does now and then leave a pipe that could
-  be flushed, and says that no setting "was found". It aims for few valve turns without promising
-  the fewest.
+  that was planted in each of 40,000 larger ones, among shortcuts that are too wide or too narrow.
+  But it does now and then leave a pipe that could be flushed, and then its reason says what was or
+  wasn't "found". It aims for few valve turns without promising the fewest.
 
 Scripts also follow the built program's printed cards as a crew would, and check every rule against
-the tables. Their districts have up to 1,750 pipes, and the smaller ones have valves that start
-closed, several sources and pipes that start flushed.
+the tables. Their districts have up to 1,750 pipes, and one of 1,500 is full of narrow ones. The
+smaller ones have valves that start closed, several sources and pipes that start flushed.
