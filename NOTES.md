@@ -1,10 +1,7 @@
 # Notes
 
 ## Open questions about the spec
-- **Should the exception for a narrow route depend on its length?** It doesn't, as the ticket says.
-  So if a hydrant is on a short 2-inch spur, a card may close an 8-inch main and expect that
-  hydrant's flow through a mile of 2-inch pipe. The planner will also run a stretch on to such a
-  hydrant if it finds no other way. Only the flow that the crew measures would show a shortfall.
+None.
 
 ## Rules that must always hold
 1. A stretch is never fed through a pipe that hasn't been flushed yet.
@@ -17,6 +14,11 @@
 8. No pipe counts as cleaned by a flush whose water has only too narrow a way to the hydrant.
    README.md says what's too narrow.
 9. Every row of a table is read, or the table is refused.
+10. When a day ends, every valve is as it started.
+11. No day takes more work or water than allowed, putting the valves back included, and its sheet
+    shows what its cards add up to.
+
+Rules 1 to 9 hold during the evening's and morning's turns too.
 
 ## Other rules
 - The "single path" covers the stretch. On its way there, water may divide among pipes that are
@@ -40,11 +42,20 @@
   have to reach the speed too, or the sediment would settle there.
 - A stretch is as long as it takes to reach a hydrant that's strong enough and has a wide enough
   route, whatever `--stretch` is. It only passes one that would be choked as a last resort.
-- A pipe that's left is blamed on a narrow pipe if that alone stopped a stretch that was found to
-  begin with it. The pipes that wait for it keep their own reasons.
+- The exception for a narrow route ignores length. So if a hydrant is on a short 2-inch spur, a card
+  may close an 8-inch main and expect that hydrant's flow through a mile of 2-inch pipe. The planner
+  will also run a stretch on to such a hydrant if it finds no other way.
+- A pipe that's left is blamed on the day's limits if they alone stopped a stretch that was found to
+  begin with it. Otherwise it gets the reason that it would have without them, and is blamed on a
+  narrow pipe if that alone stopped such a stretch. The pipes that wait for it keep their own reasons.
 - There's no top speed. Of several hydrants at a junction, the strongest is used.
-- A valve may stay turned across several cards, to save turning it twice. Each card lists those that
-  it leaves turned.
+- A valve may stay turned across several cards of one day, to save turning it twice. Each card lists
+  those that it leaves turned.
+- A day doesn't end if the next card's flush would still fit, counting the turns to set its valves
+  and to put everything back.
+- A day turns only valves that its own flushes need.
+- A flush is never split over days, or cut short. If one doesn't fit in a day by itself, another way
+  is looked for.
 - Between two flushes, valves are opened before any are closed.
 - The next stretch starts near the crew's latest work, and not at the pipe nearest the source.
 - Speeds are rounded down. Each pipe's volume is rounded up to a gallon and each time to a minute,
