@@ -40,15 +40,17 @@ Rules 1 to 9 hold during the evening's and morning's turns too.
   flushed until it's marked flushed.
 - A stretch may pass through clean pipes to reach a hydrant, so a pipe can be on several cards. They
   have to reach the speed too, or the sediment would settle there.
-- A stretch is as long as it takes to reach a hydrant that's strong enough and has a wide enough
-  route, whatever `--stretch` is. It only passes one that would be choked as a last resort.
+- A stretch is as long as it takes to reach a hydrant that's strong enough, has a wide enough
+  route and lets the flush fit in a day, whatever `--stretch` is. It only passes one that would be
+  choked as a last resort.
 - The exception for a narrow route ignores length. So if a hydrant is on a short 2-inch spur, a card
   may close an 8-inch main and expect that hydrant's flow through a mile of 2-inch pipe. The planner
   will also run a stretch on to such a hydrant if it finds no other way.
 - A pipe that's left is blamed on the day's limits if they alone stopped a stretch that was found to
   begin with it. Otherwise it gets the reason that it would have without them, and is blamed on a
   narrow pipe if that alone stopped such a stretch. The pipes that wait for it keep their own reasons.
-- There's no top speed. Of several hydrants at a junction, the strongest is used.
+- There's no top speed. Of several hydrants at a junction, the strongest is used, unless only a
+  weaker one keeps within a day's water. That can happen because time is rounded up.
 - A valve may stay turned across several cards of one day, to save turning it twice. Each card lists
   those that it leaves turned.
 - A day doesn't end if the next card's flush would still fit, counting the turns to set its valves

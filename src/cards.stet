@@ -1,10 +1,11 @@
 // Divides a plan into crew cards, and works out the figures on each.
-import ./hydraulics
+import ./hydraulics { Turnovers }
 import ./network { Network, PipeId, ValveId }
 import ./plan { Flush, Plan, Step }
 import ./stretches { Targets }
 import ./supply
 import ./valves { Setting, Turn }
+import ./workday { Load }
 
 pub data Card {
   turns_before: List<Turn>,
@@ -19,9 +20,14 @@ pub data Card {
   left_turned: List<ValveId>,
 }
 
-// `downstream` counts the customers on other pipes whose water comes through the stretch, and
-// `branches` are the pipes by which it leaves the stretch for them.
-pub data Affected { on_stretch: Int, downstream: Int, branches: List<PipeId> }
+// `pipes_beyond` are the other pipes whose water comes through the stretch, `downstream` counts
+// their customers, and `branches` are the pipes by which it leaves the stretch for them.
+pub data Affected {
+  on_stretch: Int,
+  pipes_beyond: List<PipeId>,
+  downstream: Int,
+  branches: List<PipeId>,
+}
 
 spec fn as_steps(turns: [Turn]) -> [Step] { turns.map(turn => Step.turn(turn)) }
 
@@ -92,20 +98,28 @@ fn card_for(
     and result.turns_after.is_empty()
   claim result.is_timed_right(network, targets.turnovers)
 
-  pipes = flush.stretch.pipes
-  volume = pipes.sum(pipe => hydraulics.gallons_in(pipe.length, pipe.diameter))
-  minutes = hydraulics.minutes_to_flush(volume, targets.turnovers, flush.hydrant.flow)
-  widest = pipes.map(pipe => pipe.diameter).max() else panic("a stretch has a pipe")
+  Load { minutes, gallons } = flushing_load(network, targets.turnovers, flush)
+  widest = flush.stretch.pipes.map(pipe => pipe.diameter).max() else panic("a stretch has a pipe")
   turned = valves.turns_between(valves.starting_setting(network), setting)
   Card {
     turns_before,
     flush,
     minutes,
-    gallons: minutes * flush.hydrant.flow,
+    gallons,
     flow_needed: hydraulics.flow_needed(widest, targets.speed),
     affected: affected_by(network, setting, flush),
     left_turned: turned.map(turn => turn.valve),
   }
+}
+
+pub fn flushing_load(network: Network, turnovers: Turnovers, flush: Flush) -> Load {
+  flow = flush.hydrant.flow
+  minutes = hydraulics.minutes_to_flush(volume(network, flush.stretch.pipes), turnovers, flow)
+  Load { minutes, gallons: minutes * flow }
+}
+
+pub fn volume(network: Network, pipes: [PipeId]) -> Int {
+  pipes.sum(pipe => hydraulics.gallons_in(pipe.length, pipe.diameter))
 }
 
 // The pipes downstream are those that would lose their water if the stretch were blocked.
@@ -114,10 +128,10 @@ fn affected_by(network: Network, setting: Setting, flush: Flush) -> Affected {
   for pipe in flush.stretch.pipes { can_pass[pipe] = false }
   has_other_supply = supply.supplied_from(network, setting, supply.reached(network, can_pass))
 
-  var is_downstream = supply.supplied_pipes(network, setting), downstream = 0
-  for id: PipeId, pipe in network.pipes {
+  var is_downstream = supply.supplied_pipes(network, setting), pipes_beyond = List<PipeId>()
+  for id: PipeId, _ in network.pipes {
     if has_other_supply[id] or flush.stretch.pipes.has(id) { is_downstream[id] = false }
-    if is_downstream[id] { downstream += pipe.customers }
+    if is_downstream[id] { pipes_beyond.push(id) }
   }
 
   branches = flush.stretch.junctions.flat_map(junction => {
@@ -126,5 +140,10 @@ fn affected_by(network: Network, setting: Setting, flush: Flush) -> Affected {
     })
   })
 
-  Affected { on_stretch: flush.stretch.pipes.sum(pipe => pipe.customers), downstream, branches }
+  Affected {
+    on_stretch: flush.stretch.pipes.sum(pipe => pipe.customers),
+    downstream: pipes_beyond.sum(pipe => pipe.customers),
+    pipes_beyond,
+    branches,
+  }
 }

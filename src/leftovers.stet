@@ -13,6 +13,7 @@ pub type Reason =
   | no_hydrant
   | no_single_path
   | too_narrow
+  | too_long_for_a_day
 
 pub data Leftover { pipe: PipeId, reason: Reason }
 
@@ -58,10 +59,18 @@ fn reason_for(
   fed_ends = ends.filter(end => is_fed[end])
   if fed_ends.is_empty() { return :dirty_feed }
 
-  // If there would be a flush but for the widths, then they alone have stopped it.
-  lenient = district.ignoring_widths()
-  attempts =
-    fed_ends.map(junction => planner.attempt_from(lenient, is_clean, Start { junction, pipe }))
+  // If there would be a flush but for the day's limits, then they alone have stopped it.
+  starts = fed_ends.map(junction => Start { junction, pipe })
+  if district.targets.day is not none {
+    unhurried = district.ignoring_days()
+    if starts.any(start => planner.has_flush_from(unhurried, is_clean, start)) {
+      return :too_long_for_a_day
+    }
+  }
+
+  // The same goes for the widths.
+  lenient = district.ignoring_limits()
+  attempts = starts.map(start => planner.attempt_from(lenient, is_clean, start))
   if attempts.any(attempt => not attempt.stages.is_empty()) { return :too_narrow }
   if attempts.any(attempt => attempt.tried > 0) { :no_single_path } else { :no_hydrant }
 }
@@ -85,5 +94,6 @@ pub fn Leftover.explanation(self, district: District) -> Text {
     :no_single_path =>
       "no setting of the working valves was found that gives it a single, clean feed"
     :too_narrow => "the only way found to flush it has a pipe too narrow for the flow"
+    :too_long_for_a_day => "the only way found to flush it doesn't fit in a day"
   }
 }

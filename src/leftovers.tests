@@ -2,9 +2,10 @@ import ./network { Network }
 import ./planner
 import ./sketch { sketch }
 import ./stretches { Targets }
+import ./workday { Workday }
 
-fn left(town: Network) -> Text {
-  district = District.new(town, Targets {})
+fn left(town: Network, day: Workday? = none) -> Text {
+  district = District.new(town, Targets { day })
   leftovers = find(district, planner.make_plan(district).is_clean)
   leftovers.map(each => "{town.pipes[each.pipe].name} {each.reason.name}").join(", ")
 }
@@ -44,6 +45,20 @@ test "a narrow pipe is only blamed if nothing else is in the way" {
   loop_valves = "S-A@A A-B@A B-C@B C-D@C D-B@B"
   expect left(sketch("S-A* A-B* B-C/2* C-D D-B*", loop_valves, hydrants: "A"))
     == "C-D no_single_path"
+}
+
+test "the day is blamed if it alone is in the way, and before a narrow pipe" {
+  short = Workday { minutes: 20 }
+  expect left(sketch("S-A A-B S-C", hydrants: "A B"), short)
+    == "S-A too_long_for_a_day, A-B dirty_feed, S-C no_hydrant"
+
+  valves = "S-A@A A-B@A S-B@B"
+  expect left(sketch("S-A/2* A-B S-B*", valves, hydrants: "B"), short) == "A-B too_narrow"
+  expect left(sketch("S-A/2* A-B S-B*", valves, hydrants: "A B"), short) == "A-B too_long_for_a_day"
+
+  // With time to spare, the stretch would run on to C as a last resort.
+  expect left(sketch("S-A/2* A-B S-B* B-C/2*", valves, hydrants: "B C"), short)
+    == "A-B too_long_for_a_day"
 }
 
 test "the two reasons that blame the valves say so" {

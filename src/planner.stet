@@ -2,6 +2,7 @@
 //
 // Cleaning a pipe never makes another flush impossible, so no choice has to be taken back. The
 // order only affects how much work there is.
+import ./fitting
 import ./hydraulics { Hundredths }
 import ./isolation
 import ./network { JunctionId, Network, PipeFlags, PipeId }
@@ -25,7 +26,7 @@ pub fn make_plan(district: District) -> Plan {
 
   network = district.network
   var stages = choose_stages(district)
-  tidying.restore_early(network, edit stages)
+  tidying.restore_early(district, edit stages)
   steps = steps_for(network, stages)
   plan.verify(network, district.targets.speed, steps) catch violation {
     panic("the planner broke a rule: {violation.name}")
@@ -139,6 +140,14 @@ pub fn attempt_from(district: District, is_clean: PipeFlags, start: Start) -> At
   Progress.new(district.network, is_clean).attempt(district, start, none)
 }
 
+// Whether the planner finds a flush at `start` once those pipes are clean, even as a last resort.
+pub fn has_flush_from(district: District, is_clean: PipeFlags, start: Start) -> Bool {
+  var progress = Progress.new(district.network, is_clean)
+  if not progress.stages_from(district, start).is_empty() { return true }
+  progress.last_resorts = progress.choked
+  progress.choked.has(start) and not progress.retry_choked(district, start).is_empty()
+}
+
 // The shortest stretches may all cut off their own feed. So if none of them works, a feed is chosen
 // first, and the stretch has to go around it. Both keep to pipes of any `width` that's given.
 fn Progress.attempt(self, district: District, start: Start, width: Hundredths?) -> Attempt {
@@ -171,11 +180,22 @@ fn Progress.try_stretches(
     needed = district.width_needed(flush)
     attempt.tried += 1
     attempt.width_needed = max(attempt.width_needed, needed)
-    setting = isolation.isolate(
-      district.network, district.segments, @setting, @is_clean, flush.stretch, needed,
-    ) else return false
-    attempt.stages.push(Stage { flush, setting })
-    true
+    stage = if district.targets.day is some(day) {
+      match fitting.fit(district, day, @is_clean, flush) {
+        :fits(stage) => stage
+        :needs_other_hydrant => return :try_farther
+        :hopeless => return :refused
+      }
+    } else {
+      // A longer stretch can't be isolated if this one can't, nor be given a wider route.
+      setting = isolation.isolate(
+        district.network, district.segments, @setting, @is_clean, flush.stretch, needed,
+      ) else return :refused
+      Stage { flush, setting }
+    }
+
+    attempt.stages.push(stage)
+    :accepted
   }, feed, width)
 }
 

@@ -1,9 +1,11 @@
+import ./network { Hydrant }
 import ./sketch { sketch }
 import ./stretches { Targets }
+import ./workday { Workday }
 
 // The plan's steps, such as "closed A-B@A, SA, open A-B@A".
-fn outline(town: Network) -> Text {
-  steps = make_plan(District.new(town, Targets {})).steps
+fn outline(town: Network, day: Workday? = none) -> Text {
+  steps = make_plan(District.new(town, Targets { day })).steps
   words = steps.map(step => match step {
     :turn(turn) => "{turn.to.name} {town.valves[turn.valve].name}"
     :flush(flush) => flush.stretch.junctions.map(id => town.junctions[id].name).join("")
@@ -68,4 +70,34 @@ test "a stretch passes a hydrant that it would choke, for one that's used to a n
 test "a narrow shortcut doesn't hide the wide way to a hydrant" {
   town = with_a_valve_on_each("S-A A-B/2* A-C* C-B* {braid}", hydrants: "H")
   expect outline(town).contains("SACBFGH")
+}
+
+test "a stretch ends at an earlier hydrant, to fit in a day" {
+  town = sketch("S-A A-B", hydrants: "A B")
+  expect outline(town, Workday { minutes: 27, gallons: 6000 }) == "SAB"
+  expect outline(town, each(Workday { minutes: 26 }, Workday { minutes: 27, gallons: 5999 }))
+    == "SA, AB"
+}
+
+test "a stretch passes a hydrant that's too slow for a day" {
+  town = sketch("S-A/4 A-B/4 B-C/4", hydrants: "A=200 B=200 C=2000")
+  expect outline(town, Workday { minutes: 17 }) == "SABC"
+  expect outline(town, Workday { minutes: 16 }) == ""
+}
+
+test "a flush has to leave time to put its valves back" {
+  town = sketch("S-A A-S*", valves: "A-S@A", hydrants: "A")
+  expect outline(town, Workday { minutes: 41 }) == "closed A-S@A, SA, open A-S@A"
+  expect outline(town, Workday { minutes: 40 }) == ""
+}
+
+test "a weaker hydrant is used if only its water is within the limit" {
+  var town = sketch("S-A", hydrants: "A")
+  town.add_hydrant(Hydrant { name: "weak", at: town.hydrants[0].at, flow: 490 })
+  (gallons, names) = each((3000, "A"), (2999, "weak"), (2939, ""))
+  plan = make_plan(District.new(town, Targets { day: Workday { minutes: 60, gallons } }))
+  expect plan.steps
+      .map(step => if step is :flush(flush) { town.hydrants[flush.hydrant].name } else { "" })
+      .join("")
+    == names
 }

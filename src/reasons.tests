@@ -105,5 +105,5 @@ test "the reason given for each pipe that's left is true" {
   }
 
   expect untrue == []
-  expect seen == Set.of(Reason.all)
+  expect seen == Set.of(Reason.all.filter(reason => reason != :too_long_for_a_day))
 }

@@ -7,14 +7,21 @@ import ./plan { Flush }
 import ./search { Search }
 import ./segments { Segments, source_segment }
 import ./supply
+import ./valves { Setting }
 import ./widths { UsualWidths }
+import ./workday { Workday }
 
 // A foot of pipe that's flushed a second time counts as this many, when stretches are compared.
 const detour_penalty = 3
 
 // The operator's choices. A stretch only runs on past a hydrant that could end it if it stays
-// within `stretch_length`.
-pub data Targets { speed: FeetPerSecond = 5, turnovers: Turnovers = 2, stretch_length: Feet = 2500 }
+// within `stretch_length`. With no `day`, the plan isn't divided into days.
+pub data Targets {
+  speed: FeetPerSecond = 5,
+  turnovers: Turnovers = 2,
+  stretch_length: Feet = 2500,
+  day: Workday? = none,
+}
 
 // A network, with what's worked out about it once for the whole plan.
 pub type District {
@@ -27,6 +34,7 @@ pub type District {
   pub readonly diameters: List<Inches>,
   strongest_hydrant: SideTable<JunctionId, HydrantId?>,
   usual_widths: UsualWidths,
+  had_water: PipeFlags,
 }
 
 pub fn District.new(take network: Network, targets: Targets) -> District {
@@ -42,6 +50,7 @@ pub fn District.new(take network: Network, targets: Targets) -> District {
     segments: Segments.new(network),
     diameters: network.diameters(),
     usual_widths: widths.usual(network),
+    had_water: supply.supplied_pipes(network, valves.starting_setting(network)),
     network,
     targets,
     best_flow,
@@ -60,9 +69,28 @@ pub fn District.flow_needed(self, pipe: PipeId) -> Int {
   hydraulics.flow_needed(pipe.diameter, @targets.speed)
 }
 
-// The district as it would be if no route were too narrow.
-pub fn District.ignoring_widths(self) -> District {
-  District { ..self, usual_widths: UsualWidths.filled(@network.junctions, Hundredths.units(0)) }
+// The district as it would be if no route were too narrow, and a day had no limits.
+pub fn District.ignoring_limits(self) -> District {
+  District {
+    ..@ignoring_days(),
+    usual_widths: UsualWidths.filled(@network.junctions, Hundredths.units(0)),
+  }
+}
+
+// The district as it would be if a day had no limits.
+pub fn District.ignoring_days(self) -> District {
+  District { ..self, targets: Targets { ..@targets, day: none } }
+}
+
+pub fn District.scours(self, flow: Int, pipes: [PipeId]) -> Bool {
+  pipes.all(pipe => flow >= @flow_needed(pipe))
+}
+
+// Whether the flush would work with the valves in this setting, and everyone would still have
+// water.
+pub fn District.can_flush(self, setting: Setting, is_clean: PipeFlags, flush: Flush) -> Bool {
+  plan.path_violation(@network, @usual_widths, setting, is_clean, flush) is none
+    and supply.keeps_supply(@network, setting, @had_water)
 }
 
 pub fn District.width_needed(self, flush: Flush) -> Hundredths {
@@ -86,6 +114,9 @@ pub fn District.may_scour(self, pipe: PipeId) -> Bool {
     and @flow_needed(pipe) <= @best_flow
 }
 
+// What became of a flush. If it's refused, so would any longer stretch be that begins with it.
+pub type Verdict = accepted | refused | try_farther
+
 // Passes `try_flush` the flushes that begin at `start`, shortest first, until it has accepted
 // `wanted` of them. A stretch may go through clean pipes to get to its hydrant. Those have to reach
 // the speed too, or the sediment would settle in them. It keeps clear of the junctions in `feed`.
@@ -96,7 +127,7 @@ pub fn District.each_flush(
   is_clean: PipeFlags,
   start: Start,
   wanted: Int,
-  try_flush: fn(Flush) -> Bool,
+  try_flush: fn(Flush) -> Verdict,
   feed: [JunctionId] = [],
   width: Hundredths? = none,
 ) {
@@ -115,9 +146,11 @@ pub fn District.each_flush(
     if @strongest_hydrant[search.end(trail)] is some(hydrant) {
       flush = Flush { hydrant, stretch: search.route(trail) }
       if @may_try(flush, width) {
-        // A longer stretch can't be isolated if this one can't, nor be given a wider route.
-        if not try_flush(flush) { continue }
-        accepted.push(flush.stretch)
+        match try_flush(flush) {
+          :accepted => accepted.push(flush.stretch)
+          :refused => continue
+          :try_farther => {}
+        }
       }
     }
 
@@ -138,7 +171,7 @@ fn District.may_step(self, pipe: PipeId, to: JunctionId, supplying: Set<Size>) -
 // Whether the hydrant could scour the stretch, by a route of any `width` that's given.
 fn District.may_try(self, flush: Flush, width: Hundredths?) -> Bool {
   if width is some(given) and given < @width_needed(flush) { return false }
-  flush.stretch.pipes.all(pipe => flush.hydrant.flow >= @flow_needed(pipe))
+  @scours(flush.hydrant.flow, flush.stretch.pipes)
 }
 
 // A quick test of whether pipes this wide lead from `start` to a hydrant that they'd do for. The

@@ -6,7 +6,7 @@ fn offered(town: Network, refused: Str = "", targets: Targets = Targets {}) -> L
   start = Start { junction: junction(town, "S"), pipe: pipe(town, "S-A") }
   District.new(town, targets).each_flush(town.flushed_at_start(), start, 9, flush => {
     found.push(flush.stretch.junctions.map(id => town.junctions[id].name).join(""))
-    found.last() != refused
+    if found.last() == refused { :refused } else { :accepted }
   })
 
   found

@@ -2,43 +2,63 @@
 // weakened. A valve that turns out never to have been needed isn't turned at all.
 import ./network { Network, PipeFlags, PipeId }
 import ./plan { Flush }
-import ./supply
+import ./stretches { District }
 import ./valves { Setting, Turn }
-import ./widths
 
 // A flush, and where the valves stand for it.
 pub data Stage { flush: Flush, setting: Setting }
 
 // Works backward. A valve that's back by the next stage can be put back one stage sooner without an
 // extra turn, as long as that stage still works.
-pub fn restore_early(network: Network, edit stages: List<Stage>) {
-  start = valves.starting_setting(network)
-  had_water = supply.supplied_pipes(network, start)
-  usual_widths = widths.usual(network)
-  cleaned_by = cleaning_stages(network, stages)
-  var next = start
+pub fn restore_early(district: District, edit stages: List<Stage>) {
+  cleaned_by = cleaning_stages(district.network, stages)
+  var next = valves.starting_setting(district.network)
   for index in reverse 0..stages.size {
-    edit stage = stages[index]
     is_clean = PipeFlags.filled_by(cleaned_by.items, cleaner => cleaner < index)
-    spare = valves.turns_between(stage.setting, next).filter(turn => turn.to == turn.valve.start)
-
-    // Most can go back, so they're tried in groups, and a group that fails is halved.
-    var groups: List<List<Turn>> = [spare]
-    while groups.pop() is some(group) {
-      if group.is_empty() { continue }
-      var trial = copy stage.setting
-      for turn in group { trial[turn.valve] = turn.to }
-      if plan.path_violation(network, usual_widths, trial, is_clean, stage.flush) is none
-          and supply.keeps_supply(network, trial, had_water) {
-        stage.setting = trial
-      } else if group.size > 1 {
-        groups.push(group[group.size / 2..])
-        groups.push(group[..group.size / 2])
-      }
-    }
-
-    next = stage.setting
+    next = with_spares_restored(district, is_clean, stages[index], next)
+    stages[index].setting = next
   }
+}
+
+// The stage's setting, without any turned valve that it can spare, unless `kept` has it turned too.
+pub fn trimmed(
+  district: District,
+  is_clean: PipeFlags,
+  take stage: Stage,
+  kept: Setting,
+) -> Setting {
+  // Putting one valve back can free another that was tried before it.
+  loop {
+    setting = with_spares_restored(district, is_clean, stage, kept)
+    if setting.items == stage.setting.items { return setting }
+    stage.setting = setting
+  }
+}
+
+fn with_spares_restored(
+  district: District,
+  is_clean: PipeFlags,
+  stage: Stage,
+  kept: Setting,
+) -> Setting {
+  spare = valves.turns_between(stage.setting, kept)
+    .filter(turn => turn.to == district.network.valves[turn.valve].start)
+
+  // Most can go back, so they're tried in groups, and a group that fails is halved.
+  var setting = stage.setting, groups: List<List<Turn>> = [spare]
+  while groups.pop() is some(group) {
+    if group.is_empty() { continue }
+    var trial = copy setting
+    for turn in group { trial[turn.valve] = turn.to }
+    if district.can_flush(trial, is_clean, stage.flush) {
+      setting = trial
+    } else if group.size > 1 {
+      groups.push(group[group.size / 2..])
+      groups.push(group[..group.size / 2])
+    }
+  }
+
+  setting
 }
 
 // The first stage that flushes each pipe, or -1 if it starts flushed.

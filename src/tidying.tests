@@ -1,4 +1,5 @@
 import ./sketch { hydrant, route, sketch, valve }
+import ./stretches { Targets }
 
 // Tidies the stages, which all start with the same valves turned, and gives those still turned in
 // each.
@@ -17,7 +18,7 @@ fn turned_after_tidying(town: Network, turned: Str, stretches: [Str]) -> List<Te
     }
   })
 
-  restore_early(town, edit stages)
+  restore_early(District.new(town, Targets {}), edit stages)
   stages.map(stage => {
     valves.turns_between(start, stage.setting).map(turn => town.valves[turn.valve].name).join(" ")
   })

@@ -67,6 +67,7 @@ fn Crew.flush(edit self, card: Card) {
   })
 
   expect card.affected.on_stretch == stretch.sum(pipe => pipe.customers)
+  expect card.affected.pipes_beyond == downstream
   expect card.affected.downstream == downstream.sum(pipe => pipe.customers)
 }
 
