@@ -21,7 +21,7 @@ pub fn fit(district: District, day: Workday, is_clean: PipeFlags, flush: Flush) 
   isolated = isolation.isolate(network, district.segments, start, is_clean, flush.stretch, width)
     else return :hopeless
   setting = tidying.trimmed(district, is_clean, Stage { flush, setting: isolated }, start)
-  turned = valves.turns_between(start, setting).size
+  turned = valves.count_moved(network, start, setting)
   if not day.allows_alone(least, turned) { return :hopeless }
 
   // Time is rounded up to a minute, so a weaker hydrant can use less water.

@@ -2,6 +2,7 @@
 //
 // Cleaning a pipe never makes another flush impossible, so no choice has to be taken back. The
 // order only affects how much work there is.
+import ./days
 import ./fitting
 import ./hydraulics { Hundredths }
 import ./isolation
@@ -26,13 +27,19 @@ pub fn make_plan(district: District) -> Plan {
 
   network = district.network
   var stages = choose_stages(district)
-  tidying.restore_early(district, edit stages)
-  steps = steps_for(network, stages)
+  steps = if district.targets.day is some(day) {
+    days.divide(district, day, stages).flat_map(shift => steps_for(network, shift))
+  } else {
+    tidying.restore_early(district, edit stages)
+    steps_for(network, stages)
+  }
+
   plan.verify(network, district.targets.speed, steps) catch violation {
     panic("the planner broke a rule: {violation.name}")
   }
 }
 
+// The steps begin and end with every valve as it started.
 fn steps_for(network: Network, stages: [Stage]) -> List<Step> {
   start = valves.starting_setting(network)
   var steps = List<Step>(), setting = start
@@ -218,7 +225,7 @@ fn Progress.starts(self, district: District) -> List<Start> {
 // Moving a valve away from its starting position costs two turns. Moving it back is already paid
 // for.
 fn Progress.effort_per_foot(self, network: Network, stage: Stage) -> F64 {
-  moved = valves.turns_between(@setting, stage.setting).count(turn => turn.to != turn.valve.start)
+  moved = valves.count_moved(network, @setting, stage.setting)
   feet = stage.flush.stretch.pipes.sum(pipe => if @is_clean[pipe] { 0 } else { pipe.length })
   F64(2 * moved + effort_per_card) / F64(feet)
 }

@@ -30,6 +30,16 @@ pub fn turns_between(before: Setting, after: Setting) -> List<Turn> {
   turns_to(:open, before, after) + turns_to(:closed, before, after)
 }
 
+// How many valves are moved away from their starting positions. Each costs two turns in the end.
+pub fn count_moved(network: Network, before: Setting, after: Setting) -> Int {
+  var count = 0
+  for id: ValveId, valve in network.valves {
+    if before[id] == valve.start and after[id] != valve.start { count += 1 }
+  }
+
+  count
+}
+
 fn turns_to(to: Position, before: Setting, after: Setting) -> List<Turn> {
   var turns = List<Turn>()
   for index, position in after.items {
