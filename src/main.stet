@@ -10,7 +10,9 @@ import ./input
 import ./leftovers
 import ./planner
 import ./report
+import ./sheets
 import ./stretches { District, Targets }
+import ./workday { DayGallons, DayMinutes, TaskMinutes, Workday }
 
 const usual = Targets {}
 
@@ -21,16 +23,36 @@ data Options {
   speed: FeetPerSecond = usual.speed,      // the speed that scours a pipe
   turnovers: Turnovers = usual.turnovers,  // how many times to replace each stretch's water
   stretch: Feet = usual.stretch_length,    // how long a stretch may get by passing a hydrant
+  day: DayMinutes?,                        // the most work in a day, to divide the plan into days
+  day_water: DayGallons?,                  // the most that the tank can spare in a day
+  card_time: TaskMinutes?,                 // to get to a card's hydrant and set up (default: 15)
+  valve_time: TaskMinutes?,                // for each valve turn (default: 10)
 }
+  where day is not none or day_water is none, "--day-water needs --day",
+    day is not none or card_time is none, "--card-time needs --day",
+    day is not none or valve_time is none, "--valve-time needs --day"
 
 Options is cli.Cli {
   folder as "FOLDER",
   sources as "--source JUNCTION",
   speed as "--speed FT/S",
-  stretch as "--stretch FEET"
+  stretch as "--stretch FEET",
+  day as "--day MINUTES",
+  day_water as "--day-water GALLONS",
+  card_time as "--card-time MINUTES",
+  valve_time as "--valve-time MINUTES"
 }
 
 type Sources = List<Text> where it.size > 0, "is required"
+
+fn Options.workday(self) -> Workday? {
+  day = Workday { minutes: try @day, gallons: @day_water }
+  Workday {
+    ..day,
+    card_time: @card_time else day.card_time,
+    valve_time: @valve_time else day.valve_time,
+  }
+}
 
 const exit_pipes_left: u8 = 1
 const exit_bad_input: u8 = 2
@@ -50,7 +72,7 @@ fn report_error(exit_code: u8, message: Str) -> u8 {
 
 fn main() -> u8 {
   // The rules that `render` requires are about the operator's own network and targets.
-  claim before report.render(district, _, _) {
+  claim before report.render(district, _, _, _) {
     (any input.parse(_, _) returned network { district.network == network })
       and any cli.read<Options>(_, _, _, _, _) returned options {
         district.targets.speed == options.speed and district.targets.turnovers == options.turnovers
@@ -59,7 +81,7 @@ fn main() -> u8 {
 
   // Good input gets a report, which is all that's printed. The exit code says if it leaves a pipe.
   claim after input.parse(_, _) returned _ { report.render returned _ }
-  claim every report.render(_, _, left) returned text {
+  claim every report.render(_, _, _, left) returned text {
     result == exit_output_lost or (io.printed() == text.bytes and (result == 0) == left.is_empty())
   }
 
@@ -76,12 +98,22 @@ fn main() -> u8 {
     speed: options.speed,
     turnovers: options.turnovers,
     stretch_length: options.stretch,
+    day: options.workday(),
   }
 
   district = District.new(network, targets)
   plan = planner.make_plan(district)
   left = leftovers.find(district, plan.is_clean)
-  text = report.render(district, cards.for_plan(district.network, targets, plan), left)
+  deck = cards.for_plan(district.network, targets, plan)
+  days = if targets.day is some(day) {
+    sheets.for_deck(district.network, day, deck) catch e {
+      panic("the planner broke a rule: no day can begin with card {e.card + 1}")
+    }
+  } else {
+    []
+  }
+
+  text = report.render(district, deck, days, left)
   io.with_stdout(print => print(text)) catch e {
     return report_error(exit_output_lost, "the plan is incomplete: {e.text()}")
   }

@@ -1,4 +1,4 @@
-// Lays out what's printed: a summary, the pipes that are left, and the crew cards.
+// Lays out what's printed: a summary, the pipes that are left, the days' sheets and the crew cards.
 import unicode
 import unicode/wrapping
 import ./cards { Affected, Card }
@@ -7,28 +7,29 @@ import ./leftovers { Leftover }
 import ./network { Network, PipeId, ValveId }
 import ./plan { Flush }
 import ./rules
+import ./sheets { Sheet }
 import ./stretches { District }
 import ./valves { Turn }
 
 const page_width = 80
 const label_width = 14
 
-pub fn render(district: District, deck: [Card], left: [Leftover]) -> Text {
+pub fn render(district: District, deck: [Card], days: [Sheet], left: [Leftover]) -> Text {
   proved require rules.are_kept(district.network, district.targets.speed, cards.steps_on(deck))
   proved require rules.accounts_for_every_pipe(district.network, cards.steps_on(deck), left)
   proved require every card in deck {
     card.is_timed_right(district.network, district.targets.turnovers)
   }
 
-  claim result.ends_with(card_pages(district.network, deck).join(""))
+  claim result.ends_with(card_pages(district.network, deck, days).join(""))
   claim left.is_empty() or result.contains(leftover_lines(district, left).join(""))
 
-  summary(district, deck, left)
+  summary(district, deck, days, left)
     + leftover_list(district, left)
-    + card_pages(district.network, deck).join("")
+    + card_pages(district.network, deck, days).join("")
 }
 
-fn summary(district: District, deck: [Card], left: [Leftover]) -> Text {
+fn summary(district: District, deck: [Card], days: [Sheet], left: [Leftover]) -> Text {
   pipes = district.network.pipes
   targets = district.targets
   flushed_before = pipes.count(pipe => pipe.starts_flushed)
@@ -45,6 +46,7 @@ fn summary(district: District, deck: [Card], left: [Leftover]) -> Text {
       "{short(targets.speed)} ft/s, for {targets.turnovers.with_noun("turnover", "turnovers")} of each stretch's water",
     ),
     field("Cards", "{deck.size.with_commas()}, to be done in order"),
+    if targets.day is none { "" } else { field("Days", days.size.with_commas()) },
     field("Valve turns", turns.with_commas()),
     field("Flushing time", minutes(deck.sum(card => card.minutes))),
     field("Water used", gallons(deck.sum(card => card.gallons))),
@@ -70,13 +72,34 @@ fn leftover_line(district: District, leftover: Leftover) -> Text {
   hanging("- ", "{district.network.pipes[leftover.pipe].name}: {leftover.explanation(district)}")
 }
 
-fn card_pages(network: Network, deck: [Card]) -> List<Text> {
+// A day's sheet comes before its first card.
+fn card_pages(network: Network, deck: [Card], days: [Sheet]) -> List<Text> {
   claim result.size == deck.size
   claim every index, card in deck { result[index].contains(checklist(network, card).join("")) }
 
   List.filled_by(deck.size, index => {
-    "\n" + heading("CARD {index + 1} OF {deck.size}") + card_text(network, deck[index])
+    day = days.find_where(sheet => sheet.first == index)
+    opening = if day is some(at) { sheet_text(network, days[at], at + 1, days.size) } else { "" }
+    opening + "\n" + heading("CARD {index + 1} OF {deck.size}") + card_text(network, deck[index])
   })
+}
+
+fn sheet_text(network: Network, sheet: Sheet, number: Int, day_count: Int) -> Text {
+  first = sheet.first + 1
+  [
+    "\n",
+    heading("DAY {number} OF {day_count}"),
+    field("Cards", if first == sheet.end { "{first}" } else { "{first} to {sheet.end}" }),
+    field("Work time", minutes(sheet.load.minutes)),
+    field("Water used", gallons(sheet.load.gallons)),
+    field("Notify", whom_to_notify(network, sheet.notify)),
+  ].join("")
+}
+
+fn whom_to_notify(network: Network, pipes: [PipeId]) -> Text {
+  if pipes.is_empty() { return "nobody" }
+  count = pipes.sum(pipe => pipe.customers)
+  "{count.with_noun("customer", "customers")} on {pipes.map(pipe => pipe.name).join(", ")}"
 }
 
 fn card_text(network: Network, card: Card) -> Text {
