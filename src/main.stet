@@ -25,8 +25,8 @@ data Options {
   stretch: Feet = usual.stretch_length,    // how long a stretch may get by passing a hydrant
   day: DayMinutes?,                        // the most work in a day, to divide the plan into days
   day_water: DayGallons?,                  // the most that the tank can spare in a day
-  card_time: TaskMinutes?,                 // to get to a card's hydrant and set up (default: 15)
-  valve_time: TaskMinutes?,                // for each valve turn (default: 10)
+  card_time: TaskMinutes?,                 // to get to a hydrant and set up, 15 by default
+  valve_time: TaskMinutes?,                // for each valve turn, 10 by default
 }
   where day is not none or day_water is none, "--day-water needs --day",
     day is not none or card_time is none, "--card-time needs --day",

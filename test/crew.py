@@ -1,4 +1,5 @@
 """Does what the built program's cards say, knowing only the tables and the printed text."""
+import collections
 import csv
 import heapq
 import math
@@ -8,6 +9,9 @@ import subprocess
 import sys
 
 sys.setrecursionlimit(100_000)
+
+# A flush that's been done, with the valves that were turned for it and the pipes that were clean.
+Flush = collections.namedtuple("Flush", "rows outlet turned clean turns_so_far minutes gallons")
 
 
 def table(folder, name):
@@ -72,6 +76,8 @@ class Crew:
         self.clean_at_start = names_where(self.pipes, "flushed", "yes")
         self.closed, self.clean = set(self.closed_at_start), set(self.clean_at_start)
         self.turns = self.minutes = self.gallons = 0
+        self.flushes = []
+        self.evening_turns = []  # The turns so far, at the end of each day but the last.
         self.seen = set()  # The less usual things that the cards have called for.
         self.pipes_at = {}
         for pipe in self.pipes.values():
@@ -80,13 +86,13 @@ class Crew:
         self.had_water = self.pipes_with_water()
         self.usual_widths = self.route_widths()
 
-    def pipes_with_water(self):
+    def pipes_with_water(self, blocked=()):
         shut_ends = {(self.valves[name]["pipe"], self.valves[name]["at"]) for name in self.closed}
         reached, waiting, supplied = set(self.sources), list(self.sources), set()
         while waiting:
             junction = waiting.pop()
             for pipe in self.pipes_at[junction]:
-                if (pipe["pipe"], junction) in shut_ends:
+                if (pipe["pipe"], junction) in shut_ends or pipe["pipe"] in blocked:
                     continue
                 supplied.add(pipe["pipe"])
                 other = pipe["to"] if pipe["from"] == junction else pipe["from"]
@@ -177,6 +183,8 @@ class Crew:
         self.check_width(stretch, at)
         assert flow >= number(needed) == max(map(self.flow_needed, stretch))
         assert minutes == math.ceil(sum(map(self.volume, stretch)) * self.turnovers / flow)
+        turned, clean = self.closed ^ self.closed_at_start, frozenset(self.clean)
+        self.flushes.append(Flush(rows, at, turned, clean, self.turns, minutes, minutes * flow))
         self.clean.update(stretch)
         return minutes, minutes * flow
 
@@ -207,21 +215,27 @@ def check_totals(text, minutes, gallons):
     assert number(field(text, "Water used").split()[0]) == gallons
 
 
-def follow_cards(folder, sources=("J0",), speed=None, turnovers=None):
+def follow_cards(folder, sources=("J0",), speed=None, turnovers=None, workday=None):
     """Plans the district, does each card, and returns the crew as it is at the end."""
     options = [f"--source={source}" for source in sources]
     options += [f"--speed={speed}"] if speed else []
     options += [f"--turnovers={turnovers}"] if turnovers else []
+    options += workday.options() if workday else []
     run = subprocess.run([os.environ["PROGRAM"], folder, *options], capture_output=True, text=True)
     assert run.returncode in (0, 1), (folder, run.stderr)
 
     unwrapped = re.sub(r"\n +", " ", run.stdout)
-    summary, *cards = unwrapped.split("== CARD ")
+    sheet_pattern = r"\n== DAY .*\n(?:.+\n){4}(?=\n== CARD (\d+) )"
+    sheets = {int(found[1]): found[0] for found in re.finditer(sheet_pattern, unwrapped)}
+    summary, *cards = re.sub(sheet_pattern, "", unwrapped).split("== CARD ")
     crew = Crew(folder, sources, speed or 5, turnovers or 2)
     for position, card in enumerate(cards, 1):
         try:
             assert card.startswith(f"{position} OF {len(cards)} ")
             crew.do_card(card)
+            if position + 1 in sheets:
+                assert crew.closed == crew.closed_at_start
+                crew.evening_turns.append(crew.turns)
         except AssertionError as error:
             raise AssertionError(f"{folder} {options}, card {card}") from error
 
@@ -235,4 +249,9 @@ def follow_cards(folder, sources=("J0",), speed=None, turnovers=None):
     assert field(summary, "Pipes") == expected
     assert number(field(summary, "Valve turns")) == crew.turns
     check_totals(summary, crew.minutes, crew.gallons)
+    if workday:
+        assert number(field(summary, "Days")) == len(sheets)
+        workday.check(crew, sheets)
+    else:
+        assert not sheets and "\nDays " not in summary
     return crew
