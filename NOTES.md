@@ -59,7 +59,8 @@ Rules 1 to 9 hold during the evening's and morning's turns too.
 - A flush is never split over days, or cut short. If one doesn't fit in a day by itself, another way
   is looked for.
 - Between two flushes, valves are opened before any are closed.
-- The next stretch starts near the crew's latest work, and not at the pipe nearest the source.
+- The next stretch starts near the crew's latest work, and not at the pipe nearest the source. With
+  `--day` it's the other way around, since that about halves the days that a looped district takes.
 - Speeds are rounded down. Each pipe's volume is rounded up to a gallon and each time to a minute,
   and the water used is the hydrant's flow for that time.
 - The names of pipes, valves and hydrants may differ only in capitals or apostrophes. Any two names

@@ -1,6 +1,6 @@
 // Shares the flushes out among days, in order, and chooses where the valves stand for each.
 import ./cards
-import ./isolation
+import ./fitting
 import ./network { PipeFlags }
 import ./stretches { District }
 import ./tidying { Stage }
@@ -14,13 +14,11 @@ type Job { stage: Stage, is_clean: PipeFlags }
 // putting them back at once, and may save turning them again.
 type Shift { day: Workday, jobs: List<Job> }
 
-// Each stage has to fit in a day by itself.
+// Each stage has to fit in a day by itself, and to need every valve that it turns.
 pub fn divide(district: District, day: Workday, stages: [Stage]) -> List<List<Stage>> {
-  start = valves.starting_setting(district.network)
   var shifts = List<Shift>(), is_clean = district.network.flushed_at_start()
   for stage in stages {
-    setting = tidying.trimmed(district, is_clean, stage, start)
-    job = Job { stage: Stage { ..stage, setting }, is_clean }
+    job = Job { stage, is_clean }
     if not (edit shifts.last() is some(today) and today.add_or_end(district, job)) {
       shifts.push(Shift { day, jobs: [job] })
     }
@@ -52,20 +50,10 @@ fn carried_on(district: District, setting: Setting, job: Job) -> Stage {
   flush = job.stage.flush
   if district.can_flush(setting, job.is_clean, flush) { return Stage { flush, setting } }
 
-  var choices = List<Stage>()
-  width = district.width_needed(flush)
-  if isolation.isolate(
-    district.network, district.segments, setting, job.is_clean, flush.stretch, width,
-  ) is some(next) {
-    choices.push(Stage {
-      flush,
-      setting: tidying.trimmed(district, job.is_clean, Stage { flush, setting: next }, setting),
-    })
-  }
-
-  choices.push(job.stage)
-  choices.min_by(stage => valves.count_moved(district.network, setting, stage.setting))
-    else panic("there's a choice")
+  next = fitting.setting_from(district, setting, job.is_clean, flush) else return job.stage
+  moved = valves.count_moved(district.network, setting, next)
+  if valves.count_moved(district.network, setting, job.stage.setting) < moved { return job.stage }
+  Stage { flush, setting: next }
 }
 
 // The day's work and water, if it ended now.

@@ -38,3 +38,21 @@ test "a day is filled, and a valve goes back once nothing more in it needs it" {
   town = sketch("S-A A-S* A-B B-C", valves: "A-S@A", hydrants: "A B C")
   expect outline(town, Workday { minutes: 62 }) == ["closed A-S@A, SA, open A-S@A, AB", "BC"]
 }
+
+test "a flush that would take too long is given a setting with fewer valves" {
+  // Closing the three pipes beside the stretch would do, but so does the one beyond them.
+  town =
+    sketch("S-A A-B* B-A* A-B2* B2-B* B-C* C-S*", valves: "A-B@A B-A@A A-B2@A B-C@B", hydrants: "A")
+  expect outline(town, Workday { minutes: 41 }) == ["closed B-C@B, SA, open B-C@B"]
+}
+
+test "one valve on a clean main is closed, to spare several on dirty ones" {
+  town =
+    sketch("S-A* A-B S-C* C-D* D-A* C-E E-D D-F F-C", valves: "S-C@S E-D@E F-C@F", hydrants: "B")
+  expect outline(town, Workday { minutes: 41 }) == ["closed S-C@S, AB, open S-C@S"]
+}
+
+test "the work spreads outward from the source" {
+  town = sketch("S-A A-B B-C S-D D-E", hydrants: "A B C D E")
+  expect outline(town, Workday { minutes: 480 }) == ["SA, SD, DE, AB, BC"]
+}

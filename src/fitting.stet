@@ -1,34 +1,75 @@
 // Looks for a way to do one flush in a day of its own, with every valve put back afterward.
 import ./cards
+import ./cuts
 import ./isolation
-import ./network { HydrantId, PipeFlags }
+import ./network { HydrantId, PipeFlags, PipeId }
 import ./plan { Flush }
 import ./stretches { District }
 import ./tidying { Stage }
-import ./valves
+import ./valves { Setting }
 import ./workday { Load, Workday }
 
-// With `needs_other_hydrant`, the stretch would fit if its hydrant had some other flow.
+// Stretches that begin alike need much the same valves, which are slow to work out. So a start is
+// given up once this many of its stretches have needed too many.
+const misfits_per_start = 6
+
+// With `needs_other_hydrant`, the stretch might fit if it ended at a hydrant with some other flow.
 pub type Fit = fits(Stage) | needs_other_hydrant | hopeless
 
-pub fn fit(district: District, day: Workday, is_clean: PipeFlags, flush: Flush) -> Fit {
-  network = district.network
-  least = least_load(district, flush)
-  if not day.allows_alone(least, 0) { return :hopeless }
+// The stretches from one start whose valves took too long.
+pub type Misfits = Map<List<PipeId>, Fit>
 
-  start = valves.starting_setting(network)
+pub fn fit(
+  district: District,
+  day: Workday,
+  is_clean: PipeFlags,
+  flush: Flush,
+  edit misfits: Misfits,
+) -> Fit {
+  if misfits.get(flush.stretch.pipes) is some(known) { return known }
+  if misfits.size == misfits_per_start { return :hopeless }
+
+  // The flush may not fit even if no valve is turned.
+  start = valves.starting_setting(district.network)
+  at_best = fit_stage(district, day, Stage { flush, setting: start })
+  if at_best is not :fits(_) { return at_best }
+
+  setting = setting_from(district, start, is_clean, flush) else return :hopeless
+  found = fit_stage(district, day, Stage { flush, setting })
+  if found is not :fits(_) { misfits[flush.stretch.pipes] = found }
+  found
+}
+
+// A setting for the flush that turns few valves beyond those that `base` has turned, and needs
+// each.
+pub fn setting_from(
+  district: District,
+  base: Setting,
+  is_clean: PipeFlags,
+  flush: Flush,
+) -> Setting? {
+  network = district.network
+  segments = district.segments
   width = district.width_needed(flush)
-  isolated = isolation.isolate(network, district.segments, start, is_clean, flush.stretch, width)
-    else return :hopeless
-  setting = tidying.trimmed(district, is_clean, Stage { flush, setting: isolated }, start)
-  turned = valves.count_moved(network, start, setting)
-  if not day.allows_alone(least, turned) { return :hopeless }
+  route = try isolation.cheapest_route(
+    network, segments, base, is_clean, flush.stretch, width, district.depths,
+  )
+  closers = isolation.closers_for(network, segments, base, is_clean, flush.stretch, route)
+  fewer = cuts.shrunk(network, segments, valves.open_pipes(network, base), route, closers)
+  setting = isolation.setting_for(network, base, route, fewer)
+  tidying.trimmed(district, is_clean, Stage { flush, setting }, base)
+}
+
+fn fit_stage(district: District, day: Workday, stage: Stage) -> Fit {
+  network = district.network
+  turned = valves.count_moved(network, valves.starting_setting(network), stage.setting)
+  if not day.allows_alone(least_load(district, stage.flush), turned) { return :hopeless }
 
   // Time is rounded up to a minute, so a weaker hydrant can use less water.
-  for hydrant in hydrants_for(district, flush) {
-    stage = Stage { flush: Flush { ..flush, hydrant }, setting }
-    load = cards.flushing_load(network, district.targets.turnovers, stage.flush)
-    if day.allows_alone(load, turned) { return :fits(stage) }
+  for hydrant in hydrants_for(district, stage.flush) {
+    flush = Flush { ..stage.flush, hydrant }
+    load = cards.flushing_load(network, district.targets.turnovers, flush)
+    if day.allows_alone(load, turned) { return :fits(Stage { ..stage, flush }) }
   }
 
   :needs_other_hydrant

@@ -2,7 +2,7 @@
 import graph { UnionFind }
 import ./flow { Anchors, Route }
 import ./hydraulics { Hundredths }
-import ./network { JunctionFlags, JunctionId, Network, PipeFlags, PipeId }
+import ./network { Depths, JunctionFlags, JunctionId, Network, PipeFlags, PipeId }
 import ./search { Search }
 import ./segments { Segments, source_segment }
 import ./valves { Setting }
@@ -29,8 +29,46 @@ pub fn isolate(
   setting_for(network, setting, route, closers)
 }
 
+// The open pipes that have to be closed to make the route's stretch the single path. Unlike
+// `isolate`, this lets the water divide among clean pipes, so nearly all of them are needed.
+pub fn closers_for(
+  network: Network,
+  segments: Segments,
+  setting: Setting,
+  is_clean: PipeFlags,
+  stretch: Route,
+  route: Route,
+) -> List<PipeId> {
+  is_open = valves.open_pipes(network, setting)
+  var keeps_clear = List.filled(network.junctions.size + 1, false)
+  for junction in stretch.junctions[1..] { keeps_clear[segments.number[junction]] = true }
+  loop {
+    var may_flow = open_for(segments, route)
+    for id: PipeId, pipe in network.pipes {
+      is_clear =
+        not keeps_clear[segments.number[pipe.from]] and not keeps_clear[segments.number[pipe.to]]
+      if is_open[id] and is_clean[id] and is_clear { may_flow[id] = true }
+    }
+
+    // A dirty pipe that can't be closed has to be kept still by closing its whole segment off.
+    anchors = flow.find_anchors(network, may_flow, route.junctions[0])
+    var is_settled = true
+    for id: PipeId, pipe in network.pipes {
+      segment = segments.number[pipe.from]
+      is_stirred = may_flow[id] and not is_clean[id] and anchors[pipe.from] != anchors[pipe.to]
+      if is_stirred and segments.control[id] == :stuck_open and not keeps_clear[segment] {
+        keeps_clear[segment] = true
+        is_settled = false
+      }
+    }
+
+    if is_settled { return loop_closers(network, is_open, may_flow, anchors) }
+  }
+}
+
 // A route that valves could make the single path, with no pipe narrower than `width`. It runs
-// against the water, from the stretch's end to a source.
+// against the water, from the stretch's end to a source. Given the junctions' `depths`, the search
+// heads for the sources, which is quicker but may break a tie another way.
 pub fn cheapest_route(
   network: Network,
   segments: Segments,
@@ -38,6 +76,7 @@ pub fn cheapest_route(
   is_clean: PipeFlags,
   stretch: Route,
   width: Hundredths,
+  depths: Depths? = none,
 ) -> Route? {
   if not may_have_route(network, segments, is_clean, stretch, width) { return none }
 
@@ -64,8 +103,9 @@ pub fn cheapest_route(
       }
 
       if is_near_source and wide.number[next] != source_segment { return none }
-      if is_normally_closed(network, pipe) { return cost_to_open }
-      if is_open[pipe] { 1 } else { cost_to_reopen }
+      detour = if depths is some(depth) { depth[next] - depth[end] } else { 0 }
+      if is_normally_closed(network, pipe) { return detour + cost_to_open }
+      detour + if is_open[pipe] { 1 } else { cost_to_reopen }
     })
   }
 
@@ -135,7 +175,7 @@ fn is_normally_closed(network: Network, pipe: PipeId) -> Bool {
 // Returns the open pipes that have to be closed, so that each part of the network hangs from only
 // one place where water flows. Pipes are kept open in turn, unless they'd join two parts that
 // already hang from different places. So both ends of a pipe that's closed still have water.
-fn loop_closers(
+pub fn loop_closers(
   network: Network,
   is_open: PipeFlags,
   must_be_open: PipeFlags,
@@ -204,7 +244,7 @@ fn Parts.try_join(edit self, a: JunctionId, b: JunctionId) -> Bool {
   true
 }
 
-fn setting_for(
+pub fn setting_for(
   network: Network,
   take setting: Setting,
   route: Route,

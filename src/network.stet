@@ -9,6 +9,9 @@ pub type HydrantId = index of Network.hydrants
 pub type JunctionFlags = SideTable<JunctionId, Bool>
 pub type PipeFlags = SideTable<PipeId, Bool>
 
+// How many pipes lie between each junction and the nearest source, whatever the valves do.
+pub type Depths = SideTable<JunctionId, Int>
+
 pub type Customers = Int where 0 <= it <= 1_000_000
 pub type Position = open | closed
 
@@ -113,4 +116,25 @@ pub fn Network.flushed_at_start(self) -> PipeFlags {
 // Each size of pipe, narrowest first.
 pub fn Network.diameters(self) -> List<Inches> {
   Set.of(@pipes.map(pipe => pipe.diameter)).keys().sorted()
+}
+
+// A junction that no pipes join to a source gets the greatest depth.
+pub fn Network.depths(self) -> Depths {
+  var depths = Depths.filled(@junctions, @junctions.size), waiting = Deque<JunctionId>()
+  for source in @sources() {
+    depths[source] = 0
+    waiting.push_back(source)
+  }
+
+  while waiting.pop_front() is some(junction) {
+    for pipe in junction.pipes {
+      next = @pipes[pipe].other_end(junction)
+      if depths[junction] + 1 < depths[next] {
+        depths[next] = depths[junction] + 1
+        waiting.push_back(next)
+      }
+    }
+  }
+
+  depths
 }

@@ -13,7 +13,7 @@ import ./stretches { District, Start }
 import ./tidying { Stage }
 import ./valves { Setting }
 
-// How many flushes are compared for each card.
+// How many flushes are compared for each card. With working days, the first useful start is taken.
 const starts_compared = 3
 const flushes_per_start = 3
 
@@ -98,12 +98,13 @@ fn Progress.add(edit self, take stage: Stage) {
 }
 
 fn Progress.best_stage(edit self, district: District) -> Stage? {
+  wanted = if district.targets.day is none { starts_compared } else { 1 }
   var options = List<Stage>(), useful_starts = 0
   for start in @starts(district) {
     stages = @stages_from(district, start)
     if stages.is_empty() { _ = @shelved.add(start) } else { useful_starts += 1 }
     options += stages
-    if useful_starts == starts_compared { break }
+    if useful_starts == wanted { break }
   }
 
   options.min_by(stage => @effort_per_foot(district.network, stage))
@@ -140,7 +141,12 @@ fn Progress.retry_choked(self, district: District, start: Start) -> List<Stage> 
 
 // How many stretches were tried, the widest route that any of them needed, and a stage for each one
 // that valves could isolate.
-pub data Attempt { tried: Int = 0, width_needed: Hundredths = 0, stages: List<Stage> = [] }
+pub data Attempt {
+  tried: Int = 0,
+  width_needed: Hundredths = 0,
+  stages: List<Stage> = [],
+  misfits: fitting.Misfits = Map(),
+}
 
 // What the planner finds at `start`, once those pipes are clean.
 pub fn attempt_from(district: District, is_clean: PipeFlags, start: Start) -> Attempt {
@@ -188,7 +194,7 @@ fn Progress.try_stretches(
     attempt.tried += 1
     attempt.width_needed = max(attempt.width_needed, needed)
     stage = if district.targets.day is some(day) {
-      match fitting.fit(district, day, @is_clean, flush) {
+      match fitting.fit(district, day, @is_clean, flush, edit attempt.misfits) {
         :fits(stage) => stage
         :needs_other_hydrant => return :try_farther
         :hopeless => return :refused
@@ -206,7 +212,9 @@ fn Progress.try_stretches(
   }, feed, width)
 }
 
-// The places where a stretch could begin, with those nearest the crew's latest work first.
+// The places where a stretch could begin, with those nearest the crew's latest work first. With
+// working days, those nearest a source come before that. Every morning has to close off the dirty
+// mains afresh, which takes fewest valves if the clean part of the network is compact.
 fn Progress.starts(self, district: District) -> List<Start> {
   is_fed = district.fed_junctions(@is_clean)
   var starts = List<Start>()
@@ -219,6 +227,10 @@ fn Progress.starts(self, district: District) -> List<Start> {
   }
 
   starts.sort_by_int(start => -@last_visit[start.junction])
+  if district.targets.day is not none {
+    starts.sort_by_int(start => district.depths[start.junction])
+  }
+
   starts
 }
 

@@ -2,7 +2,7 @@
 import graph
 import ./flow { Route }
 import ./hydraulics { Feet, FeetPerSecond, Hundredths, Inches, Turnovers }
-import ./network { HydrantId, JunctionFlags, JunctionId, Network, PipeFlags, PipeId }
+import ./network { Depths, HydrantId, JunctionFlags, JunctionId, Network, PipeFlags, PipeId }
 import ./plan { Flush }
 import ./search { Search }
 import ./segments { Segments, source_segment }
@@ -32,6 +32,7 @@ pub type District {
   pub readonly best_flow: Int,
   // Each size of pipe, narrowest first.
   pub readonly diameters: List<Inches>,
+  pub readonly depths: Depths,
   strongest_hydrant: SideTable<JunctionId, HydrantId?>,
   usual_widths: UsualWidths,
   had_water: PipeFlags,
@@ -48,6 +49,7 @@ pub fn District.new(take network: Network, targets: Targets) -> District {
 
   District {
     segments: Segments.new(network),
+    depths: network.depths(),
     diameters: network.diameters(),
     usual_widths: widths.usual(network),
     had_water: supply.supplied_pipes(network, valves.starting_setting(network)),

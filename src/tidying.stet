@@ -1,8 +1,10 @@
 // Puts each valve back as soon as the flushes can do without it, so that the network isn't left
 // weakened. A valve that turns out never to have been needed isn't turned at all.
+import ./flow
 import ./network { Network, PipeFlags, PipeId }
 import ./plan { Flush }
 import ./stretches { District }
+import ./supply
 import ./valves { Setting, Turn }
 
 // A flush, and where the valves stand for it.
@@ -15,7 +17,8 @@ pub fn restore_early(district: District, edit stages: List<Stage>) {
   var next = valves.starting_setting(district.network)
   for index in reverse 0..stages.size {
     is_clean = PipeFlags.filled_by(cleaned_by.items, cleaner => cleaner < index)
-    next = with_spares_restored(district, is_clean, stages[index], next)
+    spare = restoring_turns(district.network, stages[index].setting, next)
+    next = with_spares_restored(district, is_clean, stages[index], spare)
     stages[index].setting = next
   }
 }
@@ -29,21 +32,52 @@ pub fn trimmed(
 ) -> Setting {
   // Putting one valve back can free another that was tried before it.
   loop {
-    setting = with_spares_restored(district, is_clean, stage, kept)
+    spare = doubtful_turns(district.network, is_clean, stage, kept)
+    setting = with_spares_restored(district, is_clean, stage, spare)
     if setting.items == stage.setting.items { return setting }
     stage.setting = setting
   }
+}
+
+fn restoring_turns(network: Network, setting: Setting, next: Setting) -> List<Turn> {
+  valves.turns_between(setting, next).filter(turn => turn.to == turn.valve.start)
+}
+
+// Trying a turn is slow, so this leaves out those that would plainly bring water through a dirty
+// pipe.
+fn doubtful_turns(
+  network: Network,
+  is_clean: PipeFlags,
+  stage: Stage,
+  kept: Setting,
+) -> List<Turn> {
+  turns = restoring_turns(network, stage.setting, kept)
+  if turns.is_empty() { return turns }
+
+  var can_pass = valves.open_pipes(network, stage.setting)
+  anchors = flow.find_anchors(network, can_pass, stage.flush.hydrant.at)
+  for id: PipeId, _ in network.pipes {
+    if not is_clean[id] { can_pass[id] = false }
+  }
+
+  has_clean_feed = supply.reached(network, can_pass)
+  turns.filter(turn => {
+    pipe = turn.valve.pipe
+    would_flow = turn.to == :open
+      and pipe.valves.all(valve => valve == turn.valve or stage.setting[valve] == :open)
+      and anchors[pipe.from] is some(one)
+      and anchors[pipe.to] is some(other)
+      and one != other
+    not would_flow or (is_clean[pipe] and has_clean_feed[pipe.from] and has_clean_feed[pipe.to])
+  })
 }
 
 fn with_spares_restored(
   district: District,
   is_clean: PipeFlags,
   stage: Stage,
-  kept: Setting,
+  take spare: List<Turn>,
 ) -> Setting {
-  spare = valves.turns_between(stage.setting, kept)
-    .filter(turn => turn.to == district.network.valves[turn.valve].start)
-
   // Most can go back, so they're tried in groups, and a group that fails is halved.
   var setting = stage.setting, groups: List<List<Turn>> = [spare]
   while groups.pop() is some(group) {

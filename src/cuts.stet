@@ -1,0 +1,124 @@
+// Moves a flush's closed valves to where fewer will do.
+//
+// Around the water's way lie pockets of still water, each hanging from one junction. A pocket can
+// take in more of the network, so long as it's closed off from the rest. The best place to close it
+// off is a minimum cut.
+import graph
+import ./flow { Anchors, Route }
+import ./isolation
+import ./network { JunctionFlags, JunctionId, Network, PipeFlags, PipeId }
+import ./segments { Segments }
+
+// The pockets with the most closed pipes have most to gain, so only this many are tried at a time.
+const pockets_tried = 3
+
+const uncuttable: u32 = 1 << 30
+
+// Some pipes to close, with the pipes that are then open and the junctions' anchors.
+type Cut { closers: List<PipeId>, is_open: PipeFlags, anchors: Anchors }
+
+// Closing `closers` has to make the route's stretch the single path, and then so does the result.
+pub fn shrunk(
+  network: Network,
+  segments: Segments,
+  is_open: PipeFlags,
+  route: Route,
+  closers: [PipeId],
+) -> List<PipeId> {
+  if closers.size <= 1 { return copy closers }
+  var cut = Cut.new(network, is_open, route, closers)
+  loop {
+    count_before = cut.closers.size
+    for anchor in cut.promising_anchors(network) {
+      if anchor is some(at) and cut.anchors[at] != at { continue }
+      moved = cut.around_best_pocket(network, segments, route, anchor)
+      if moved == cut.closers { continue }
+      next = Cut.new(network, is_open, route, moved)
+      if next.closers.size < cut.closers.size { cut = next }
+    }
+
+    if cut.closers.size == count_before { return cut.closers }
+  }
+}
+
+// A pipe is left open after all if it only leads within a pocket, or to one that would be dry.
+fn Cut.new(network: Network, was_open: PipeFlags, route: Route, closers: [PipeId]) -> Cut {
+  var is_open = copy was_open
+  for pipe in route.pipes { is_open[pipe] = true }
+  for pipe in closers { is_open[pipe] = false }
+  var anchors = flow.find_anchors(network, is_open, route.junctions[0])
+  needed = isolation.loop_closers(network, was_open, is_open, anchors)
+  if needed.size < closers.size {
+    for pipe in closers { is_open[pipe] = not needed.has(pipe) }
+    anchors = flow.find_anchors(network, is_open, route.junctions[0])
+  }
+
+  Cut { closers: needed.sorted(), is_open, anchors }
+}
+
+// None stands for a pocket that may hang from anywhere. The others have several closed pipes.
+fn Cut.promising_anchors(self, network: Network) -> List<JunctionId?> {
+  var counts = Map<JunctionId, Int>()
+  for pipe in @closers {
+    for end in [pipe.from, pipe.to] {
+      if @anchors[end] is some(anchor) { counts.increment(anchor) }
+    }
+  }
+
+  var anchors: List<JunctionId?> = [none]
+  for entry in counts.entry_list().sorted_by(entry => -entry.value).first_items(pockets_tried) {
+    if entry.value > 1 { anchors.push(entry.key) }
+  }
+
+  anchors
+}
+
+// The fewest pipes to close, if the pocket that hangs from `anchor` grows as it likes. It can't
+// take in the route or a source.
+fn Cut.around_best_pocket(
+  self,
+  network: Network,
+  segments: Segments,
+  route: Route,
+  anchor: JunctionId?,
+) -> List<PipeId> {
+  outside = network.junctions.size
+  inside = outside + 1
+  var links = List<(Int, Int, u32)>()
+  for id: JunctionId, junction in network.junctions {
+    if @anchors[id] == anchor {
+      links.push((Int(id), inside, uncuttable))
+    } else if junction.is_source and anchor is not none {
+      links.push((outside, Int(id), uncuttable))
+    }
+  }
+
+  for junction in route.junctions {
+    if junction != anchor { links.push((outside, Int(junction), uncuttable)) }
+  }
+
+  var may_cut = List<PipeId>()
+  for id: PipeId, pipe in network.pipes {
+    flows_at_anchor =
+      (pipe.from == anchor or pipe.to == anchor) and @anchors[pipe.from] != @anchors[pipe.to]
+    if not @is_open[id] or flows_at_anchor { continue }
+    cost = if segments.control[id] == :operable { u32(1) } else { uncuttable }
+    links.push((Int(pipe.from), Int(pipe.to), cost))
+    links.push((Int(pipe.to), Int(pipe.from), cost))
+    may_cut.push(id)
+  }
+
+  // A closed pipe gets a node of its own, so that it costs 1 unless both its ends are inside.
+  for index, pipe in @closers {
+    node = inside + 1 + index
+    links.push((Int(pipe.from), node, uncuttable))
+    links.push((Int(pipe.to), node, uncuttable))
+    links.push((node, inside, 1))
+  }
+
+  flows = graph.Network.from_edges(inside + 1 + @closers.size, links.map(link => (link.0, link.1)))
+    else panic("every link joins two nodes")
+  is_outside = flows.max_flow(outside, inside, links.map(link => link.2)).is_source_side
+  kept = @closers.filter(pipe => is_outside[Int(pipe.from)] or is_outside[Int(pipe.to)])
+  (kept + may_cut.filter(pipe => is_outside[Int(pipe.from)] != is_outside[Int(pipe.to)])).sorted()
+}
