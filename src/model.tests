@@ -5,6 +5,7 @@ import random
 import ./hydraulics { Hundredths, Inches }
 import ./network { Hydrant, JunctionId, Network, Pipe, PipeId, Valve, ValveId }
 import ./stretches { Targets }
+import ./workday { Workday }
 
 // A small network with a bit of everything: parallel pipes, islands, a second source, valves that
 // are closed, broken or doubled, and hydrants that are weak or missing. Its pipes are 4 to 8 inches
@@ -84,6 +85,18 @@ pub fn random_targets(seed: Int) -> Targets {
     speed: Hundredths.units(1 + rng.below(1000)),
     turnovers: if rng.chance(0.1) { 100 } else { 1 + rng.below(5) },
     stretch_length: if rng.chance(0.1) { 1_000_000 } else { 1 + rng.below(3000) },
+  }
+}
+
+// Days that matter to those networks: with room for no valves or for a few, and some short of
+// water.
+pub fn random_workday(seed: Int) -> Workday {
+  var rng = random.new(seed ^ 0x5eed)
+  Workday {
+    minutes: 10 + rng.below(120),
+    gallons: if rng.chance(0.3) { 1 + rng.below(15_000) } else { none },
+    card_time: rng.below(20),
+    valve_time: rng.below(20),
   }
 }
 
@@ -170,7 +183,7 @@ pub fn is_wide_enough(
 }
 
 // A hydrant, and the water's routes to it with some choice of pipes shut.
-pub data Trial { hydrant: Hydrant, routes: List<List<PipeId>> }
+pub data Trial { hydrant: Hydrant, shut: List<PipeId>, routes: List<List<PipeId>> }
 
 pub fn all_trials(town: Network) -> List<Trial> {
   var choices: List<List<PipeId>> = [[]]
@@ -184,7 +197,7 @@ pub fn all_trials(town: Network) -> List<Trial> {
   }
 
   choices.flat_map(shut => {
-    town.hydrants.map(hydrant => Trial { hydrant, routes: routes_to(town, shut, hydrant.at) })
+    town.hydrants.map(hydrant => Trial { hydrant, shut, routes: routes_to(town, shut, hydrant.at) })
   })
 }
 
@@ -198,16 +211,50 @@ pub fn Trial.stretch(self, town: Network, speed: F64, clean: Set<PipeId>) -> Lis
   if stretch.all(pipe => is_fast_enough(town, pipe, @hydrant.flow, speed)) { stretch } else { none }
 }
 
+// The fewest valves to move from their starting positions, to go from `closed` to this trial.
+pub fn Trial.valves_to_move(self, town: Network, closed: Set<ValveId>) -> Int {
+  pipe_ids(town).sum(pipe => {
+    if not @shut.has(pipe) {
+      pipe.valves.count(valve => valve.start == :closed and closed.has(valve))
+    } else if pipe.valves.any(valve => valve.start == :closed or closed.has(valve)) {
+      0
+    } else {
+      1
+    }
+  })
+}
+
+pub fn minutes_to_flush(town: Network, targets: Targets, stretch: [PipeId], gpm: Int) -> Int {
+  volume = stretch.sum(pipe => (pi * F64(pipe.diameter).powi(2) * F64(pipe.length) / 77.0).ceil())
+  (volume * F64(targets.turnovers) / F64(gpm)).ceil().to_int() else panic("the hydrant is dry")
+}
+
+pub fn is_within(day: Workday, work: Int, water: Int) -> Bool {
+  work <= day.minutes and water <= (day.gallons else water)
+}
+
+// Whether the stretch could be flushed in a day of its own, with the valves turned and put back.
+fn Trial.fits(self, town: Network, targets: Targets, stretch: [PipeId]) -> Bool {
+  day = targets.day else return true
+  if stretch.is_empty() { return true }
+  minutes = minutes_to_flush(town, targets, stretch, @hydrant.flow)
+  turns = 2 * @valves_to_move(town, closed_at_start(town))
+  is_within(day, day.card_time + minutes + turns * day.valve_time, minutes * @hydrant.flow)
+}
+
 // The pipes that any plan at all could have clean, found by trying every hydrant with every choice
 // of pipes to shut, until nothing more gets cleaned.
-pub fn cleanable(town: Network, speed: F64) -> Set<PipeId> {
+pub fn cleanable(town: Network, targets: Targets) -> Set<PipeId> {
   trials = all_trials(town)
   var clean = Set.of(pipe_ids(town).filter(pipe => pipe.starts_flushed))
   loop {
     count_before = clean.size
     for trial in trials {
-      stretch = trial.stretch(town, speed, clean) else continue
-      if is_wide_enough(town, trial.routes, trial.hydrant.at, stretch) { clean.extend(stretch) }
+      stretch = trial.stretch(town, F64(targets.speed), clean) else continue
+      if is_wide_enough(town, trial.routes, trial.hydrant.at, stretch)
+          and trial.fits(town, targets, stretch) {
+        clean.extend(stretch)
+      }
     }
 
     if clean.size == count_before { return clean }

@@ -1,12 +1,16 @@
 // Checks that what's said of each pipe that's left is true, on random networks.
 import ./leftovers { Reason }
-import ./model { Way, random_network, random_targets, routes_to, ways_from }
+import ./model { Way, random_network, random_targets, random_workday, routes_to, ways_from }
 import ./network { JunctionId, Network, PipeId }
 import ./planner
 import ./stretches { District, Targets }
 
 // A network once its plan has been carried out.
-type Outcome { town: Network, speed: F64, left: List<PipeId> }
+type Outcome { town: Network, targets: Targets, left: List<PipeId> }
+
+fn Outcome.clean(self) -> Set<PipeId> {
+  Set.of(model.pipe_ids(@town).filter(pipe => not @left.has(pipe)))
+}
 
 fn Outcome.stuck_closed(self) -> List<PipeId> {
   @town.valves.filter(valve => valve.is_broken and valve.start == :closed).map(valve => valve.pipe)
@@ -34,7 +38,7 @@ fn Outcome.has_bypass(self, pipe: PipeId) -> Bool {
 }
 
 fn Outcome.could_scour(self, pipes: [PipeId], gpm: Int) -> Bool {
-  pipes.all(pipe => model.is_fast_enough(@town, pipe, gpm, @speed))
+  pipes.all(pipe => model.is_fast_enough(@town, pipe, gpm, F64(@targets.speed)))
 }
 
 // The ways from a clean feed along this pipe, to a hydrant that would scour the whole way.
@@ -57,8 +61,19 @@ fn Outcome.is_stretch(self, way: Way) -> Bool {
 // Whether some setting of the valves would flush a stretch that begins with this pipe, if no route
 // were too narrow.
 fn Outcome.has_choked_flush(self, pipe: PipeId) -> Bool {
-  clean = Set.of(model.pipe_ids(@town).filter(other => not @left.has(other)))
-  model.all_trials(@town).any(trial => trial.stretch(@town, @speed, clean)?.first() == pipe)
+  clean = @clean()
+  model.all_trials(@town)
+    .any(trial => trial.stretch(@town, F64(@targets.speed), clean)?.first() == pipe)
+}
+
+// The same, if a day had no limits but the route had to be wide enough.
+fn Outcome.has_slow_flush(self, pipe: PipeId) -> Bool {
+  clean = @clean()
+  model.all_trials(@town).any(trial => {
+    trial.stretch(@town, F64(@targets.speed), clean) is some(stretch)
+      and stretch.first() == pipe
+      and model.is_wide_enough(@town, trial.routes, trial.hydrant.at, stretch)
+  })
 }
 
 // A pipe's own faults come before those of its feed.
@@ -73,15 +88,16 @@ fn Outcome.first_fault(self, pipe: PipeId) -> Reason? {
 
 fn Outcome.bears_out(self, pipe: PipeId, reason: Reason) -> Bool {
   if @first_fault(pipe) is some(fault) { return reason == fault }
+  if @targets.day is not none and @has_slow_flush(pipe) { return reason == :too_long_for_a_day }
   if @has_choked_flush(pipe) {
-    return reason == :too_narrow and not model.cleanable(@town, @speed).has(pipe)
+    return reason == :too_narrow and not model.cleanable(@town, @targets).has(pipe)
   }
 
   // If there are ways to a hydrant but none is a stretch, both of these are true.
   ways = @ways_to_hydrant(pipe)
   match reason {
     :no_hydrant => not ways.any(way => @is_stretch(way))
-    :no_single_path => ways.size > 0 and not model.cleanable(@town, @speed).has(pipe)
+    :no_single_path => ways.size > 0 and not model.cleanable(@town, @targets).has(pipe)
     else => false
   }
 }
@@ -89,13 +105,15 @@ fn Outcome.bears_out(self, pipe: PipeId, reason: Reason) -> Bool {
 test "the reason given for each pipe that's left is true" {
   set_time_limit(120s)
   has_narrow_pipes = each(false, true)
+  has_days = each(false, true)
   var seen = Set<Reason>(), untrue = List<(Int, Text, Reason)>()
   for seed in 0..4_000 {
     town = random_network(seed, has_narrow_pipes)
-    targets = if seed % 2 == 0 { Targets {} } else { random_targets(seed) }
+    var targets = if seed % 2 == 0 { Targets {} } else { random_targets(seed) }
+    if has_days { targets.day = random_workday(seed) }
     district = District.new(town, targets)
     left = leftovers.find(district, planner.make_plan(district).is_clean)
-    outcome = Outcome { town, speed: F64(targets.speed), left: left.map(leftover => leftover.pipe) }
+    outcome = Outcome { town, targets, left: left.map(leftover => leftover.pipe) }
     for leftover in left {
       _ = seen.add(leftover.reason)
       if not outcome.bears_out(leftover.pipe, leftover.reason) {
@@ -105,5 +123,5 @@ test "the reason given for each pipe that's left is true" {
   }
 
   expect untrue == []
-  expect seen == Set.of(Reason.all.filter(reason => reason != :too_long_for_a_day))
+  expect seen == Set.of(Reason.all.filter(reason => has_days or reason != :too_long_for_a_day))
 }

@@ -2,7 +2,9 @@
 import math { pi }
 import ./cards { Card }
 import ./leftovers
-import ./model { closed_at_start, pipe_ids, random_network, random_targets, routes_into, routes_to }
+import ./model {
+  closed_at_start, pipe_ids, random_network, random_targets, random_workday, routes_into, routes_to,
+}
 import ./network { Network, PipeId, ValveId }
 import ./planner
 import ./stretches { District, Targets }
@@ -40,11 +42,18 @@ fn Crew.flush(edit self, card: Card) {
   expect stretch.any(pipe => not @clean.has(pipe))
   expect @scours(stretch, hydrant.flow)
   expect @scours(stretch, card.flow_needed) and not @scours(stretch, card.flow_needed - 1)
-  expect @town.hydrants.all(other => other.at != hydrant.at or other.flow <= hydrant.flow)
+  for other in @town.hydrants.filter(
+    other => other.at == hydrant.at and other.flow > hydrant.flow
+  ) {
+    water = model.minutes_to_flush(@town, @targets, stretch, other.flow) * other.flow
+    expect @targets.day?.gallons is some(limit) and water > limit
+  }
+
   @clean.extend(stretch)
 
-  // A stretch that's over the target length has passed no hydrant that could have ended it.
-  if stretch.sum(pipe => pipe.length) > @targets.stretch_length {
+  // A stretch that's over the target length has passed no hydrant that could have ended it. With
+  // days, it may also pass one that's too slow.
+  if stretch.sum(pipe => pipe.length) > @targets.stretch_length and @targets.day is none {
     for count in 1..stretch.size {
       at = card.flush.stretch.junctions[count]
       passed = @town.hydrants.filter(other => other.at == at)
@@ -93,7 +102,12 @@ fn follow_cards(town: Network, targets: Targets) -> Set<PipeId> {
 }
 
 test "a crew that follows the cards breaks no rule" (seed: Int) {
-  _ = follow_cards(random_network(seed, each(false, true)), each(Targets {}, random_targets(seed)))
+  targets = Targets {
+    ..each(Targets {}, random_targets(seed)),
+    day: each(none, random_workday(seed)),
+  }
+
+  _ = follow_cards(random_network(seed, each(false, true)), targets)
 }
 
 // The planner's search is limited, so this isn't promised for every network.
@@ -101,13 +115,13 @@ test "the cards clean every pipe that any plan could" {
   set_time_limit(120s)
   is_usual = each(true, false)
   has_narrow_pipes = each(false, true)
+  has_days = each(false, true)
   var missed = List<Int>()
   for seed in 0..2_000 {
     town = random_network(seed, has_narrow_pipes)
-    targets = if is_usual { Targets {} } else { random_targets(seed) }
-    if follow_cards(town, targets) != model.cleanable(town, F64(targets.speed)) {
-      missed.push(seed)
-    }
+    var targets = if is_usual { Targets {} } else { random_targets(seed) }
+    if has_days { targets.day = random_workday(seed) }
+    if follow_cards(town, targets) != model.cleanable(town, targets) { missed.push(seed) }
   }
 
   expect missed == []
