@@ -29,7 +29,7 @@ pub data Affected {
   branches: List<PipeId>,
 }
 
-spec fn as_steps(turns: [Turn]) -> [Step] { turns.map(turn => Step.turn(turn)) }
+pub spec fn as_steps(turns: [Turn]) -> [Step] { turns.map(turn => Step.turn(turn)) }
 
 // What a crew does for one card.
 pub spec fn Card.steps(self) -> [Step] {

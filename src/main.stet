@@ -54,6 +54,14 @@ fn Options.workday(self) -> Workday? {
   }
 }
 
+spec fn is_as_asked(day: Workday?, options: Options) -> Bool {
+  given = day else return options.day is none
+  given.minutes == options.day
+    and given.gallons == options.day_water
+    and given.card_time == (options.card_time else 15)
+    and given.valve_time == (options.valve_time else 10)
+}
+
 const exit_pipes_left: u8 = 1
 const exit_bad_input: u8 = 2
 const exit_output_lost: u8 = 3
@@ -75,7 +83,9 @@ fn main() -> u8 {
   claim before report.render(district, _, _, _) {
     (any input.parse(_, _) returned network { district.network == network })
       and any cli.read<Options>(_, _, _, _, _) returned options {
-        district.targets.speed == options.speed and district.targets.turnovers == options.turnovers
+        district.targets.speed == options.speed
+          and district.targets.turnovers == options.turnovers
+          and is_as_asked(district.targets.day, options)
       }
   }
 

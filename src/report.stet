@@ -21,6 +21,12 @@ pub fn render(district: District, deck: [Card], days: [Sheet], left: [Leftover])
     card.is_timed_right(district.network, district.targets.turnovers)
   }
 
+  proved require if district.targets.day is some(day) {
+    rules.are_working_days(district.network, day, deck, days)
+  } else {
+    days.is_empty()
+  }
+
   claim result.ends_with(card_pages(district.network, deck, days).join(""))
   claim left.is_empty() or result.contains(leftover_lines(district, left).join(""))
 
@@ -76,6 +82,11 @@ fn leftover_line(district: District, leftover: Leftover) -> Text {
 fn card_pages(network: Network, deck: [Card], days: [Sheet]) -> List<Text> {
   claim result.size == deck.size
   claim every index, card in deck { result[index].contains(checklist(network, card).join("")) }
+  claim every at, sheet in days {
+    if sheet.first < deck.size and days[..at].all(earlier => earlier.first < sheet.first) {
+      result[sheet.first].starts_with(sheet_text(network, sheet, at + 1, days.size))
+    }
+  }
 
   List.filled_by(deck.size, index => {
     day = days.find_where(sheet => sheet.first == index)

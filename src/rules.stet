@@ -1,11 +1,14 @@
 // The rules of a plan, in terms of the crew's steps alone. None of this runs. It's what
 // `plan.verify` is proved to enforce, and what `report.render` requires of the cards.
+import ./cards { Card }
 import ./flow { Route, is_marked }
 import ./hydraulics { FeetPerSecond, reaches_speed }
 import ./leftovers { Leftover }
 import ./network { JunctionId, Network, PipeFlags, PipeId, Position, ValveId }
 import ./plan { Flush, Step }
+import ./sheets { Sheet }
 import ./valves { Setting }
+import ./workday { Workday }
 
 // Rules 1 to 6 and 8 of NOTES.md.
 pub spec fn are_kept(network: Network, speed: FeetPerSecond, steps: [Step]) -> Bool {
@@ -24,6 +27,33 @@ pub spec fn accounts_for_every_pipe(network: Network, steps: [Step], left: [Left
     left.count(leftover => leftover.pipe == id)
       == if is_clean_after(network, steps, id) { 0 } else { 1 }
   }
+}
+
+// Rules 10 and 11. The days follow one another, and every card is in one.
+pub spec fn are_working_days(network: Network, day: Workday, deck: [Card], days: [Sheet]) -> Bool {
+  follow_on(days, deck.size) and every sheet in days {
+    adds_up_within_limits(day, deck, sheet)
+      and restores_valves(network, cards.steps_on(deck[..sheet.end]))
+  }
+}
+
+pub spec fn follow_on(days: [Sheet], card_count: Int) -> Bool {
+  card_count == (days.last()?.end else 0) and every i, sheet in days {
+    sheet.first == if i == 0 { 0 } else { days[i - 1].end }
+  }
+}
+
+pub spec fn adds_up_within_limits(day: Workday, deck: [Card], sheet: Sheet) -> Bool {
+  sheet.first < sheet.end <= deck.size
+    and sheet.load.minutes == work_on(day, deck[sheet.first..sheet.end]) <= day.minutes
+    and sheet.load.gallons == deck[sheet.first..sheet.end].sum(card => card.gallons)
+    and if day.gallons is some(limit) { sheet.load.gallons <= limit }
+}
+
+pub spec fn work_on(day: Workday, deck: [Card]) -> Int {
+  deck.sum(card => {
+    day.card_time + card.minutes + day.valve_time * (card.turns_before.size + card.turns_after.size)
+  })
 }
 
 // Where a valve stands after these steps.
@@ -203,5 +233,22 @@ pub proof fn never_chokes_a_good_hydrant(
       and network.pipes.get(Int(id)) is some(pipe)
       and has_route_as_wide(network, [], hydrant.at, pipe.diameter.units) {
     has_route_as_wide(network, steps, hydrant.at, pipe.diameter.units / 2 + 1)
+  }
+}
+
+// The harm that rule 10 is there to stop. If there's a fire in the night, water can take every
+// route to a hydrant that it could before the flushing began.
+pub proof fn leaves_no_main_shut_overnight(
+  network: Network,
+  day: Workday,
+  deck: [Card],
+  days: [Sheet],
+  sheet: Sheet,
+) {
+  require are_working_days(network, day, deck, days), days.has(sheet)
+  claim every pipe: PipeId {
+    if is_open_after(network, [], pipe) {
+      is_open_after(network, cards.steps_on(deck[..sheet.end]), pipe)
+    }
   }
 }
