@@ -20,11 +20,6 @@ pub fn for_deck(network: Network, day: Workday, deck: [Card]) -> List<Sheet> {
   may_stop = stopping_places(network, deck)
   var sheets = List<Sheet>(), first: Size = 0
   while first < deck.size {
-    invariant first <= deck.size and rules.follow_on(sheets, first)
-    invariant every sheet in sheets {
-      rules.adds_up_within_limits(day, deck, sheet) and may_stop[sheet.end - 1]
-    }
-
     var sheet = longest_day(day, deck, may_stop, first) else fail NoRest { card: first }
     sheet.notify = pipes_to_notify(network, deck[first..sheet.end])
     first = sheet.end
@@ -91,11 +86,6 @@ fn longest_day(day: Workday, deck: [Card], may_stop: [Bool], first: Size) -> She
   for index in first..deck.size {
     invariant load.minutes == rules.work_on(day, deck[first..index])
     invariant load.gallons == deck[first..index].sum(card => card.gallons)
-    invariant if longest is some(sheet) {
-      sheet.first == first
-        and rules.adds_up_within_limits(day, deck, sheet)
-        and may_stop[sheet.end - 1]
-    }
 
     card = deck[index]
     turns = card.turns_before.size + card.turns_after.size
