@@ -48,17 +48,21 @@ Rules 1 to 9 hold during the evening's and morning's turns too.
   will also run a stretch on to such a hydrant if it finds no other way.
 - A pipe that's left is blamed on the day's limits if they alone stopped a stretch that was found to
   begin with it. Otherwise it gets the reason that it would have without them, and is blamed on a
-  narrow pipe if that alone stopped such a stretch. The pipes that wait for it keep their own reasons.
+  narrow pipe if that alone stopped such a stretch. The pipes that wait for it keep their own
+  reasons.
 - There's no top speed. Of several hydrants at a junction, the strongest is used, unless only a
   weaker one keeps within a day's water. That can happen because time is rounded up.
 - A valve may stay turned across several cards of one day, to save turning it twice. Each card lists
   those that it leaves turned.
 - A day doesn't end if the next card's flush would still fit, counting the turns to set its valves
   and to put everything back.
-- A day turns only valves that its own flushes need.
+- A day turns only valves that its own flushes need. Each goes back once the day is done with it,
+  which may be before the last card.
 - A flush is never split over days, or cut short. If one doesn't fit in a day by itself, another way
   is looked for.
 - Between two flushes, valves are opened before any are closed.
+- With `--day`, a valve that's closed may be far from the stretch, if that saves turning others. No
+  time is counted for getting to it, beyond the valve time.
 - The next stretch starts near the crew's latest work, and not at the pipe nearest the source. With
   `--day` it's the other way around, since that about halves the days that a looped district takes.
 - Speeds are rounded down. Each pipe's volume is rounded up to a gallon and each time to a minute,

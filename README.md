@@ -46,6 +46,10 @@ Cyrillic A for a Latin one.
 | `--speed FT/S` | 5 | The speed that scours a pipe. |
 | `--turnovers N` | 2 | How many times each stretch's water is replaced. |
 | `--stretch FEET` | 2500 | How long a stretch may get by passing a hydrant that could have ended it. |
+| `--day MINUTES` | none | The most work in a day, from 1 to 1440. It divides the plan into days, and the options below need it. |
+| `--day-water GALLONS` | no limit | The most that the tank can spare in a day, from 1 to 100000000. |
+| `--card-time MINUTES` | 15 | To get to a card's hydrant and set up, from 0 to 1440. |
+| `--valve-time MINUTES` | 10 | For each valve turn, from 0 to 1440. |
 
 If a crew finds a broken valve, put the other valves back. Mark that one broken, and give the
 position that it's stuck in. Then mark the finished pipes flushed, and run it again.
@@ -53,6 +57,28 @@ position that it's stuck in. Then mark the finished pipes flushed, and run it ag
 It exits with 0 if every pipe is covered, 1 if the plan leaves some (as the example's does), 2 for
 bad input and 3 if the output couldn't be written. It takes about a second for 700 pipes, up to 15
 seconds for 2,000, and up to about two minutes for 5,000.
+
+## Working days
+With `--day`, each day ends with every valve as it started, and a sheet comes before its first card:
+
+    == DAY 1 OF 3 ==================================================================
+    Cards          1 to 2
+    Work time      95 minutes
+    Water used     18,490 gallons
+    Notify         100 customers on Main-1, Main-2, Oak, Mill-Rd, River, Elm,
+                   Ridge-1, Ridge-2, Quarry
+
+- A day's work is the card time and flushing time of its cards, plus the valve time of every turn on
+  them. Its work and water may equal the limits, but never pass them.
+- `Notify` names each pipe that has customers on or beyond any of the day's stretches.
+- A flush that doesn't fit in a day is done another way if one is found: with fewer valves, or from
+  another end, or at another hydrant. Otherwise its pipe is listed as left.
+- Each morning has to close off the dirty mains afresh, and in a district with many loops that can
+  take most of a day. If nearly every road has a main, eight hours may only reach the pipes near the
+  source. A longer day or a shorter valve time reaches more.
+
+With `--day`, 1,500 pipes take 2 to 10 seconds, or up to 25 if they're all in loops and the limits
+are tight. 5,000 take about a minute.
 
 ## Narrow pipes
 A hydrant can't give its flow through a pipe that's much too narrow. The tables have no pressures, so
@@ -85,6 +111,11 @@ read and the speed that was asked for:
 - Every pipe that had water at the start has it after each step. That means an open route to an end
   of the pipe that no valve shuts. Pressure isn't modeled.
 
+With `--day`, the cards are checked again, and it's proved that if they're printed:
+- Every card is in exactly one day, and when a day ends, every valve is as it started.
+- The work and water worked out for each day's sheet are what its cards add up to, with the turns
+  that put valves back. They're within the limits that were asked for.
+
 **Proved outright.**
 - The cards hold exactly the checked plan's steps, in order. A card's checklist has one instruction
   for each turn, with the valve's name and whether to open or close it, and two for the flush, with
@@ -104,15 +135,20 @@ every sound plan, or that the program finishes without stopping.
 - Reading the tables, writing out numbers and wrapping the lines.
 - The rest of what's printed: the summary, each card's table of pipes, where a valve or hydrant is,
   the flows, the customers, the valves that it leaves turned, and how its totals are shown.
+- Whom a day's sheet says to notify, and how it shows its figures.
+- That a day doesn't end while the next card would fit, and turns only valves that it needs. Very
+  rarely, some other setting of the valves would have let that card's flush fit.
 - That the rule on narrow pipes refuses nothing more than it should.
 - The name and reason on the line for a pipe that's left. The reasons are compared with a plain
   model's on thousands of small networks.
 - The planner, which is a limited search. It cleans every pipe that an exhaustive search can on
-  thousands of small networks, at many speeds, turnovers and stretch lengths. It also finds a flush
-  that was planted in each of 40,000 larger ones, among shortcuts that are too wide or too narrow.
-  But it does now and then leave a pipe that could be flushed, and then its reason says what was or
-  wasn't "found". It aims for few valve turns without promising the fewest.
+  thousands of small networks, at many speeds, turnovers, stretch lengths and lengths of day.
+  Without days, it also finds a flush that was planted in each of 40,000 larger ones, among
+  shortcuts that are too wide or too narrow. But it does now and then leave a pipe that could be
+  flushed, and then its reason says what was or wasn't "found". It aims for few valve turns without
+  promising the fewest.
 
 Scripts also follow the built program's printed cards as a crew would, and check every rule against
 the tables. Their districts have up to 1,750 pipes, and one of 1,500 is full of narrow ones. The
-smaller ones have valves that start closed, several sources and pipes that start flushed.
+smaller ones have valves that start closed, several sources and pipes that start flushed. They
+check the days too, of 300 small districts and two of 1,500 pipes or more.
