@@ -1,12 +1,16 @@
 # Notes
 
 ## Open questions about the spec
-None.
+- What should happen when the top speed allows less flow than a stretch needs? At 5 and 10 ft/s, a
+  6-inch pipe needs 441 gpm and a 4-inch one allows 391. The ticket doesn't say, so rules 3 and 12
+  both hold: that stretch isn't used, and a pipe that has no other is listed as left. Would the owner
+  rather have such a pipe flushed too fast, or too slowly, with a warning on its card?
 
 ## Rules that must always hold
 1. A stretch is never fed through a pipe that hasn't been flushed yet.
 2. All of the hydrant's water goes through the whole stretch, with no way around.
-3. A pipe counts as cleaned only if the hydrant's flow reaches the required speed in its diameter.
+3. A pipe counts as cleaned only if the card's flow reaches the required speed in its diameter. That
+   flow is never more than the hydrant gives.
 4. No crew is told to turn a broken valve.
 5. Every valve ends in the position it started in.
 6. No customer's water is shut off, even between two turns.
@@ -17,6 +21,9 @@ None.
 10. When a day ends, every valve is as it started.
 11. No day takes more work or water than allowed, putting the valves back included, and its sheet
     shows what its cards add up to.
+12. With `--top-speed`, no card runs a pipe of its stretch faster than that. A hydrant is throttled
+    no further than this takes, and never without the option.
+13. A card's time and water are right for the flow that it tells the crew to use.
 
 Rules 1 to 9 hold during the evening's and morning's turns too.
 
@@ -40,6 +47,9 @@ Rules 1 to 9 hold during the evening's and morning's turns too.
   flushed until it's marked flushed.
 - A stretch may pass through clean pipes to reach a hydrant, so a pipe can be on several cards. They
   have to reach the speed too, or the sediment would settle there.
+- A `--top-speed` that's no more than `--speed` isn't refused. No flow can meet both, so every dirty
+  pipe is listed as left.
+- The rule on narrow routes is the same for a throttled hydrant, though it draws less.
 - A stretch is as long as it takes to reach a hydrant that's strong enough, has a wide enough
   route and lets the flush fit in a day, whatever `--stretch` is. It only passes one that would be
   choked as a last resort.
@@ -47,11 +57,11 @@ Rules 1 to 9 hold during the evening's and morning's turns too.
   may close an 8-inch main and expect that hydrant's flow through a mile of 2-inch pipe. The planner
   will also run a stretch on to such a hydrant if it finds no other way.
 - A pipe that's left is blamed on the day's limits if they alone stopped a stretch that was found to
-  begin with it. Otherwise it gets the reason that it would have without them, and is blamed on a
-  narrow pipe if that alone stopped such a stretch. The pipes that wait for it keep their own
-  reasons.
-- There's no top speed. Of several hydrants at a junction, the strongest is used, unless only a
-  weaker one keeps within a day's water. That can happen because time is rounded up.
+  begin with it, even one that's only too slow because it's throttled. Otherwise it gets the reason
+  that it would have without them. The same then goes for the top speed, and after that for a narrow
+  pipe. The pipes that wait for it keep their own reasons.
+- Of several hydrants at a junction, the strongest is used, even if it has to be throttled, unless
+  only a weaker one keeps within a day's water. That can happen because time is rounded up.
 - A valve may stay turned across several cards of one day, to save turning it twice. Each card lists
   those that it leaves turned.
 - A day doesn't end if the next card's flush would still fit, counting the turns to set its valves
@@ -66,7 +76,7 @@ Rules 1 to 9 hold during the evening's and morning's turns too.
 - The next stretch starts near the crew's latest work, and not at the pipe nearest the source. With
   `--day` it's the other way around, since that about halves the days that a looped district takes.
 - Speeds are rounded down. Each pipe's volume is rounded up to a gallon and each time to a minute,
-  and the water used is the hydrant's flow for that time.
+  and the water used is the card's flow for that time.
 - The names of pipes, valves and hydrants may differ only in capitals or apostrophes. Any two names
   are the same if they differ only in the kind or number of spaces in a gap or at an end, in
   invisible characters, or in how an accent was typed. So they mean one junction, and two pipes,
