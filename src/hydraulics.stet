@@ -48,6 +48,27 @@ pub fn scours(flow: Gpm, diameter: Inches, required: FeetPerSecond) -> Bool {
   flow >= flow_needed(diameter, required)
 }
 
+// A limit needs a pi that's a little too small. With this many places, that never costs a gallon.
+const pi_quadrillionths = 3_141_592_653_589_793
+const quadrillion = 1_000_000_000_000_000
+
+// Whether the cubic inches that flow in a minute fit in the length of pipe that water at the top
+// speed covers in a minute. Pi is more than 3.141592653589793, so this is never true of a flow
+// that's too fast.
+pub spec fn keeps_under(flow: Int, diameter: Inches, top: FeetPerSecond) -> Bool {
+  inches_per_minute = 720 * top.units
+  231 * flow * 4 * 1_000_000 * 1_000_000_000_000_000
+    <= 3_141_592_653_589_793 * diameter.units * diameter.units * inches_per_minute
+}
+
+// The most flow that keeps a pipe at or under the top speed, in whole gallons a minute.
+pub fn flow_allowed(diameter: Inches, top: FeetPerSecond) -> Int {
+  claim keeps_under(result, diameter, top) and not keeps_under(result + 1, diameter, top)
+
+  square = diameter.units * diameter.units
+  Int(i128(60 * square * top.units) * pi_quadrillionths / (i128(77 * 1_000_000) * quadrillion))
+}
+
 // Whether that many gallons would fill the pipe. `pi` is in ten-millionths.
 spec fn fills_pipe(gallons: Int, length: Feet, diameter: Inches, pi: Int) -> Bool {
   231 * gallons * 4 * 10_000 * 10_000_000 >= pi * diameter.units * diameter.units * 12 * length
