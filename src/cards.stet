@@ -43,9 +43,8 @@ pub spec fn steps_on(deck: [Card]) -> [Step] {
 }
 
 // The card's time is the fewest whole minutes that replace the stretch's water as often as asked,
-// and its water is the hydrant's flow for that time.
+// and its water is the flush's flow for that time.
 pub spec fn Card.is_timed_right(self, network: Network, turnovers: Int) -> Bool {
-  hydrant = network.hydrants.get(Int(@flush.hydrant)) else return false
   volume = @flush.stretch.pipes.sum(id => {
     if network.pipes.get(Int(id)) is some(pipe) {
       hydraulics.gallons_in(pipe.length, pipe.diameter)
@@ -54,7 +53,7 @@ pub spec fn Card.is_timed_right(self, network: Network, turnovers: Int) -> Bool 
     }
   })
 
-  @gallons == @minutes * hydrant.flow and @gallons - hydrant.flow < volume * turnovers <= @gallons
+  @gallons == @minutes * @flush.flow and @gallons - @flush.flow < volume * turnovers <= @gallons
 }
 
 // The turns keep their order. Those that put a valve back straight after a flush go on its card,
@@ -113,7 +112,7 @@ fn card_for(
 }
 
 pub fn flushing_load(network: Network, turnovers: Turnovers, flush: Flush) -> Load {
-  flow = flush.hydrant.flow
+  flow = flush.flow
   minutes = hydraulics.minutes_to_flush(volume(network, flush.stretch.pipes), turnovers, flow)
   Load { minutes, gallons: minutes * flow }
 }

@@ -67,7 +67,7 @@ fn fit_stage(district: District, day: Workday, stage: Stage) -> Fit {
 
   // Time is rounded up to a minute, so a weaker hydrant can use less water.
   for hydrant in hydrants_for(district, stage.flush) {
-    flush = Flush { ..stage.flush, hydrant }
+    flush = district.flush_at(hydrant, stage.flush.stretch)
     load = cards.flushing_load(network, district.targets.turnovers, flush)
     if day.allows_alone(load, turned) { return :fits(Stage { ..stage, flush }) }
   }

@@ -3,15 +3,15 @@
 part proofs/plan
 
 import ./flow { Route, is_marked }
-import ./hydraulics { FeetPerSecond }
+import ./hydraulics { FeetPerSecond, Gpm }
 import ./network { HydrantId, Network, PipeFlags, PipeId, ValveId }
 import ./rules
 import ./supply
 import ./valves { Setting, Turn }
 import ./widths { UsualWidths }
 
-// The stretch runs the way the water does, and ends at the hydrant.
-pub data Flush { hydrant: HydrantId, stretch: Route }
+// The stretch runs the way the water does, and ends at the hydrant. `flow` is what the crew draws.
+pub data Flush { hydrant: HydrantId, stretch: Route, flow: Gpm }
 
 pub type Step = turn(Turn) | flush(Flush)
 
@@ -22,6 +22,7 @@ pub type Violation =
   | broken_valve_turned
   | water_shut_off
   | no_water_at_hydrant
+  | more_than_hydrant_gives
   | too_slow
   | not_a_single_clean_path
   | too_narrow
@@ -90,8 +91,9 @@ fn mark_clean(edit is_clean: PipeFlags, pipes: [PipeId]) {
 fn verify_speed(network: Network, speed: FeetPerSecond, flush: Flush) {
   claim if succeeds { rules.is_fast_enough(network, speed, flush) }
 
+  if flush.flow > flush.hydrant.flow { fail Violation.more_than_hydrant_gives }
   for pipe in flush.stretch.pipes {
-    if not hydraulics.scours(flush.hydrant.flow, pipe.diameter, speed) { fail Violation.too_slow }
+    if not hydraulics.scours(flush.flow, pipe.diameter, speed) { fail Violation.too_slow }
   }
 }
 

@@ -5,13 +5,15 @@ fn town() -> Network {
   sketch("S-A A-B B-S B-C", valves: "B-S@B B-S@S A-B@A:broken A-B@B B-C@B", hydrants: "A B C=440")
 }
 
-// Reads steps such as "close B-S@B, flush S A B, open B-S@B".
+// Reads steps such as "close B-S@B, flush S A B, open B-S@B". "flush S A=450" sets the flow.
 fn verify_text(text: Str, network: Network = town()) -> Plan {
   steps = text.split_text(", ").map(step => {
     (verb, some(rest)) = step.cut(' ') else panic("a step has two parts")
     if verb == "flush" {
-      outlet = hydrant(network, rest.last_bytes(1))
-      Step.flush(Flush { hydrant: outlet, stretch: route(network, rest) })
+      (names, gpm) = rest.cut('=')
+      outlet = hydrant(network, names.last_bytes(1))
+      flow = gpm?.to_int() else network.hydrants[outlet].flow
+      Step.flush(Flush { hydrant: outlet, stretch: route(network, names), flow })
     } else {
       Step.turn(Turn {
         valve: valve(network, rest),
@@ -37,9 +39,14 @@ test "each rule is enforced" {
   expect verify_text("close B-C@B, open B-C@B") fails :water_shut_off
 }
 
+test "a flush is judged by its own flow, which the hydrant has to be able to give" {
+  expect verify_text("flush S A=440", sketch("S-A", hydrants: "A")) fails :too_slow
+  expect verify_text("flush S A=501", sketch("S-A", hydrants: "A")) fails :more_than_hydrant_gives
+}
+
 test "a hydrant needs water, and has to be at the end of its stretch" {
   network = sketch("S-A A-B", valves: "A-B@A:closed", hydrants: "A B")
-  dry = Flush { hydrant: hydrant(network, "B"), stretch: route(network, "S A B") }
+  dry = Flush { hydrant: hydrant(network, "B"), stretch: route(network, "S A B"), flow: 500 }
   expect verify(network, 5, [:flush(dry)]) fails :no_water_at_hydrant
 
   elsewhere = Flush { ..dry, hydrant: hydrant(network, "A") }

@@ -138,7 +138,7 @@ fn stretch_table(network: Network, card: Card) -> Text {
       stretch.junctions[index + 1].name,
       pipe.length.with_commas(),
       short(pipe.diameter),
-      hydraulics.speed(card.flush.hydrant.flow, pipe.diameter).text(),
+      hydraulics.speed(card.flush.flow, pipe.diameter).text(),
       pipe.customers.with_commas(),
     ])
   }
@@ -194,7 +194,7 @@ fn instructions(network: Network, card: Card) -> List<Text> {
 
   hydrant = network.hydrants[card.flush.hydrant]
   flushing: List<Text> = [
-    "Open hydrant {hydrant.name} at {hydrant.at.name}. Expect {hydrant.flow.with_commas()} gpm; the stretch needs {card.flow_needed.with_commas()}.",
+    "Open hydrant {hydrant.name} at {hydrant.at.name}. Expect {card.flush.flow.with_commas()} gpm; the stretch needs {card.flow_needed.with_commas()}.",
     "Flush for {minutes(card.minutes)}, then close hydrant {hydrant.name}.",
   ]
 

@@ -95,10 +95,9 @@ pub spec fn restores_valves(network: Network, steps: [Step]) -> Bool {
 }
 
 pub spec fn is_fast_enough(network: Network, speed: FeetPerSecond, flush: Flush) -> Bool {
-  every id in flush.stretch.pipes {
-    network.hydrants.get(Int(flush.hydrant)) is some(hydrant)
-      and network.pipes.get(Int(id)) is some(pipe)
-      and reaches_speed(hydrant.flow, pipe.diameter, speed)
+  hydrant = network.hydrants.get(Int(flush.hydrant)) else return false
+  flush.flow <= hydrant.flow and every id in flush.stretch.pipes {
+    network.pipes.get(Int(id)) is some(pipe) and reaches_speed(flush.flow, pipe.diameter, speed)
   }
 }
 

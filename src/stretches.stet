@@ -84,6 +84,10 @@ pub fn District.ignoring_days(self) -> District {
   District { ..self, targets: Targets { ..@targets, day: none } }
 }
 
+pub fn District.flush_at(self, hydrant: HydrantId, take stretch: Route) -> Flush {
+  Flush { hydrant, stretch, flow: @network.hydrants[hydrant].flow }
+}
+
 pub fn District.scours(self, flow: Int, pipes: [PipeId]) -> Bool {
   pipes.all(pipe => flow >= @flow_needed(pipe))
 }
@@ -146,7 +150,7 @@ pub fn District.each_flush(
     }
 
     if @strongest_hydrant[search.end(trail)] is some(hydrant) {
-      flush = Flush { hydrant, stretch: search.route(trail) }
+      flush = @flush_at(hydrant, search.route(trail))
       if @may_try(flush, width) {
         match try_flush(flush) {
           :accepted => accepted.push(flush.stretch)
@@ -173,7 +177,7 @@ fn District.may_step(self, pipe: PipeId, to: JunctionId, supplying: Set<Size>) -
 // Whether the hydrant could scour the stretch, by a route of any `width` that's given.
 fn District.may_try(self, flush: Flush, width: Hundredths?) -> Bool {
   if width is some(given) and given < @width_needed(flush) { return false }
-  @scours(flush.hydrant.flow, flush.stretch.pipes)
+  @scours(flush.flow, flush.stretch.pipes)
 }
 
 // A quick test of whether pipes this wide lead from `start` to a hydrant that they'd do for. The

@@ -13,7 +13,11 @@ fn turned_after_tidying(town: Network, turned: Str, stretches: [Str]) -> List<Te
 
   var stages = stretches.map(names => {
     Stage {
-      flush: Flush { hydrant: hydrant(town, names.last_bytes(1)), stretch: route(town, names) },
+      flush: Flush {
+        hydrant: hydrant(town, names.last_bytes(1)),
+        stretch: route(town, names),
+        flow: 500,
+      },
       setting,
     }
   })
