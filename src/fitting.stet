@@ -78,10 +78,12 @@ fn fit_stage(district: District, day: Workday, stage: Stage) -> Fit {
 // No hydrant could flush the stretch, or a longer one, in less time or with less water.
 fn least_load(district: District, flush: Flush) -> Load {
   gallons = cards.volume(district.network, flush.stretch.pipes) * district.targets.turnovers
-  Load { minutes: gallons.ceil_div(district.best_flow), gallons }
+  best_flow = district.throttled(district.best_flow, flush.stretch.pipes)
+  Load { minutes: gallons.ceil_div(best_flow), gallons }
 }
 
-// The hydrants at the stretch's end that could scour it, strongest first.
+// The hydrants at the stretch's end that could scour it, strongest first. Any throttling leaves
+// enough for that, or the flush wouldn't have been tried.
 fn hydrants_for(district: District, flush: Flush) -> List<HydrantId> {
   outlet = district.network.hydrants[flush.hydrant].at
   var hydrants = List<HydrantId>()

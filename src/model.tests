@@ -2,7 +2,7 @@
 // take, and calls none of the program's logic.
 import math { pi }
 import random
-import ./hydraulics { Hundredths, Inches }
+import ./hydraulics { FeetPerSecond, Hundredths, Inches }
 import ./network { Hydrant, JunctionId, Network, Pipe, PipeId, Valve, ValveId }
 import ./stretches { Targets }
 import ./workday { Workday }
@@ -100,11 +100,37 @@ pub fn random_workday(seed: Int) -> Workday {
   }
 }
 
+// Top speeds that matter to those networks: from just under `speed` to one that lets a pipe share a
+// stretch with another that's twice as wide.
+pub fn random_top_speed(seed: Int, speed: FeetPerSecond) -> FeetPerSecond {
+  var rng = random.new(seed ^ 0x70b)
+  Hundredths.units((speed.units * rng.between(90, 500)).ceil_div(100))
+}
+
 pub fn pipe_ids(town: Network) -> List<PipeId> { List.filled_by(town.pipes.size, i => PipeId(i)) }
 
 pub fn is_fast_enough(town: Network, pipe: PipeId, gpm: Int, speed: F64) -> Bool {
   square_feet = pi * (F64(pipe.diameter) / 24.0).powi(2)
   F64(gpm) / 448.831 / square_feet >= speed
+}
+
+// The flow that a crew sets for the stretch, at a hydrant that gives `gpm`.
+pub fn flow_to_set(town: Network, targets: Targets, stretch: [PipeId], gpm: Int) -> Int {
+  top = targets.top_speed else return gpm
+  var flow = gpm
+  for pipe in stretch {
+    cubic_feet_a_minute = pi * (F64(pipe.diameter) / 24.0).powi(2) * F64(top) * 60.0
+    most = (cubic_feet_a_minute * 1728.0 / 231.0).floor().to_int() else panic("a flow is finite")
+    flow = min(flow, most)
+  }
+
+  flow
+}
+
+// Whether a hydrant that gives `gpm` would scour the stretch, once its flow is set.
+pub fn would_scour(town: Network, targets: Targets, stretch: [PipeId], gpm: Int) -> Bool {
+  flow = flow_to_set(town, targets, stretch, gpm)
+  stretch.all(pipe => is_fast_enough(town, pipe, flow, F64(targets.speed)))
 }
 
 // Every way from a source to `end` that keeps out of the shut pipes and has no junction twice.
@@ -202,13 +228,13 @@ pub fn all_trials(town: Network) -> List<Trial> {
 }
 
 // The stretch that the trial would clean, if its routes were wide enough.
-pub fn Trial.stretch(self, town: Network, speed: F64, clean: Set<PipeId>) -> List<PipeId>? {
+pub fn Trial.stretch(self, town: Network, targets: Targets, clean: Set<PipeId>) -> List<PipeId>? {
   tails = @routes.map(
     route => copy route[(route.find_where(pipe => not clean.has(pipe)) else route.size)..]
   )
   stretch = try tails.first()
   if tails.any(tail => tail != stretch) { return none }
-  if stretch.all(pipe => is_fast_enough(town, pipe, @hydrant.flow, speed)) { stretch } else { none }
+  if would_scour(town, targets, stretch, @hydrant.flow) { stretch } else { none }
 }
 
 // The fewest valves to move from their starting positions, to go from `closed` to this trial.
@@ -237,9 +263,10 @@ pub fn is_within(day: Workday, work: Int, water: Int) -> Bool {
 fn Trial.fits(self, town: Network, targets: Targets, stretch: [PipeId]) -> Bool {
   day = targets.day else return true
   if stretch.is_empty() { return true }
-  minutes = minutes_to_flush(town, targets, stretch, @hydrant.flow)
+  flow = flow_to_set(town, targets, stretch, @hydrant.flow)
+  minutes = minutes_to_flush(town, targets, stretch, flow)
   turns = 2 * @valves_to_move(town, closed_at_start(town))
-  is_within(day, day.card_time + minutes + turns * day.valve_time, minutes * @hydrant.flow)
+  is_within(day, day.card_time + minutes + turns * day.valve_time, minutes * flow)
 }
 
 // The pipes that any plan at all could have clean, found by trying every hydrant with every choice
@@ -250,7 +277,7 @@ pub fn cleanable(town: Network, targets: Targets) -> Set<PipeId> {
   loop {
     count_before = clean.size
     for trial in trials {
-      stretch = trial.stretch(town, F64(targets.speed), clean) else continue
+      stretch = trial.stretch(town, targets, clean) else continue
       if is_wide_enough(town, trial.routes, trial.hydrant.at, stretch)
           and trial.fits(town, targets, stretch) {
         clean.extend(stretch)

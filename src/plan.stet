@@ -24,14 +24,21 @@ pub type Violation =
   | no_water_at_hydrant
   | more_than_hydrant_gives
   | too_slow
+  | too_fast
+  | throttled_needlessly
   | not_a_single_clean_path
   | too_narrow
   | valve_not_restored
 
-pub fn verify(network: Network, speed: FeetPerSecond, steps: [Step]) -> Plan {
+pub fn verify(
+  network: Network,
+  speed: FeetPerSecond,
+  steps: [Step],
+  top_speed: FeetPerSecond? = none,
+) -> Plan {
   claim if succeeds {
     result.steps == steps
-      and rules.are_kept(network, speed, steps)
+      and rules.are_kept(network, speed, top_speed, steps)
       and rules.lists_clean_pipes(network, steps, result.is_clean)
   }
 
@@ -56,6 +63,7 @@ pub fn verify(network: Network, speed: FeetPerSecond, steps: [Step]) -> Plan {
       }
       :flush(flush) => {
         verify_speed(network, speed, flush)
+        verify_throttle(network, top_speed, flush)
         if path_violation(network, usual_widths, setting, is_clean, flush) is some(violation) {
           fail violation
         }
@@ -95,6 +103,21 @@ fn verify_speed(network: Network, speed: FeetPerSecond, flush: Flush) {
   for pipe in flush.stretch.pipes {
     if not hydraulics.scours(flush.flow, pipe.diameter, speed) { fail Violation.too_slow }
   }
+}
+
+fn verify_throttle(network: Network, top_speed: FeetPerSecond?, flush: Flush) {
+  claim if succeeds { rules.is_throttled_right(network, top_speed, flush) }
+
+  var is_at_limit = flush.flow == flush.hydrant.flow
+  if top_speed is some(top) {
+    for pipe in flush.stretch.pipes {
+      allowed = hydraulics.flow_allowed(pipe.diameter, top)
+      if flush.flow > allowed { fail Violation.too_fast }
+      if flush.flow == allowed { is_at_limit = true }
+    }
+  }
+
+  if not is_at_limit { fail Violation.throttled_needlessly }
 }
 
 // What's wrong with the way that water gets to the flush's hydrant, if anything.

@@ -6,7 +6,7 @@ fn town() -> Network {
 }
 
 // Reads steps such as "close B-S@B, flush S A B, open B-S@B". "flush S A=450" sets the flow.
-fn verify_text(text: Str, network: Network = town()) -> Plan {
+fn verify_text(text: Str, network: Network = town(), top_speed: FeetPerSecond? = none) -> Plan {
   steps = text.split_text(", ").map(step => {
     (verb, some(rest)) = step.cut(' ') else panic("a step has two parts")
     if verb == "flush" {
@@ -22,7 +22,7 @@ fn verify_text(text: Str, network: Network = town()) -> Plan {
     }
   })
 
-  verify(network, 5, steps)
+  verify(network, 5, steps, top_speed)
 }
 
 test "a sound plan passes, and cleans just its stretches" {
@@ -42,6 +42,18 @@ test "each rule is enforced" {
 test "a flush is judged by its own flow, which the hydrant has to be able to give" {
   expect verify_text("flush S A=440", sketch("S-A", hydrants: "A")) fails :too_slow
   expect verify_text("flush S A=501", sketch("S-A", hydrants: "A")) fails :more_than_hydrant_gives
+}
+
+test "a hydrant is throttled to the top speed of the stretch's narrowest pipe, and no further" {
+  network = sketch("S-A/8 A-B* B-C/8", hydrants: "A=900 C=900")
+  expect verify_text("flush S A B C=881", network, top_speed: 10) succeeds
+  expect verify_text("flush S A B C=882", network, top_speed: 10) fails :too_fast
+  expect verify_text("flush S A B C=880", network, top_speed: 10) fails :throttled_needlessly
+  expect verify_text("flush S A B C=881", network) fails :throttled_needlessly
+  expect verify_text("flush S A B C=705", network, top_speed: 8) fails :too_slow
+
+  // A pipe that only feeds the stretch doesn't count.
+  expect verify_text("flush S A, flush B C", network, top_speed: 10) succeeds
 }
 
 test "a hydrant needs water, and has to be at the end of its stretch" {

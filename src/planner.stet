@@ -22,7 +22,9 @@ const effort_per_card = 2
 
 pub fn make_plan(district: District) -> Plan {
   // These hold because of the check at the end, whatever the search finds.
-  claim rules.are_kept(district.network, district.targets.speed, result.steps)
+  claim rules.are_kept(
+    district.network, district.targets.speed, district.targets.top_speed, result.steps,
+  )
   claim rules.lists_clean_pipes(district.network, result.steps, result.is_clean)
 
   network = district.network
@@ -34,7 +36,7 @@ pub fn make_plan(district: District) -> Plan {
     steps_for(network, stages)
   }
 
-  plan.verify(network, district.targets.speed, steps) catch violation {
+  plan.verify(network, district.targets.speed, steps, district.targets.top_speed) catch violation {
     panic("the planner broke a rule: {violation.name}")
   }
 }

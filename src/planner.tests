@@ -1,11 +1,12 @@
+import ./hydraulics { FeetPerSecond }
 import ./network { Hydrant }
 import ./sketch { sketch }
 import ./stretches { Targets }
 import ./workday { Workday }
 
 // The plan's steps, such as "closed A-B@A, SA, open A-B@A".
-fn outline(town: Network, day: Workday? = none) -> Text {
-  steps = make_plan(District.new(town, Targets { day })).steps
+fn outline(town: Network, day: Workday? = none, top_speed: FeetPerSecond? = none) -> Text {
+  steps = make_plan(District.new(town, Targets { day, top_speed })).steps
   words = steps.map(step => match step {
     :turn(turn) => "{turn.to.name} {town.valves[turn.valve].name}"
     :flush(flush) => flush.stretch.junctions.map(id => town.junctions[id].name).join("")
@@ -100,4 +101,21 @@ test "a weaker hydrant is used if only its water is within the limit" {
       .map(step => if step is :flush(flush) { town.hydrants[flush.hydrant].name } else { "" })
       .join("")
     == names
+}
+
+test "two pipes get a card each if no flow suits both" {
+  town = sketch("S-A A-B/4", hydrants: "A B")
+  expect outline(town, top_speed: 11.26) == "SAB"
+  expect outline(town, top_speed: 11.25) == "SA, AB"
+}
+
+test "a pipe is flushed from the other end if that spares a narrow one" {
+  town = with_a_valve_on_each("S-A* A-B B-C/4* S-B*", hydrants: "A C")
+  expect outline(town, top_speed: 10) == "closed S-A@S, BA, open S-A@S"
+}
+
+test "a flush has to fit in a day at its throttled flow" {
+  town = sketch("S-A/4", hydrants: "A=2000")
+  expect outline(town, Workday { minutes: 19, gallons: 1564 }, top_speed: 10) == "SA"
+  expect outline(town, Workday { minutes: 18 }, top_speed: 10) == ""
 }

@@ -62,15 +62,14 @@ fn Outcome.is_stretch(self, way: Way) -> Bool {
 // were too narrow.
 fn Outcome.has_choked_flush(self, pipe: PipeId) -> Bool {
   clean = @clean()
-  model.all_trials(@town)
-    .any(trial => trial.stretch(@town, F64(@targets.speed), clean)?.first() == pipe)
+  model.all_trials(@town).any(trial => trial.stretch(@town, @targets, clean)?.first() == pipe)
 }
 
 // The same, if a day had no limits but the route had to be wide enough.
 fn Outcome.has_slow_flush(self, pipe: PipeId) -> Bool {
   clean = @clean()
   model.all_trials(@town).any(trial => {
-    trial.stretch(@town, F64(@targets.speed), clean) is some(stretch)
+    trial.stretch(@town, @targets, clean) is some(stretch)
       and stretch.first() == pipe
       and model.is_wide_enough(@town, trial.routes, trial.hydrant.at, stretch)
   })

@@ -15,7 +15,12 @@ const page_width = 80
 const label_width = 14
 
 pub fn render(district: District, deck: [Card], days: [Sheet], left: [Leftover]) -> Text {
-  proved require rules.are_kept(district.network, district.targets.speed, cards.steps_on(deck))
+  proved require rules.are_kept(
+    district.network,
+    district.targets.speed,
+    district.targets.top_speed,
+    cards.steps_on(deck),
+  )
   proved require rules.accounts_for_every_pipe(district.network, cards.steps_on(deck), left)
   proved require every card in deck {
     card.is_timed_right(district.network, district.targets.turnovers)

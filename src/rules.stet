@@ -2,7 +2,7 @@
 // `plan.verify` is proved to enforce, and what `report.render` requires of the cards.
 import ./cards { Card }
 import ./flow { Route, is_marked }
-import ./hydraulics { FeetPerSecond, reaches_speed }
+import ./hydraulics { FeetPerSecond, keeps_under, reaches_speed }
 import ./leftovers { Leftover }
 import ./network { JunctionId, Network, PipeFlags, PipeId, Position, ValveId }
 import ./plan { Flush, Step }
@@ -10,11 +10,17 @@ import ./sheets { Sheet }
 import ./valves { Setting }
 import ./workday { Workday }
 
-// Rules 1 to 6 and 8 of NOTES.md.
-pub spec fn are_kept(network: Network, speed: FeetPerSecond, steps: [Step]) -> Bool {
+// Rules 1 to 6, 8 and 12 of NOTES.md.
+pub spec fn are_kept(
+  network: Network,
+  speed: FeetPerSecond,
+  top_speed: FeetPerSecond?,
+  steps: [Step],
+) -> Bool {
   opaque
   flushes_by_single_clean_paths(network, steps)
     and flushes_fast_enough(network, speed, steps)
+    and throttles_right(network, top_speed, steps)
     and spares_broken_valves(network, steps)
     and restores_valves(network, steps)
     and never_shuts_water_off(network, steps)
@@ -104,6 +110,32 @@ pub spec fn is_fast_enough(network: Network, speed: FeetPerSecond, flush: Flush)
 pub spec fn flushes_fast_enough(network: Network, speed: FeetPerSecond, steps: [Step]) -> Bool {
   every step in steps {
     if step is :flush(flush) { is_fast_enough(network, speed, flush) }
+  }
+}
+
+pub spec fn is_slow_enough(
+  network: Network,
+  top_speed: FeetPerSecond?,
+  stretch: [PipeId],
+  flow: Int,
+) -> Bool {
+  top = top_speed else return true
+  every id in stretch {
+    network.pipes.get(Int(id)) is some(pipe) and keeps_under(flow, pipe.diameter, top)
+  }
+}
+
+// The flow keeps to any top speed, and a gallon more wouldn't, unless the hydrant is wide open.
+pub spec fn is_throttled_right(network: Network, top_speed: FeetPerSecond?, flush: Flush) -> Bool {
+  hydrant = network.hydrants.get(Int(flush.hydrant)) else return false
+  is_slow_enough(network, top_speed, flush.stretch.pipes, flush.flow)
+    and (flush.flow == hydrant.flow
+      or not is_slow_enough(network, top_speed, flush.stretch.pipes, flush.flow + 1))
+}
+
+pub spec fn throttles_right(network: Network, top_speed: FeetPerSecond?, steps: [Step]) -> Bool {
+  every step in steps {
+    if step is :flush(flush) { is_throttled_right(network, top_speed, flush) }
   }
 }
 

@@ -15,9 +15,11 @@ import ./workday { Workday }
 const detour_penalty = 3
 
 // The operator's choices. A stretch only runs on past a hydrant that could end it if it stays
-// within `stretch_length`. With no `day`, the plan isn't divided into days.
+// within `stretch_length`. With no `day`, the plan isn't divided into days, and with no
+// `top_speed`, every hydrant is opened wide.
 pub data Targets {
   speed: FeetPerSecond = 5,
+  top_speed: FeetPerSecond? = none,
   turnovers: Turnovers = 2,
   stretch_length: Feet = 2500,
   day: Workday? = none,
@@ -84,8 +86,15 @@ pub fn District.ignoring_days(self) -> District {
   District { ..self, targets: Targets { ..@targets, day: none } }
 }
 
+// As much of the flow as keeps these pipes at or under any top speed.
+pub fn District.throttled(self, flow: Int, pipes: [PipeId]) -> Int {
+  top = @targets.top_speed else return flow
+  narrowest = pipes.map(pipe => pipe.diameter).min() else panic("a stretch has a pipe")
+  min(flow, hydraulics.flow_allowed(narrowest, top))
+}
+
 pub fn District.flush_at(self, hydrant: HydrantId, take stretch: Route) -> Flush {
-  Flush { hydrant, stretch, flow: @network.hydrants[hydrant].flow }
+  Flush { hydrant, flow: @throttled(@network.hydrants[hydrant].flow, stretch.pipes), stretch }
 }
 
 pub fn District.scours(self, flow: Int, pipes: [PipeId]) -> Bool {

@@ -1,6 +1,10 @@
 // Follows the days of plans for random networks, and compares them with the model.
 import ./cards { Card }
-import ./model { closed_at_start, pipe_ids, random_network, random_workday, routes_into, routes_to }
+import ./hydraulics { FeetPerSecond }
+import ./model {
+  closed_at_start, pipe_ids, random_network, random_top_speed, random_workday, routes_into,
+  routes_to,
+}
 import ./network { Network, PipeId, ValveId }
 import ./planner
 import ./sheets
@@ -51,8 +55,8 @@ fn Visit.least_work(self, town: Network, day: Workday, closed: Set<ValveId>) -> 
 }
 
 // Returns whether some setting of the valves would have let a day take the next one's first flush.
-fn follow_days(town: Network, day: Workday) -> Bool {
-  targets = Targets { stretch_length: 1000, day }
+fn follow_days(town: Network, day: Workday, top_speed: FeetPerSecond?) -> Bool {
+  targets = Targets { top_speed, stretch_length: 1000, day }
   deck = cards.for_plan(town, targets, planner.make_plan(District.new(town, targets)))
   var closed = closed_at_start(town), done = 0, has_room = false
   var clean = Set.of(pipe_ids(town).filter(pipe => town.pipes[pipe].starts_flushed))
@@ -98,16 +102,19 @@ fn follow_days(town: Network, day: Workday) -> Bool {
 test "each day is full but within its limits, and turns and restores just the valves it needs" (
   seed: Int,
 ) {
-  _ = follow_days(random_network(seed, each(false, true)), random_workday(seed))
+  top_speed: FeetPerSecond? = each(none, random_top_speed(seed, 5))
+  _ = follow_days(random_network(seed, each(false, true)), random_workday(seed), top_speed)
 }
 
 // The planner's search is limited, so this isn't promised for every network.
 test "no setting of the valves would let a day take the next flush" {
   set_time_limit(120s)
   has_narrow_pipes = each(false, true)
+  has_top_speed = each(false, true)
   var unfilled = List<Int>()
   for seed in 0..3_000 {
-    if follow_days(random_network(seed, has_narrow_pipes), random_workday(seed)) {
+    top_speed = if has_top_speed { random_top_speed(seed, 5) } else { none }
+    if follow_days(random_network(seed, has_narrow_pipes), random_workday(seed), top_speed) {
       unfilled.push(seed)
     }
   }

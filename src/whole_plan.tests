@@ -3,7 +3,8 @@ import math { pi }
 import ./cards { Card }
 import ./leftovers
 import ./model {
-  closed_at_start, pipe_ids, random_network, random_targets, random_workday, routes_into, routes_to,
+  closed_at_start, pipe_ids, random_network, random_targets, random_top_speed, random_workday,
+  routes_into, routes_to,
 }
 import ./network { Network, PipeId, ValveId }
 import ./planner
@@ -40,12 +41,14 @@ fn Crew.flush(edit self, card: Card) {
 
   expect model.is_wide_enough(@town, routes, hydrant.at, stretch)
   expect stretch.any(pipe => not @clean.has(pipe))
-  expect @scours(stretch, hydrant.flow)
+  flow = model.flow_to_set(@town, @targets, stretch, hydrant.flow)
+  expect card.flush.flow == flow and @scours(stretch, flow)
   expect @scours(stretch, card.flow_needed) and not @scours(stretch, card.flow_needed - 1)
   for other in @town.hydrants.filter(
     other => other.at == hydrant.at and other.flow > hydrant.flow
   ) {
-    water = model.minutes_to_flush(@town, @targets, stretch, other.flow) * other.flow
+    other_flow = model.flow_to_set(@town, @targets, stretch, other.flow)
+    water = model.minutes_to_flush(@town, @targets, stretch, other_flow) * other_flow
     expect @targets.day?.gallons is some(limit) and water > limit
   }
 
@@ -66,10 +69,10 @@ fn Crew.flush(edit self, card: Card) {
   volume =
     stretch.sum(pipe => pi * (F64(pipe.diameter) / 2.0).powi(2) * F64(12 * pipe.length) / 231.0)
   turnovers = F64(@targets.turnovers)
-  expect card.gallons == card.minutes * hydrant.flow
+  expect card.gallons == card.minutes * flow
   expect turnovers * volume
     <= F64(card.gallons)
-    < turnovers * (volume + F64(stretch.size)) + F64(hydrant.flow)
+    < turnovers * (volume + F64(stretch.size)) + F64(flow)
 
   downstream = pipe_ids(@town).filter(pipe => {
     not stretch.has(pipe) and routes_into(@town, @closed, pipe).any(route => route.has(stretch[0]))
@@ -102,11 +105,12 @@ fn follow_cards(town: Network, targets: Targets) -> Set<PipeId> {
 }
 
 test "a crew that follows the cards breaks no rule" (seed: Int) {
-  targets = Targets {
+  var targets = Targets {
     ..each(Targets {}, random_targets(seed)),
     day: each(none, random_workday(seed)),
   }
 
+  targets.top_speed = each(none, random_top_speed(seed, targets.speed))
   _ = follow_cards(random_network(seed, each(false, true)), targets)
 }
 
@@ -116,11 +120,13 @@ test "the cards clean every pipe that any plan could" {
   is_usual = each(true, false)
   has_narrow_pipes = each(false, true)
   has_days = each(false, true)
+  has_top_speed = each(false, true)
   var missed = List<Int>()
   for seed in 0..2_000 {
     town = random_network(seed, has_narrow_pipes)
     var targets = if is_usual { Targets {} } else { random_targets(seed) }
     if has_days { targets.day = random_workday(seed) }
+    if has_top_speed { targets.top_speed = random_top_speed(seed, targets.speed) }
     if follow_cards(town, targets) != model.cleanable(town, targets) { missed.push(seed) }
   }
 
