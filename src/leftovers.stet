@@ -8,11 +8,13 @@ pub type Reason =
   | stuck_closed
   | too_wide
   | bypassed
+  | top_speed_too_low
   | cut_off
   | dirty_feed
   | no_hydrant
   | no_single_path
   | too_narrow
+  | too_fast
   | too_long_for_a_day
 
 pub data Leftover { pipe: PipeId, reason: Reason }
@@ -55,6 +57,9 @@ fn reason_for(
   if not is_connected[ends[0]] { return :cut_off }
   if district.flow_needed(pipe) > district.best_flow { return :too_wide }
   if district.segments.has_bypass[pipe] { return :bypassed }
+  if district.throttled(district.best_flow, [pipe]) < district.flow_needed(pipe) {
+    return :top_speed_too_low
+  }
 
   fed_ends = ends.filter(end => is_fed[end])
   if fed_ends.is_empty() { return :dirty_feed }
@@ -68,7 +73,12 @@ fn reason_for(
     }
   }
 
-  // The same goes for the widths.
+  // The same goes for the top speed, and then for the widths.
+  if district.targets.top_speed is not none {
+    wide_open = district.ignoring_days_and_top_speed()
+    if starts.any(start => planner.has_flush_from(wide_open, is_clean, start)) { return :too_fast }
+  }
+
   lenient = district.ignoring_limits()
   attempts = starts.map(start => planner.attempt_from(lenient, is_clean, start))
   if attempts.any(attempt => not attempt.stages.is_empty()) { return :too_narrow }
@@ -88,12 +98,17 @@ pub fn Leftover.explanation(self, district: District) -> Text {
     :too_wide =>
       "it needs {needed} gpm, and no hydrant gives more than {district.best_flow.with_commas()}"
     :bypassed => "water can go around it through pipes that have no working valve"
+    :top_speed_too_low => {
+      allowed = district.throttled(district.best_flow, [@pipe]).with_commas()
+      "it needs {needed} gpm, and the top speed allows it only {allowed}"
+    }
     :dirty_feed => "it can only be fed through other pipes that are left"
     :no_hydrant =>
       "no stretch was found from it to a hydrant with enough flow ({needed} gpm or more)"
     :no_single_path =>
       "no setting of the working valves was found that gives it a single, clean feed"
     :too_narrow => "the only way found to flush it has a pipe too narrow for the flow"
+    :too_fast => "the only way found to flush it would run a narrower pipe over the top speed"
     :too_long_for_a_day => "the only way found to flush it doesn't fit in a day"
   }
 }

@@ -1,11 +1,12 @@
+import ./hydraulics { FeetPerSecond }
 import ./network { Network }
 import ./planner
 import ./sketch { sketch }
 import ./stretches { Targets }
 import ./workday { Workday }
 
-fn left(town: Network, day: Workday? = none) -> Text {
-  district = District.new(town, Targets { day })
+fn left(town: Network, day: Workday? = none, top_speed: FeetPerSecond? = none) -> Text {
+  district = District.new(town, Targets { day, top_speed })
   leftovers = find(district, planner.make_plan(district).is_clean)
   leftovers.map(each => "{town.pipes[each.pipe].name} {each.reason.name}").join(", ")
 }
@@ -59,6 +60,24 @@ test "the day is blamed if it alone is in the way, and before a narrow pipe" {
   // With time to spare, the stretch would run on to C as a last resort.
   expect left(sketch("S-A/2* A-B S-B* B-C/2*", valves, hydrants: "B C"), short)
     == "A-B too_long_for_a_day"
+}
+
+test "the top speed is blamed if no flow suits a pipe and the narrower one after it" {
+  expect left(sketch("S-A A-B/4", hydrants: "B"), top_speed: 10) == "S-A too_fast, A-B dirty_feed"
+  expect left(sketch("S-A/4 A-B*", hydrants: "B"), top_speed: 10) == "S-A too_fast"
+  expect left(sketch("S-A A-B/4* S-C*", hydrants: "B=440 C"), top_speed: 10) == "S-A no_hydrant"
+}
+
+test "a top speed that leaves no flow to scour a pipe is its own fault" {
+  town = sketch("S-A A-B", hydrants: "A B")
+  expect left(town, top_speed: each(0.01, 5)) == "S-A top_speed_too_low, A-B top_speed_too_low"
+  expect left(town, top_speed: 5.01) == ""
+}
+
+test "the day is blamed for a flush that's too slow once it's throttled" {
+  town = sketch("S-A/4", hydrants: "A=2000")
+  expect left(town, Workday { minutes: 18 }) == ""
+  expect left(town, Workday { minutes: 18 }, top_speed: 10) == "S-A too_long_for_a_day"
 }
 
 test "the two reasons that blame the valves say so" {

@@ -1,6 +1,9 @@
 // Checks that what's said of each pipe that's left is true, on random networks.
+import ./hydraulics { FeetPerSecond }
 import ./leftovers { Reason }
-import ./model { Way, random_network, random_targets, random_workday, routes_to, ways_from }
+import ./model {
+  Way, random_network, random_targets, random_top_speed, random_workday, routes_to, ways_from,
+}
 import ./network { JunctionId, Network, PipeId }
 import ./planner
 import ./stretches { District, Targets }
@@ -59,17 +62,18 @@ fn Outcome.is_stretch(self, way: Way) -> Bool {
 }
 
 // Whether some setting of the valves would flush a stretch that begins with this pipe, if no route
-// were too narrow.
+// were too narrow and there were no top speed.
 fn Outcome.has_choked_flush(self, pipe: PipeId) -> Bool {
   clean = @clean()
-  model.all_trials(@town).any(trial => trial.stretch(@town, @targets, clean)?.first() == pipe)
+  wide_open = Targets { ..@targets, top_speed: none }
+  model.all_trials(@town).any(trial => trial.stretch(@town, wide_open, clean)?.first() == pipe)
 }
 
-// The same, if a day had no limits but the route had to be wide enough.
-fn Outcome.has_slow_flush(self, pipe: PipeId) -> Bool {
+// The same, if a day had no limits but the route had to be wide enough, and keep to this top speed.
+fn Outcome.has_flush(self, pipe: PipeId, top_speed: FeetPerSecond?) -> Bool {
   clean = @clean()
   model.all_trials(@town).any(trial => {
-    trial.stretch(@town, @targets, clean) is some(stretch)
+    trial.stretch(@town, Targets { ..@targets, top_speed }, clean) is some(stretch)
       and stretch.first() == pipe
       and model.is_wide_enough(@town, trial.routes, trial.hydrant.at, stretch)
   })
@@ -81,13 +85,21 @@ fn Outcome.first_fault(self, pipe: PipeId) -> Reason? {
   if @ends_with_water(pipe, @stuck_closed()).is_empty() { return :cut_off }
   if not @town.hydrants.any(hydrant => @could_scour([pipe], hydrant.flow)) { return :too_wide }
   if @has_bypass(pipe) { return :bypassed }
+  if not @town.hydrants.any(hydrant => model.would_scour(@town, @targets, [pipe], hydrant.flow)) {
+    return :top_speed_too_low
+  }
+
   if @fed_ends(pipe).is_empty() { return :dirty_feed }
   none
 }
 
 fn Outcome.bears_out(self, pipe: PipeId, reason: Reason) -> Bool {
   if @first_fault(pipe) is some(fault) { return reason == fault }
-  if @targets.day is not none and @has_slow_flush(pipe) { return reason == :too_long_for_a_day }
+  if @has_flush(pipe, @targets.top_speed) {
+    return @targets.day is not none and reason == :too_long_for_a_day
+  }
+
+  if @has_flush(pipe, none) { return reason == :too_fast }
   if @has_choked_flush(pipe) {
     return reason == :too_narrow and not model.cleanable(@town, @targets).has(pipe)
   }
@@ -105,11 +117,13 @@ test "the reason given for each pipe that's left is true" {
   set_time_limit(120s)
   has_narrow_pipes = each(false, true)
   has_days = each(false, true)
+  has_top_speed = each(false, true)
   var seen = Set<Reason>(), untrue = List<(Int, Text, Reason)>()
   for seed in 0..4_000 {
     town = random_network(seed, has_narrow_pipes)
     var targets = if seed % 2 == 0 { Targets {} } else { random_targets(seed) }
     if has_days { targets.day = random_workday(seed) }
+    if has_top_speed { targets.top_speed = random_top_speed(seed, targets.speed) }
     district = District.new(town, targets)
     left = leftovers.find(district, planner.make_plan(district).is_clean)
     outcome = Outcome { town, targets, left: left.map(leftover => leftover.pipe) }
@@ -122,5 +136,9 @@ test "the reason given for each pipe that's left is true" {
   }
 
   expect untrue == []
-  expect seen == Set.of(Reason.all.filter(reason => has_days or reason != :too_long_for_a_day))
+  expect seen == Set.of(Reason.all.filter(reason => match reason {
+    :too_long_for_a_day => has_days
+    :top_speed_too_low | :too_fast => has_top_speed
+    else => true
+  }))
 }

@@ -73,10 +73,10 @@ pub fn District.flow_needed(self, pipe: PipeId) -> Int {
   hydraulics.flow_needed(pipe.diameter, @targets.speed)
 }
 
-// The district as it would be if no route were too narrow, and a day had no limits.
+// The district as it would be if no route were too narrow, and neither a day nor speed had limits.
 pub fn District.ignoring_limits(self) -> District {
   District {
-    ..@ignoring_days(),
+    ..@ignoring_days_and_top_speed(),
     usual_widths: UsualWidths.filled(@network.junctions, Hundredths.units(0)),
   }
 }
@@ -84,6 +84,10 @@ pub fn District.ignoring_limits(self) -> District {
 // The district as it would be if a day had no limits.
 pub fn District.ignoring_days(self) -> District {
   District { ..self, targets: Targets { ..@targets, day: none } }
+}
+
+pub fn District.ignoring_days_and_top_speed(self) -> District {
+  District { ..self, targets: Targets { ..@targets, day: none, top_speed: none } }
 }
 
 // As much of the flow as keeps these pipes at or under any top speed.
