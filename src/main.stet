@@ -21,6 +21,7 @@ data Options {
   folder: cli.File,
   sources: Sources,                        // a junction where clean water comes in
   speed: FeetPerSecond = usual.speed,      // the speed that scours a pipe
+  top_speed: FeetPerSecond?,               // the most speed in a stretch, kept by throttling
   turnovers: Turnovers = usual.turnovers,  // how many times to replace each stretch's water
   stretch: Feet = usual.stretch_length,    // how long a stretch may get by passing a hydrant
   day: DayMinutes?,                        // the most work in a day, to divide the plan into days
@@ -36,6 +37,7 @@ Options is cli.Cli {
   folder as "FOLDER",
   sources as "--source JUNCTION",
   speed as "--speed FT/S",
+  top_speed as "--top-speed FT/S",
   stretch as "--stretch FEET",
   day as "--day MINUTES",
   day_water as "--day-water GALLONS",
@@ -84,6 +86,7 @@ fn main() -> u8 {
     (any input.parse(_, _) returned network { district.network == network })
       and any cli.read<Options>(_, _, _, _, _) returned options {
         district.targets.speed == options.speed
+          and district.targets.top_speed == options.top_speed
           and district.targets.turnovers == options.turnovers
           and is_as_asked(district.targets.day, options)
       }
@@ -106,6 +109,7 @@ fn main() -> u8 {
 
   targets = Targets {
     speed: options.speed,
+    top_speed: options.top_speed,
     turnovers: options.turnovers,
     stretch_length: options.stretch,
     day: options.workday(),

@@ -56,6 +56,7 @@ fn summary(district: District, deck: [Card], days: [Sheet], left: [Leftover]) ->
       "Target",
       "{short(targets.speed)} ft/s, for {targets.turnovers.with_noun("turnover", "turnovers")} of each stretch's water",
     ),
+    if targets.top_speed is some(top) { field("Top speed", "{short(top)} ft/s") } else { "" },
     field("Cards", "{deck.size.with_commas()}, to be done in order"),
     if targets.day is none { "" } else { field("Days", days.size.with_commas()) },
     field("Valve turns", turns.with_commas()),
@@ -198,8 +199,10 @@ fn instructions(network: Network, card: Card) -> List<Text> {
   }
 
   hydrant = network.hydrants[card.flush.hydrant]
+  flow = card.flush.flow
+  verb = if flow < hydrant.flow { "Throttle it to" } else { "Expect" }
   flushing: List<Text> = [
-    "Open hydrant {hydrant.name} at {hydrant.at.name}. Expect {card.flush.flow.with_commas()} gpm; the stretch needs {card.flow_needed.with_commas()}.",
+    "Open hydrant {hydrant.name} at {hydrant.at.name}. {verb} {flow.with_commas()} gpm; the stretch needs {card.flow_needed.with_commas()}.",
     "Flush for {minutes(card.minutes)}, then close hydrant {hydrant.name}.",
   ]
 
