@@ -119,3 +119,16 @@ test "a flush has to fit in a day at its throttled flow" {
   expect outline(town, Workday { minutes: 19, gallons: 1564 }, top_speed: 10) == "SA"
   expect outline(town, Workday { minutes: 18 }, top_speed: 10) == ""
 }
+
+test "a shortcut that would need too much throttling doesn't hide the way around it" {
+  town = with_a_valve_on_each("S-A A-B/4* A-C* C-B* {braid}", hydrants: "H")
+  expect outline(town, top_speed: 10).contains("SACBFGH")
+}
+
+// At 12 ft/s, a 6-inch pipe can share a stretch with a 4-inch or an 8-inch one, but not with both.
+test "nor does a shortcut that only clashes with a later pipe" {
+  (shortcut, last) = each((4, 8), (8, 4))
+  town =
+    with_a_valve_on_each("S-A A-B/{shortcut}* A-C* C-B* {braid} H-K/{last}*", hydrants: "K=900")
+  expect outline(town, top_speed: 12).contains("SACBFGHK")
+}

@@ -1,7 +1,7 @@
 // Tries the planner on networks that are too large for the model, by building each around a flush
 // that's known to work.
 import random
-import ./hydraulics { Inches }
+import ./hydraulics { FeetPerSecond, Inches }
 import ./leftovers { Reason }
 import ./network { Hydrant, JunctionId, Network, Pipe, PipeId, Valve }
 import ./planner
@@ -32,7 +32,8 @@ fn add_valved_pipe(
 // A line of 6-inch pipes leads from the source to a hydrant that can scour them, and one is dirty.
 // Every pipe has a valve that works, so the line can be made the single path. The other pipes are
 // shortcuts, and about half are `odd_diameter` wide. At 8 inches they're too wide for that hydrant,
-// though not for the one at the source, and at 2 they would choke it.
+// though not for the one at the source, and at 2 they would choke it. At 4, a top speed of 10 ft/s
+// would throttle it too far.
 fn planted_network(seed: Int, odd_diameter: Inches) -> Network {
   var rng = random.new(seed), town = Network.new()
   last = rng.between(10, 24)
@@ -56,8 +57,8 @@ fn planted_network(seed: Int, odd_diameter: Inches) -> Network {
   town
 }
 
-fn reasons_left(town: Network) -> List<Reason> {
-  district = District.new(town, Targets {})
+fn reasons_left(town: Network, top_speed: FeetPerSecond? = none) -> List<Reason> {
+  district = District.new(town, Targets { top_speed })
   leftovers.find(district, planner.make_plan(district).is_clean).map(leftover => leftover.reason)
 }
 
@@ -68,10 +69,13 @@ test "a pipe with a way to a hydrant that's strong enough is never said to lack 
 // The planner's search is limited, so this isn't promised for every network.
 test "the planted pipe gets flushed" {
   set_time_limit(120s)
-  odd_diameter: Inches = each(8, 2)
+  odd_diameter: Inches = each(8, 2, 4)
+  top_speed: FeetPerSecond? = if odd_diameter == 4 { 10 } else { none }
   var missed = List<Int>()
   for seed in 0..20_000 {
-    if not reasons_left(planted_network(seed, odd_diameter)).is_empty() { missed.push(seed) }
+    if not reasons_left(planted_network(seed, odd_diameter), top_speed).is_empty() {
+      missed.push(seed)
+    }
   }
 
   expect missed == []

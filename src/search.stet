@@ -3,55 +3,58 @@
 // A route never comes back to a segment that it has left, since water could go straight across that
 // segment instead.
 import ./flow { Route }
-import ./hydraulics { Hundredths }
+import ./hydraulics { Inches }
 import ./network { JunctionFlags, JunctionId, Network, PipeId }
 import ./segments { Segments }
 
 // The cheapest route to a junction may block the rest of the job, so several are kept. Keeping them
-// all would take exponential time. Past this limit, a route is still kept if it's narrower than all
-// of those, since a hydrant may be too weak for them.
+// all would take exponential time. Past this limit, a route is still kept unless one of those has a
+// span within its own, since a hydrant may be too weak for them, or have to be throttled too far.
 const routes_per_junction = 8
 
 pub type TrailId = index of Search.trails
 
-// A route, stored as its last junction and the trail and pipe that lead there. Its `width` is
-// the diameter of its widest pipe.
-type Trail { end: JunctionId, previous: (TrailId, PipeId)?, cost: Int, width: Hundredths }
+// The diameters of a route's narrowest and widest pipes.
+pub data Span { narrowest: Inches, widest: Inches }
 
-// How many trails have been returned for a junction, and the least of their widths.
-type Visits { count: Int = 0, least_width: Hundredths = 0 }
-
-fn Visits.has_room_for(self, width: Hundredths) -> Bool {
-  @count < routes_per_junction or width < @least_width
+pub fn Span.including(self, diameter: Inches) -> Span {
+  Span { narrowest: min(@narrowest, diameter), widest: max(@widest, diameter) }
 }
 
-fn Visits.add(edit self, width: Hundredths) {
-  @least_width = if @count == 0 { width } else { min(@least_width, width) }
-  @count += 1
-}
+// A route, stored as its last junction and the trail and pipe that lead there.
+type Trail { end: JunctionId, previous: (TrailId, PipeId)?, cost: Int, span: Span }
 
 pub type Search {
   trails: List<Trail> = [],
   waiting: Heap<(Int, TrailId)> = Heap(),
-  visits: SideTable<JunctionId, Visits>,
+  // The spans of the trails that have been returned for each junction.
+  visits: SideTable<JunctionId, List<Span>>,
+  minds_narrowest: Bool,
   // Where any trail has been. A step to somewhere new needn't be compared with the whole trail.
   is_seen: JunctionFlags,
   is_segment_seen: List<Bool>,
 }
 
-// Starts a search for routes that begin with `trunk`, which is the first one found.
-pub fn Search.new(network: Network, segments: Segments, trunk: Route) -> Search {
+// Starts a search for routes that begin with `trunk`, which is the first one found. Unless it
+// `minds_narrowest`, spans are only compared by their widest pipes.
+pub fn Search.new(
+  network: Network,
+  segments: Segments,
+  trunk: Route,
+  minds_narrowest: Bool = false,
+) -> Search {
   var search = Search {
-    visits: SideTable.filled(network.junctions, Visits {}),
+    visits: SideTable.filled(network.junctions, []),
+    minds_narrowest,
     is_seen: JunctionFlags.filled(network.junctions, false),
     is_segment_seen: List.filled(network.junctions.size + 1, false),
   }
 
-  var last =
-    search.add(segments, Trail { end: trunk.junctions[0], previous: none, cost: 0, width: 0 })
+  var span = Span { narrowest: trunk.pipes[0].diameter, widest: trunk.pipes[0].diameter }
+  var last = search.add(segments, Trail { end: trunk.junctions[0], previous: none, cost: 0, span })
   for index, pipe in trunk.pipes {
-    width = max(search.trails[last].width, pipe.diameter)
-    trail = Trail { end: trunk.junctions[index + 1], previous: (last, pipe), cost: 0, width }
+    span = span.including(pipe.diameter)
+    trail = Trail { end: trunk.junctions[index + 1], previous: (last, pipe), cost: 0, span }
     last = search.add(segments, trail)
   }
 
@@ -62,9 +65,9 @@ pub fn Search.new(network: Network, segments: Segments, trunk: Route) -> Search 
 // Returns the cheapest trail that's waiting. The search only goes on from it if it's extended.
 pub fn Search.next(edit self) -> TrailId? {
   while @waiting.pop((a, b) => a < b) is some((_, trail)) {
-    Trail { end, width, .. } = @trails[trail]
-    if @visits[end].has_room_for(width) {
-      @visits[end].add(width)
+    Trail { end, span, .. } = @trails[trail]
+    if @has_room_at(end, span) {
+      @visits[end].push(span)
       return trail
     }
   }
@@ -83,18 +86,19 @@ pub fn Search.extend(
   end = @end(trail)
   for pipe in network.junctions[end].pipes {
     next = network.pipes[pipe].other_end(end)
-    width = max(@trails[trail].width, pipe.diameter)
-    if not @visits[next].has_room_for(width) { continue }
+    span = @span(trail).including(pipe.diameter)
+    if not @has_room_at(next, span) { continue }
     added = cost(pipe, next) else continue
     if @doubles_back(segments, trail, pipe, next) { continue }
 
     total = @trails[trail].cost + added
-    longer = @add(segments, Trail { end: next, previous: (trail, pipe), cost: total, width })
+    longer = @add(segments, Trail { end: next, previous: (trail, pipe), cost: total, span })
     @waiting.push((total, longer), (a, b) => a < b)
   }
 }
 
 pub fn Search.end(self, trail: TrailId) -> JunctionId { @trails[trail].end }
+pub fn Search.span(self, trail: TrailId) -> Span { @trails[trail].span }
 
 pub fn Search.route(self, trail: TrailId) -> Route {
   var backward = Route { junctions: [@end(trail)], pipes: [] }, at = trail
@@ -105,6 +109,12 @@ pub fn Search.route(self, trail: TrailId) -> Route {
   }
 
   backward.reversed()
+}
+
+fn Search.has_room_at(self, junction: JunctionId, span: Span) -> Bool {
+  @visits[junction].size < routes_per_junction or not @visits[junction].any(kept => {
+    kept.widest <= span.widest and (kept.narrowest >= span.narrowest or not @minds_narrowest)
+  })
 }
 
 fn Search.add(edit self, segments: Segments, trail: Trail) -> TrailId {

@@ -4,7 +4,7 @@ import ./flow { Route }
 import ./hydraulics { Feet, FeetPerSecond, Hundredths, Inches, Turnovers }
 import ./network { Depths, HydrantId, JunctionFlags, JunctionId, Network, PipeFlags, PipeId }
 import ./plan { Flush }
-import ./search { Search }
+import ./search { Search, Span }
 import ./segments { Segments, source_segment }
 import ./supply
 import ./valves { Setting }
@@ -155,7 +155,9 @@ pub fn District.each_flush(
   trunk = start.route(@network)
   if not @may_step(start.pipe, trunk.junctions[1], supplying) { return }
 
-  var search = Search.new(@network, @segments, trunk), accepted = List<Route>()
+  var search =
+    Search.new(@network, @segments, trunk, minds_narrowest: @targets.top_speed is not none)
+  var accepted = List<Route>()
   while accepted.size < wanted and search.next() is some(trail) {
     // A route is slow to write out, so that's only done for the few trails that need it.
     if not accepted.is_empty() and @runs_on_needlessly(is_clean, search.route(trail), accepted) {
@@ -173,9 +175,11 @@ pub fn District.each_flush(
       }
     }
 
+    span = search.span(trail)
     search.extend(@network, @segments, trail, (pipe, next) => {
       if width is some(least) and pipe.diameter < least { return none }
       if not @may_step(pipe, next, supplying) { return none }
+      if not @has_flow_for(span.including(pipe.diameter)) { return none }
       if is_clean[pipe] { detour_penalty * pipe.length } else { pipe.length }
     })
   }
@@ -185,6 +189,13 @@ pub fn District.each_flush(
 fn District.may_step(self, pipe: PipeId, to: JunctionId, supplying: Set<Size>) -> Bool {
   @may_scour(pipe)
     and (not supplying.has(@segments.number[to]) or @segments.control[pipe] == :stuck_open)
+}
+
+// Whether some flow scours the widest pipe, and keeps the narrowest at or under any top speed.
+fn District.has_flow_for(self, span: Span) -> Bool {
+  top = @targets.top_speed else return true
+  hydraulics.flow_needed(span.widest, @targets.speed)
+    <= hydraulics.flow_allowed(span.narrowest, top)
 }
 
 // Whether the hydrant could scour the stretch, by a route of any `width` that's given.
