@@ -67,15 +67,16 @@ def flowing_pipes(pipes, outlets, sources=("J0",)):
 
 
 class Crew:
-    def __init__(self, folder, sources, speed, turnovers):
+    def __init__(self, folder, sources, speed, turnovers, top_speed):
         self.sources, self.speed, self.turnovers = sources, speed, turnovers
+        self.top_speed = top_speed
         self.pipes = {row["pipe"]: row for row in table(folder, "pipes")}
         self.valves = {row["valve"]: row for row in table(folder, "valves")}
         self.hydrants = {row["hydrant"]: row for row in table(folder, "hydrants")}
         self.closed_at_start = names_where(self.valves, "position", "closed")
         self.clean_at_start = names_where(self.pipes, "flushed", "yes")
         self.closed, self.clean = set(self.closed_at_start), set(self.clean_at_start)
-        self.turns = self.minutes = self.gallons = 0
+        self.turns = self.minutes = self.gallons = self.throttled = 0
         self.flushes = []
         self.evening_turns = []  # The turns so far, at the end of each day but the last.
         self.seen = set()  # The less usual things that the cards have called for.
@@ -134,6 +135,20 @@ class Crew:
     def flow_needed(self, pipe):
         return math.ceil(self.gallons_a_foot(pipe) * self.speed * 60)
 
+    def true_speed(self, pipe, flow):
+        return flow / self.gallons_a_foot(pipe) / 60
+
+    def check_flow(self, rows, verb, flow, hydrant_flow):
+        """The flow has to be the most that the hydrant gives and the top speed allows."""
+        top = self.top_speed or math.inf
+        assert flow <= hydrant_flow and (verb == "Expect") == (flow == hydrant_flow)
+        for name, *_, shown, _ in rows:
+            speed = self.true_speed(name, flow)
+            assert speed * 0.999999 - 0.01 < float(shown) <= speed <= top
+        if flow < hydrant_flow:
+            assert any(self.true_speed(name, flow + 1) > top for name, *_ in rows)
+            self.throttled += 1
+
     def turn(self, instruction):
         verb, name, pipe, at = match(r"(Open|Close) valve (.+), on (.+) at (.+)\.", instruction)
         valve = self.valves[name]
@@ -171,12 +186,14 @@ class Crew:
 
     def flush(self, rows, opening, closing):
         """Returns the minutes and the gallons that it takes."""
-        name, at, expected, needed = match(
-            r"Open hydrant (.+) at (.+)\. Expect (\S+) gpm; the stretch needs (\S+)\.", opening
+        name, at, verb, gpm, needed = match(
+            r"Open hydrant (.+) at (.+)\. (Expect|Throttle it to) (\S+) gpm; the stretch needs (\S+)\.",
+            opening,
         )
         time, closed = match(r"Flush for (\S+) minutes?, then close hydrant (.+)\.", closing)
-        flow, minutes = int(self.hydrants[name]["flow_gpm"]), number(time)
-        assert (at, number(expected), closed) == (self.hydrants[name]["at"], flow, name)
+        flow, minutes = number(gpm), number(time)
+        assert (at, closed) == (self.hydrants[name]["at"], name)
+        self.check_flow(rows, verb, flow, int(self.hydrants[name]["flow_gpm"]))
         self.check_path(rows, at)
 
         stretch = [row[0] for row in rows]
@@ -215,11 +232,12 @@ def check_totals(text, minutes, gallons):
     assert number(field(text, "Water used").split()[0]) == gallons
 
 
-def follow_cards(folder, sources=("J0",), speed=None, turnovers=None, workday=None):
+def follow_cards(folder, sources=("J0",), speed=None, turnovers=None, workday=None, top_speed=None):
     """Plans the district, does each card, and returns the crew as it is at the end."""
     options = [f"--source={source}" for source in sources]
     options += [f"--speed={speed}"] if speed else []
     options += [f"--turnovers={turnovers}"] if turnovers else []
+    options += [f"--top-speed={top_speed}"] if top_speed else []
     options += workday.options() if workday else []
     run = subprocess.run([os.environ["PROGRAM"], folder, *options], capture_output=True, text=True)
     assert run.returncode in (0, 1), (folder, run.stderr)
@@ -228,7 +246,7 @@ def follow_cards(folder, sources=("J0",), speed=None, turnovers=None, workday=No
     sheet_pattern = r"\n== DAY .*\n(?:.+\n){4}(?=\n== CARD (\d+) )"
     sheets = {int(found[1]): found[0] for found in re.finditer(sheet_pattern, unwrapped)}
     summary, *cards = re.sub(sheet_pattern, "", unwrapped).split("== CARD ")
-    crew = Crew(folder, sources, speed or 5, turnovers or 2)
+    crew = Crew(folder, sources, speed or 5, turnovers or 2, top_speed)
     for position, card in enumerate(cards, 1):
         try:
             assert card.startswith(f"{position} OF {len(cards)} ")
@@ -249,6 +267,7 @@ def follow_cards(folder, sources=("J0",), speed=None, turnovers=None, workday=No
     assert field(summary, "Pipes") == expected
     assert number(field(summary, "Valve turns")) == crew.turns
     check_totals(summary, crew.minutes, crew.gallons)
+    assert re.findall(r"^Top speed +(.*)", summary, re.M) == ([f"{top_speed} ft/s"] if top_speed else [])
     if workday:
         assert number(field(summary, "Days")) == len(sheets)
         workday.check(crew, sheets)
