@@ -180,6 +180,13 @@ spec fn tells_to_flush(
 ) -> Bool {
   hydrant = network.hydrants.get(Int(flush.hydrant)) else return false
   opening.starts_with("Open hydrant {hydrant.name} at ")
+    and opening.contains(
+      if flush.flow < hydrant.flow {
+        ". Throttle it to {flush.flow.with_commas()} gpm;"
+      } else {
+        ". Expect {flush.flow.with_commas()} gpm;"
+      }
+    )
     and closing == "Flush for {minutes(time)}, then close hydrant {hydrant.name}."
 }
 

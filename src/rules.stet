@@ -283,3 +283,21 @@ pub proof fn leaves_no_main_shut_overnight(
     }
   }
 }
+
+// The harms that rule 12 is there to stop, or could cause. No speed that's shown on a card is over
+// the top speed, and the throttle never leaves a wide pipe unscoured to spare a narrow one.
+pub proof fn neither_strips_nor_skimps_a_main(
+  network: Network,
+  speed: FeetPerSecond,
+  top: FeetPerSecond,
+  steps: [Step],
+  flush: Flush,
+  id: PipeId,
+) {
+  require are_kept(network, speed, top, steps),
+    steps.has(:flush(flush)),
+    flush.stretch.pipes.has(id)
+  claim network.pipes.get(Int(id)) is some(pipe)
+    and hydraulics.speed(flush.flow, pipe.diameter) <= top
+    and reaches_speed(flush.flow, pipe.diameter, speed)
+}
