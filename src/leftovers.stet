@@ -108,7 +108,7 @@ pub fn Leftover.explanation(self, district: District) -> Text {
     :no_single_path =>
       "no setting of the working valves was found that gives it a single, clean feed"
     :too_narrow => "the only way found to flush it has a pipe too narrow for the flow"
-    :too_fast => "the only way found to flush it would run a narrower pipe over the top speed"
+    :too_fast => "the only way found to flush it would run a pipe over the top speed"
     :too_long_for_a_day => "the only way found to flush it doesn't fit in a day"
   }
 }

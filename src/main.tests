@@ -977,8 +977,7 @@ test "a pipe is left if the top speed won't let it be scoured" with scenarios {
     mixed = run_command("town --source Tank --top-speed 10")
     expect mixed.exit_code == 1
     expect mixed.stdout.ends_with("""
-      - P1: the only way found to flush it would run a narrower pipe over the top
-        speed
+      - P1: the only way found to flush it would run a pipe over the top speed
       - P2: it can only be fed through other pipes that are left
 
       """)
