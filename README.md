@@ -44,6 +44,7 @@ Cyrillic A for a Latin one.
 |-|-|-|
 | `--source JUNCTION` | required | Where clean water comes in. Repeat it for several sources. |
 | `--speed FT/S` | 5 | The speed that scours a pipe. |
+| `--top-speed FT/S` | none | The most speed in any pipe of a stretch, from 0.01 to 100. Hydrants are throttled to keep to it. |
 | `--turnovers N` | 2 | How many times each stretch's water is replaced. |
 | `--stretch FEET` | 2500 | How long a stretch may get by passing a hydrant that could have ended it. |
 | `--day MINUTES` | none | The most work in a day, from 1 to 1440. It divides the plan into days, and the options below need it. |
@@ -57,6 +58,23 @@ position that it's stuck in. Then mark the finished pipes flushed, and run it ag
 It exits with 0 if every pipe is covered, 1 if the plan leaves some (as the example's does), 2 for
 bad input and 3 if the output couldn't be written. It takes about a second for 700 pipes, up to 15
 seconds for 2,000, and up to about two minutes for 5,000.
+
+## Top speed
+With `--top-speed`, a card's flow is the most whole gallons a minute that keeps every pipe of its
+stretch at or under that speed, and never more than the hydrant gives. At 10 ft/s, that's 391 gpm for
+a 4-inch pipe and 881 for a 6-inch one. If it's less than the hydrant's flow, the card says:
+
+    [ ] 1. Open hydrant H1 at Mill. Throttle it to 391 gpm; the stretch needs 196.
+
+- The card's speeds, time and water come from that flow, and so do the totals and the days.
+- An already flushed pipe in the stretch counts. **Pipes that only feed the stretch don't,** since
+  the water may divide among them. So a narrow feed can still run faster than the top speed.
+- The flow still has to scour the stretch's widest pipe, so pipes of very different sizes can't share
+  a stretch. They're flushed another way if one is found, and are otherwise listed as left, along
+  with the pipes that they feed.
+- That can leave much of a district. At the usual `--speed` of 5, a 6-inch pipe needs 441 gpm, so it
+  can only share a stretch with a 4-inch one if the top speed is 11.26 or more. A hydrant where the
+  size changes also mends it.
 
 ## Working days
 With `--day`, each day ends with every valve as it started, and a sheet comes before its first card:
@@ -101,11 +119,14 @@ A pipe is flushed another way if one is found, and is otherwise listed as left. 
 **Checked on every run, by a check that's proved.** The planner isn't proved. Its plan is followed
 step by step before anything is printed, and the program stops if it breaks a rule. It's proved that
 if cards are printed, then doing their steps in order keeps these rules, for the network that was
-read and the speed that was asked for:
+read and the speeds that were asked for:
 - An open route leads from a source to each flushing hydrant, and every such route is made of
   flushed pipes and then exactly the stretch. So no flush is dry, no water comes through a dirty
   pipe, and none gets around the stretch.
-- The hydrant's flow reaches the required speed in the diameter of each pipe of its stretch.
+- A card's flow is no more than its hydrant gives, and reaches the required speed in the diameter of
+  each pipe of its stretch.
+- That flow runs no pipe of the stretch over any top speed. It's the hydrant's whole flow unless a
+  gallon a minute more would be too fast, with pi taken to 15 decimals.
 - Some open route to each flushing hydrant is wide enough, by the rule above.
 - No broken valve is turned, and every valve ends where it started.
 - Every pipe that had water at the start has it after each step. That means an open route to an end
@@ -119,10 +140,10 @@ With `--day`, the cards are checked again, and it's proved that if they're print
 **Proved outright.**
 - The cards hold exactly the checked plan's steps, in order. A card's checklist has one instruction
   for each turn, with the valve's name and whether to open or close it, and two for the flush, with
-  the hydrant's name and the minutes. It has no others.
+  the hydrant's name, the card's flow, whether to throttle it, and the minutes. It has no others.
 - Each pipe that didn't start flushed and is on no card is listed as left, once, and no other is.
 - A card's time is the fewest whole minutes that replace its stretch's water as often as asked, with
-  each pipe's volume rounded up to a gallon. Its water is the hydrant's flow for that time.
+  each pipe's volume rounded up to a gallon. Its water is the card's flow for that time.
 - The speed test accepts any flow that has a ten-millionth to spare.
 - Unless output is lost, the report is all that's printed on standard output, and its exit code is 0
   just when it lists no pipe as left.
@@ -134,7 +155,8 @@ every sound plan, or that the program finishes without stopping.
 **Only tested.**
 - Reading the tables, writing out numbers and wrapping the lines.
 - The rest of what's printed: the summary, each card's table of pipes, where a valve or hydrant is,
-  the flows, the customers, the valves that it leaves turned, and how its totals are shown.
+  the flow that a stretch needs, the customers, the valves that it leaves turned, and how its totals
+  are shown.
 - Whom a day's sheet says to notify, and how it shows its figures.
 - That a day doesn't end while the next card would fit, and turns only valves that it needs. Very
   rarely, some other setting of the valves would have let that card's flush fit.
@@ -142,8 +164,8 @@ every sound plan, or that the program finishes without stopping.
 - The name and reason on the line for a pipe that's left. The reasons are compared with a plain
   model's on thousands of small networks.
 - The planner, which is a limited search. It cleans every pipe that an exhaustive search can on
-  thousands of small networks, at many speeds, turnovers, stretch lengths and lengths of day.
-  Without days, it also finds a flush that was planted in each of 40,000 larger ones, among
+  thousands of small networks, at many speeds, top speeds, turnovers, stretch lengths and lengths of
+  day. Without days, it also finds a flush that was planted in each of 60,000 larger ones, among
   shortcuts that are too wide or too narrow. But it does now and then leave a pipe that could be
   flushed, and then its reason says what was or wasn't "found". It aims for few valve turns without
   promising the fewest.
@@ -151,4 +173,5 @@ every sound plan, or that the program finishes without stopping.
 Scripts also follow the built program's printed cards as a crew would, and check every rule against
 the tables. Their districts have up to 1,750 pipes, and one of 1,500 is full of narrow ones. The
 smaller ones have valves that start closed, several sources and pipes that start flushed. They
-check the days too, of 300 small districts and two of 1,500 pipes or more.
+check the days too, of 300 small districts and two of 1,500 pipes or more, and the throttled flows
+of 300 small ones and one of 1,500.
