@@ -120,17 +120,15 @@ A pipe is flushed another way if one is found, and is otherwise listed as left. 
 step by step before anything is printed, and the program stops if it breaks a rule. It's proved that
 if cards are printed, then doing their steps in order keeps these rules, for the network that was
 read and the speeds that were asked for:
-- An open route leads from a source to each flushing hydrant, and every such route is made of
-  flushed pipes and then exactly the stretch. So no flush is dry, no water comes through a dirty
-  pipe, and none gets around the stretch.
-- A card's flow is no more than its hydrant gives, and reaches the required speed in the diameter of
-  each pipe of its stretch.
-- That flow runs no pipe of the stretch over any top speed. It's the hydrant's whole flow unless a
-  gallon a minute more would be too fast, with pi taken to 15 decimals.
-- Some open route to each flushing hydrant is wide enough, by the rule above.
+- Water can get from a source to each flushing hydrant. Every open route to that hydrant goes through
+  flushed pipes only, and then along the whole stretch.
+- One of those routes is wide enough, by the rule under "Narrow pipes".
+- A card's flow is no more than its hydrant gives, and reaches the required speed in each pipe of its
+  stretch.
+- With `--top-speed`, that flow runs no pipe of the stretch too fast. Feed pipes aren't checked.
+- A hydrant is only throttled if a gallon a minute more would pass the top speed.
 - No broken valve is turned, and every valve ends where it started.
-- Every pipe that had water at the start has it after each step. That means an open route to an end
-  of the pipe that no valve shuts. Pressure isn't modeled.
+- Every pipe that had water at the start still has an open way from a source after each step.
 
 With `--day`, the cards are checked again, and it's proved that if they're printed:
 - Every card is in exactly one day, and when a day ends, every valve is as it started.
@@ -144,13 +142,18 @@ With `--day`, the cards are checked again, and it's proved that if they're print
 - Each pipe that didn't start flushed and is on no card is listed as left, once, and no other is.
 - A card's time is the fewest whole minutes that replace its stretch's water as often as asked, with
   each pipe's volume rounded up to a gallon. Its water is the card's flow for that time.
-- The speed test accepts any flow that has a ten-millionth to spare.
-- Unless output is lost, the report is all that's printed on standard output, and its exit code is 0
-  just when it lists no pipe as left.
+- The report is all that's printed on standard output, and the program exits with 0 just when no pipe
+  is left. Neither is promised if it exits with 3, for output that couldn't be written.
 
-**Where the proofs stop.** They begin with the network once it has been read, and end with the words
-of each instruction, before those are wrapped into lines. They don't say that the check accepts
-every sound plan, or that the program finishes without stopping.
+**Where the proofs stop.**
+- They begin with the network once it has been read, and end with the words of each instruction,
+  before those are wrapped into lines.
+- They leave out pressure and the customers' own use. A hydrant is taken to give the flow in its table.
+- They don't say that a pipe is flushed whenever it could be: a plan that left every pipe would meet
+  them. The check is proved not to call a flow too slow if it has a ten-millionth to spare, but the
+  planner's choice of hydrants is only tested.
+- They don't say that the check accepts every sound plan, or that the program always gets as far as
+  printing one.
 
 **Only tested.**
 - Reading the tables, writing out numbers and wrapping the lines.
