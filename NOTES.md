@@ -1,10 +1,7 @@
 # Notes
 
 ## Open questions about the spec
-- What should happen when the top speed allows less flow than a stretch needs? At 5 and 10 ft/s, a
-  6-inch pipe needs 441 gpm and a 4-inch one allows 391. The ticket doesn't say, so rules 3 and 12
-  both hold: that stretch isn't used, and a pipe that has no other is listed as left. Would the owner
-  rather have such a pipe flushed too fast, or too slowly, with a warning on its card?
+None.
 
 ## Rules that must always hold
 1. A stretch is never fed through a pipe that hasn't been flushed yet.
