@@ -229,6 +229,45 @@ test "two ditto marks don't swallow a pipe" with scenarios {
   })
 }
 
+test "a ditto mark that a spreadsheet saved doesn't hide a loop" with scenarios {
+  with_tool(() => {
+    write_file("town/pipes.csv", pipes + `P2,"""",A,1000,6,4`)
+    expect run_command("town --source Tank")
+      == refusal("pipes.csv: from: can't be a ditto mark, on line 3")
+
+    write_file("town/pipes.csv", pipes)
+    write_file("town/hydrants.csv", hydrants + "”,A,900\n")
+    expect run_command("town --source Tank")
+      == refusal("hydrants.csv: hydrant: can't be a ditto mark, on line 3")
+  })
+}
+
+test "a name may have an inch mark or an apostrophe" with scenarios {
+  plan = """
+    == FLUSHING PLAN ===============================================================
+    Pipes          1 to flush, 0 already flushed, 0 left
+    Target         5 ft/s, for 2 turnovers of each stretch's water
+    Cards          1, to be done in order
+    Valve turns    0
+    Flushing time  4 minutes
+    Water used     3,200 gallons
+
+    == CARD 1 OF 1 =================================================================
+    Pipe     From  To       Feet  Inches  Ft/s  Customers
+    6" Main  Tank  O'Hara  1,000       6  9.07          3
+
+    [ ] 1. Open hydrant H1 at O'Hara. Expect 800 gpm; the stretch needs 441.
+    [ ] 2. Flush for 4 minutes, then close hydrant H1.
+
+    Flushing time  4 minutes
+    Water used     3,200 gallons
+    Customers      3 on the stretch
+    Valves after   all as they started
+
+    """
+  expect_plan("", `"6"" Main",Tank,O'Hara,1000,6,3,`, "", "H1,O'Hara,800\n", 0, plan)
+}
+
 test "a heading with a capital isn't ignored" with scenarios {
   with_tool(() => {
     write_file(
