@@ -148,3 +148,54 @@ test "pipes, valves and hydrants may differ only in capitals or apostrophes" {
   expect town.valves.map(valve => Int(valve.pipe)) == [0, 1, 2]
   expect (town.junctions.size, town.hydrants.size) == (4, 3)
 }
+
+// Some marks that could mean "the same again", with any spaces and invisible characters among them.
+fn dittos(edit rng: random.Rng) -> Text {
+  marks = "\"'“”‘’ʼ\u{3003}".char_list()
+  var text = ""
+  for _ in 0..rng.between(1, 4) {
+    text += respelled("{marks[rng.below(marks.size)]}", edit rng)
+  }
+
+  text
+}
+
+fn as_a_spreadsheet_saves(cell: Str) -> Text { `"` + cell.replace(`"`, `""`) + `"` }
+
+test "marks alone are never a name, in any column that has names" (seed: Int) {
+  var rng = random.new(seed)
+  (file, column, row) = each(
+    ("pipes.csv", "pipe", "#,Old Tank,New,1,6,0"),
+    ("pipes.csv", "from", "P,#,New,1,6,0"),
+    ("pipes.csv", "to", "P,New,#,1,6,0"),
+    ("valves.csv", "valve", "#,Main1,Pena Rd,open,"),
+    ("valves.csv", "pipe", "V,#,Pena Rd,open,"),
+    ("valves.csv", "at", "V,Main1,#,open,"),
+    ("hydrants.csv", "hydrant", "#,Pena Rd,5"),
+    ("hydrants.csv", "at", "H,#,5"),
+  )
+  var tables = copy plain
+  edit table_text = match file {
+    "pipes.csv" => tables.pipes
+    "valves.csv" => tables.valves
+    else => tables.hydrants
+  }
+
+  table_text += row.replace("#", as_a_spreadsheet_saves(dittos(edit rng)))
+  line = table_text.lines().size
+  expect problem(tables, seed) == "{file}: {column}: can't be a ditto mark, on line {line}"
+}
+
+test "marks are good in a name that has anything else, and in a column that's ignored" (seed: Int) {
+  var rng = random.new(seed)
+  name = as_a_spreadsheet_saves(dittos(edit rng) + each("6", "O", "ñ", "-") + dittos(edit rng))
+  note = as_a_spreadsheet_saves(dittos(edit rng))
+  tables = Tables {
+    pipes: "pipe,from,to,length_ft,diameter_in,customers,notes\n{name},Tank,{name},1,6,0,{note}",
+    valves: "valve,pipe,at,position,broken,notes\n{name},{name},{name},open,,{note}",
+    hydrants: "hydrant,at,flow_gpm,notes\n{name},{name},5,{note}",
+  }
+
+  town = input.parse(tables, ["Tank"])
+  expect (town.pipes.size, town.valves.size, town.hydrants.size) == (1, 1, 1)
+}
