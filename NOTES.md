@@ -21,6 +21,7 @@ None.
 12. With `--top-speed`, no card runs a pipe of its stretch faster than that. A hydrant is throttled
     no further than this takes, and never without the option.
 13. A card's time and water are right for the flow that it tells the crew to use.
+14. A ditto mark is never taken for a name.
 
 Rules 1 to 9 hold during the evening's and morning's turns too.
 

@@ -28,6 +28,8 @@ The folder has three CSV files, as in example/. A junction is any name that a pi
 valve or a hydrant partway along a pipe, split the pipe there. Other columns are ignored. Headings,
 `open` and `closed` may have any capitals, and two headings that differ only in those are refused.
 So is a cell that runs over more than one line, in any column, or a ditto mark (") typed by hand.
+A name is refused if it has nothing but spaces and the marks `"` `'` `“` `”` `‘` `’` `ʼ` `〃`, however
+it was saved. Names such as `6" Main` and `O'Hara` are good.
 
 Spell a junction the same way in every row. Two junctions whose names differ only in capitals, or in
 straight or curly apostrophes, are refused. Any other mistyped name is a new junction, which can hide

@@ -16,6 +16,7 @@ pub data InvalidInput { message: Text }
 // Names are printed on the cards, where a control character could hide or forge an instruction.
 type Name = Text
   where not look_of(it).text.is_empty(), "can't be blank",
+    not look_of(it).is_ditto(), "can't be a ditto mark",
     not it.char_list().any(c => c.is_unsafe_to_print()), "can't have control characters"
 
 data PipeRow is csv.Csv {
@@ -44,6 +45,13 @@ fn look_of(name: Str) -> Look {
   }
 
   Look { text: unicode.nfc(unicode.words(visible).join(" ")) }
+}
+
+// A ditto mark stands for the name above it. Taken for a name of its own, it could hide a loop.
+const ditto_marks = "\"'\u{201c}\u{201d}\u{2018}\u{2019}\u{2bc}\u{3003}"
+
+fn Look.is_ditto(self) -> Bool {
+  @text.char_list().all(letter => letter == ' ' or ditto_marks.char_list().has(letter))
 }
 
 // What's left of a name without its capitals, or the shape of its apostrophes. Two junctions that
