@@ -22,6 +22,8 @@ None.
     no further than this takes, and never without the option.
 13. A card's time and water are right for the flow that it tells the crew to use.
 14. A ditto mark is never taken for a name.
+15. No pipe is left that has a sound flush with no valve turned. With `--day`, that's one that fits
+    in a day.
 
 Rules 1 to 9 hold during the evening's and morning's turns too.
 
@@ -36,8 +38,8 @@ Rules 1 to 9 hold during the evening's and morning's turns too.
 - The customers that a flush affects are those on the stretch, and those whose water comes through
   it.
 - Gallons are US gallons.
-- A rare pipe that could be flushed may be missed, as long as it's listed as left. Running it again
-  with the finished pipes marked often finds it.
+- A pipe that could only be flushed by turning valves may be missed, as long as it's listed as left.
+  Running it again with the finished pipes marked often finds it.
 - Customers' own use is ignored, so water is taken to flow only on routes from a source to the open
   hydrant. One hydrant is open at a time.
 - No source is ever shut off, and each can supply anyone. A dirty pipe between two sources counts as
@@ -45,6 +47,8 @@ Rules 1 to 9 hold during the evening's and morning's turns too.
   flushed until it's marked flushed.
 - A stretch may pass through clean pipes to reach a hydrant, so a pipe can be on several cards. They
   have to reach the speed too, or the sediment would settle there.
+- A stretch that turns no valve may begin with clean pipes, if they throttle the hydrant and only that
+  keeps it within a day's water.
 - A `--top-speed` that's no more than `--speed` isn't refused. No flow can meet both, so every dirty
   pipe is listed as left.
 - The rule on narrow routes is the same for a throttled hydrant, though it draws less.

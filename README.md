@@ -93,6 +93,9 @@ With `--day`, each day ends with every valve as it started, and a sheet comes be
 - `Notify` names each pipe that has customers on or beyond any of the day's stretches.
 - A flush that doesn't fit in a day is done another way if one is found: with fewer valves, or from
   another end, or at another hydrant. Otherwise its pipe is listed as left.
+- A flush that turns no valve is never missed. Where valves are needed, the search is limited. From
+  each end of a pipe it tries the stretches shortest first, and gives up once six of them have needed
+  more turns than a day allows. So it can miss a longer stretch that needs fewer.
 - Each morning has to close off the dirty mains afresh, and in a district with many loops that can
   take most of a day. If nearly every road has a main, eight hours may only reach the pipes near the
   source. A longer day or a shorter valve time reaches more.

@@ -60,7 +60,8 @@ pub fn setting_from(
   tidying.trimmed(district, is_clean, Stage { flush, setting }, base)
 }
 
-fn fit_stage(district: District, day: Workday, stage: Stage) -> Fit {
+// Fits the stage in a day with its valves as they are, at any hydrant where its stretch ends.
+pub fn fit_stage(district: District, day: Workday, stage: Stage) -> Fit {
   network = district.network
   turned = valves.count_moved(network, valves.starting_setting(network), stage.setting)
   if not day.allows_alone(least_load(district, stage.flush), turned) { return :hopeless }

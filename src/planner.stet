@@ -11,6 +11,7 @@ import ./plan { Flush, Plan, Step }
 import ./rules
 import ./stretches { District, Start }
 import ./tidying { Stage }
+import ./valveless
 import ./valves { Setting }
 
 // How many flushes are compared for each card. With working days, the first useful start is taken.
@@ -103,7 +104,11 @@ fn Progress.best_stage(edit self, district: District) -> Stage? {
   wanted = if district.targets.day is none { starts_compared } else { 1 }
   var options = List<Stage>(), useful_starts = 0
   for start in @starts(district) {
-    stages = @stages_from(district, start)
+    var stages = @stages_from(district, start)
+    if stages.is_empty() and valveless.stage_from(district, @is_clean, start) is some(stage) {
+      stages.push(stage)
+    }
+
     if stages.is_empty() { _ = @shelved.add(start) } else { useful_starts += 1 }
     options += stages
     if useful_starts == wanted { break }

@@ -33,6 +33,24 @@ pub fn Segments.split_at(self, network: Network, should_split: fn(PipeId) -> Boo
   if control.items == @control.items { self } else { with_control(network, control) }
 }
 
+// For each junction, the pipe that all its water comes through before any valve is turned, if any.
+pub type SoleFeeds = SideTable<JunctionId, PipeId?>
+
+pub fn sole_feeds(network: Network) -> SoleFeeds {
+  var control = SideTable<PipeId, Control>.filled(network.pipes, :stuck_open)
+  for valve in network.valves {
+    if valve.start == :closed { control[valve.pipe] = :stuck_closed }
+  }
+
+  has_bypass = with_control(network, control).has_bypass
+  var forest = Forest.filled(network.junctions, none)
+  grow(network, control, edit forest, network.sources(), source_segment)
+  SoleFeeds.filled_by(forest.items, branch => {
+    pipe = try branch?.parent_pipe
+    if has_bypass[pipe] { none } else { pipe }
+  })
+}
+
 fn with_control(network: Network, take control: SideTable<PipeId, Control>) -> Segments {
   var forest = Forest.filled(network.junctions, none)
   grow(network, control, edit forest, network.sources(), source_segment)

@@ -5,7 +5,7 @@ import ./hydraulics { Feet, FeetPerSecond, Hundredths, Inches, Turnovers }
 import ./network { Depths, HydrantId, JunctionFlags, JunctionId, Network, PipeFlags, PipeId }
 import ./plan { Flush }
 import ./search { Search, Span }
-import ./segments { Segments, source_segment }
+import ./segments { Segments, SoleFeeds, source_segment }
 import ./supply
 import ./valves { Setting }
 import ./widths { UsualWidths }
@@ -35,7 +35,8 @@ pub type District {
   // Each size of pipe, narrowest first.
   pub readonly diameters: List<Inches>,
   pub readonly depths: Depths,
-  strongest_hydrant: SideTable<JunctionId, HydrantId?>,
+  pub readonly sole_feeds: SoleFeeds,
+  pub readonly strongest_hydrant: SideTable<JunctionId, HydrantId?>,
   usual_widths: UsualWidths,
   had_water: PipeFlags,
 }
@@ -52,6 +53,7 @@ pub fn District.new(take network: Network, targets: Targets) -> District {
   District {
     segments: Segments.new(network),
     depths: network.depths(),
+    sole_feeds: segments.sole_feeds(network),
     diameters: network.diameters(),
     usual_widths: widths.usual(network),
     had_water: supply.supplied_pipes(network, valves.starting_setting(network)),
