@@ -1,4 +1,5 @@
 """Writes made-up districts for the scripts to plan."""
+import csv
 import os
 import random
 
@@ -54,6 +55,42 @@ def roads(folder, side, loop_share, hydrant_share=1.0, valve_share=1.0, broken_s
     places = [a for a in range(side * side) if rng.random() < hydrant_share]
     hydrants = [(f"H{a}", f"J{a}", flow) for a in places]
     write(folder, pipes, valves, hydrants)
+
+
+def change_pipes(folder, change):
+    with open(f"{folder}/pipes.csv") as file:
+        pipes = list(csv.DictReader(file))
+    with open(f"{folder}/pipes.csv", "w") as file:
+        writer = csv.DictWriter(file, pipes[0].keys())
+        writer.writeheader()
+        writer.writerows(pipe | change(pipe) for pipe in pipes)
+
+
+def town(folder, side, seed):
+    """A district with a main along every road."""
+    roads(folder, side, 1, 0.3, valve_share=0.85, seed=seed, diameters=(4, 6, 6, 8), flow=900)
+
+
+def add_trunks(folder, side):
+    """Makes every fifth road's main a 12-inch trunk that's marked flushed."""
+
+    def change(pipe):
+        (y, x), (v, u) = (divmod(int(pipe[end][1:]), side) for end in ("from", "to"))
+        is_trunk = (y == v and y % 5 == 0) or (x == u and x % 5 == 0)
+        return {"diameter_in": 12, "flushed": "yes"} if is_trunk else {}
+
+    change_pipes(folder, change)
+
+
+def corners(side):
+    return [f"J{a}" for a in (0, side - 1, side * side - side, side * side - 1)]
+
+
+def mostly_flushed(folder, side, seed, share=0.8, diameters=(6, 8)):
+    """A district with a main along every road, few valves, and scattered pipes marked flushed."""
+    roads(folder, side, 1, 0.2, valve_share=0.6, seed=seed, diameters=diameters, flow=900)
+    rng = random.Random(seed)
+    change_pipes(folder, lambda _: {"flushed": "yes"} if rng.random() < share else {})
 
 
 def mixed(folder, side, seed):
