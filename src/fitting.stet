@@ -1,8 +1,9 @@
 // Looks for a way to do one flush in a day of its own, with every valve put back afterward.
 import ./cards
 import ./cuts
+import ./flow { Route }
 import ./isolation
-import ./network { HydrantId, PipeFlags, PipeId }
+import ./network { HydrantId, PipeFlags }
 import ./plan { Flush }
 import ./stretches { District }
 import ./tidying { Stage }
@@ -16,8 +17,13 @@ const misfits_per_start = 6
 // With `needs_other_hydrant`, the stretch might fit if it ended at a hydrant with some other flow.
 pub type Fit = fits(Stage) | needs_other_hydrant | hopeless
 
-// The stretches from one start whose valves took too long.
-pub type Misfits = Map<List<PipeId>, Fit>
+// The stretches whose valves take too long while the same pipes are clean. A start that's stuck is
+// tried in several ways, which come upon many of the same ones.
+pub type Misfits { known: Map<Route, Fit> = Map(), met_this_try: Set<Route> = Set() }
+
+pub fn Misfits.new() -> Misfits { Misfits {} }
+pub fn Misfits.begin_try(edit self) { @met_this_try.clear() }
+pub fn Misfits.are_enough(self) -> Bool { @met_this_try.size >= misfits_per_start }
 
 pub fn fit(
   district: District,
@@ -26,8 +32,10 @@ pub fn fit(
   flush: Flush,
   edit misfits: Misfits,
 ) -> Fit {
-  if misfits.get(flush.stretch.pipes) is some(known) { return known }
-  if misfits.size == misfits_per_start { return :hopeless }
+  if misfits.known.get(flush.stretch) is some(known) {
+    _ = misfits.met_this_try.add(flush.stretch)
+    return known
+  }
 
   // The flush may not fit even if no valve is turned.
   start = valves.starting_setting(district.network)
@@ -36,7 +44,11 @@ pub fn fit(
 
   setting = setting_from(district, start, is_clean, flush) else return :hopeless
   found = fit_stage(district, day, Stage { flush, setting })
-  if found is not :fits(_) { misfits[flush.stretch.pipes] = found }
+  if found is not :fits(_) {
+    misfits.known[flush.stretch] = found
+    _ = misfits.met_this_try.add(flush.stretch)
+  }
+
   found
 }
 

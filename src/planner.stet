@@ -3,7 +3,7 @@
 // Cleaning a pipe never makes another flush impossible, so no choice has to be taken back. The
 // order only affects how much work there is.
 import ./days
-import ./fitting
+import ./fitting { Misfits }
 import ./hydraulics { Hundredths }
 import ./isolation
 import ./network { JunctionId, Network, PipeFlags, PipeId }
@@ -68,6 +68,7 @@ type Progress {
   // The starts that a narrow pipe may have stopped, and those that get a harder search this round.
   choked: Set<Start> = Set(),
   last_resorts: Set<Start> = Set(),
+  misfits: Misfits = Misfits.new(),
 }
 
 fn Progress.new(network: Network, take is_clean: PipeFlags) -> Progress {
@@ -98,6 +99,7 @@ fn Progress.add(edit self, take stage: Stage) {
   for junction in stage.flush.stretch.junctions { @last_visit[junction] = @stages.size + 1 }
   @setting = stage.setting
   @stages.push(stage)
+  @misfits = Misfits.new()
 }
 
 fn Progress.best_stage(edit self, district: District) -> Stage? {
@@ -120,12 +122,15 @@ fn Progress.best_stage(edit self, district: District) -> Stage? {
 fn Progress.stages_from(edit self, district: District, start: Start) -> List<Stage> {
   if @choked.has(start) { return @retry_choked(district, start) }
   Attempt { stages, width_needed, .. } = @attempt(district, start, none)
-  if stages.is_empty() and district.diameters[0] < width_needed { _ = @choked.add(start) }
+
+  // If the search was given up, there's no telling what width the other stretches would need.
+  may_be_choked = district.diameters[0] < width_needed or @misfits.are_enough()
+  if stages.is_empty() and may_be_choked { _ = @choked.add(start) }
   stages
 }
 
 // Most choked starts stay so for many rounds, so they're only searched if quick tests leave hope.
-fn Progress.retry_choked(self, district: District, start: Start) -> List<Stage> {
+fn Progress.retry_choked(edit self, district: District, start: Start) -> List<Stage> {
   is_last_resort = @last_resorts.has(start)
   first_pipe = start.route(district.network)
   hopeful_widths = district.diameters.filter(width => {
@@ -148,12 +153,7 @@ fn Progress.retry_choked(self, district: District, start: Start) -> List<Stage> 
 
 // How many stretches were tried, the widest route that any of them needed, and a stage for each one
 // that valves could isolate.
-pub data Attempt {
-  tried: Int = 0,
-  width_needed: Hundredths = 0,
-  stages: List<Stage> = [],
-  misfits: fitting.Misfits = Map(),
-}
+pub data Attempt { tried: Int = 0, width_needed: Hundredths = 0, stages: List<Stage> = [] }
 
 // What the planner finds at `start`, once those pipes are clean.
 pub fn attempt_from(district: District, is_clean: PipeFlags, start: Start) -> Attempt {
@@ -170,10 +170,11 @@ pub fn has_flush_from(district: District, is_clean: PipeFlags, start: Start) -> 
 
 // The shortest stretches may all cut off their own feed. So if none of them works, a feed is chosen
 // first, and the stretch has to go around it. Both keep to pipes of any `width` that's given.
-fn Progress.attempt(self, district: District, start: Start, width: Hundredths?) -> Attempt {
+fn Progress.attempt(edit self, district: District, start: Start, width: Hundredths?) -> Attempt {
   var attempt = Attempt {}
+  @misfits.begin_try()
   @try_stretches(district, start, [], width, edit attempt)
-  if not attempt.stages.is_empty() or attempt.tried == 0 { return attempt }
+  if not attempt.stages.is_empty() or attempt.tried == 0 or @misfits.are_enough() { return attempt }
 
   first_pipe = start.route(district.network)
   route = isolation.cheapest_route(
@@ -189,7 +190,7 @@ fn Progress.attempt(self, district: District, start: Start, width: Hundredths?) 
 }
 
 fn Progress.try_stretches(
-  self,
+  edit self,
   district: District,
   start: Start,
   feed: [JunctionId],
@@ -197,11 +198,12 @@ fn Progress.try_stretches(
   edit attempt: Attempt,
 ) {
   district.each_flush(@is_clean, start, flushes_per_start, flush => {
+    if @misfits.are_enough() { return :give_up }
     needed = district.width_needed(flush)
     attempt.tried += 1
     attempt.width_needed = max(attempt.width_needed, needed)
     stage = if district.targets.day is some(day) {
-      match fitting.fit(district, day, @is_clean, flush, edit attempt.misfits) {
+      match fitting.fit(district, day, @is_clean, flush, edit @misfits) {
         :fits(stage) => stage
         :needs_other_hydrant => return :try_farther
         :hopeless => return :refused

@@ -136,7 +136,8 @@ pub fn District.may_scour(self, pipe: PipeId) -> Bool {
 }
 
 // What became of a flush. If it's refused, so would any longer stretch be that begins with it.
-pub type Verdict = accepted | refused | try_farther
+// `give_up` ends the search.
+pub type Verdict = accepted | refused | try_farther | give_up
 
 // Passes `try_flush` the flushes that begin at `start`, shortest first, until it has accepted
 // `wanted` of them. A stretch may go through clean pipes to get to its hydrant. Those have to reach
@@ -173,6 +174,7 @@ pub fn District.each_flush(
           :accepted => accepted.push(flush.stretch)
           :refused => continue
           :try_farther => {}
+          :give_up => return
         }
       }
     }
