@@ -99,12 +99,7 @@ fn least_load(district: District, flush: Flush) -> Load {
 // enough for that, or the flush wouldn't have been tried.
 fn hydrants_for(district: District, flush: Flush) -> List<HydrantId> {
   outlet = district.network.hydrants[flush.hydrant].at
-  var hydrants = List<HydrantId>()
-  for id: HydrantId, hydrant in district.network.hydrants {
-    if hydrant.at == outlet and district.scours(hydrant.flow, flush.stretch.pipes) {
-      hydrants.push(id)
-    }
-  }
-
-  hydrants.sorted_by(hydrant => -district.network.hydrants[hydrant].flow)
+  district.hydrants_at[outlet].filter(
+    hydrant => district.scours(district.network.hydrants[hydrant].flow, flush.stretch.pipes)
+  )
 }

@@ -36,19 +36,21 @@ pub type District {
   pub readonly diameters: List<Inches>,
   pub readonly depths: Depths,
   pub readonly sole_feeds: SoleFeeds,
-  pub readonly strongest_hydrant: SideTable<JunctionId, HydrantId?>,
+  // The hydrants at each junction, strongest first.
+  pub readonly hydrants_at: SideTable<JunctionId, List<HydrantId>>,
   usual_widths: UsualWidths,
   had_water: PipeFlags,
 }
 
 pub fn District.new(take network: Network, targets: Targets) -> District {
-  var strongest_hydrant = SideTable<JunctionId, HydrantId?>.filled(network.junctions, none)
+  var hydrants_at = SideTable<JunctionId, List<HydrantId>>.filled(network.junctions, [])
   var best_flow = 0
   for id: HydrantId, hydrant in network.hydrants {
     best_flow = max(best_flow, hydrant.flow)
-    if strongest_hydrant[hydrant.at] is some(other) and other.flow >= hydrant.flow { continue }
-    strongest_hydrant[hydrant.at] = id
+    hydrants_at[hydrant.at].push(id)
   }
+
+  for edit hydrants in hydrants_at.items { hydrants.sort_by(hydrant => -hydrant.flow) }
 
   District {
     segments: Segments.new(network),
@@ -60,7 +62,7 @@ pub fn District.new(take network: Network, targets: Targets) -> District {
     network,
     targets,
     best_flow,
-    strongest_hydrant,
+    hydrants_at,
   }
 }
 
@@ -167,7 +169,7 @@ pub fn District.each_flush(
       continue
     }
 
-    if @strongest_hydrant[search.end(trail)] is some(hydrant) {
+    if @hydrants_at[search.end(trail)].first() is some(hydrant) {
       flush = @flush_at(hydrant, search.route(trail))
       if @may_try(flush, width) {
         match try_flush(flush) {
@@ -233,7 +235,7 @@ fn District.leads_to_hydrant(
 ) -> Bool {
   end = graph.first_reachable(
     [start.junction],
-    at => at != start.junction and @strongest_hydrant[at] is not none and allows_end(at),
+    at => at != start.junction and not @hydrants_at[at].is_empty() and allows_end(at),
     at => {
       at.pipes
         .filter(

@@ -34,7 +34,7 @@ pub fn stage_from(district: District, is_clean: PipeFlags, start: Start) -> Stag
 // hydrant, which can save water because time is rounded up.
 fn stage_between(district: District, start: Start, outlet: JunctionId) -> Stage? {
   network = district.network
-  hydrant = try district.strongest_hydrant[outlet]
+  hydrant = try district.hydrants_at[outlet].first()
   var backward = Route { junctions: [outlet], pipes: [] }, at = outlet, flow_tried: Int? = none
   while district.sole_feeds[at] is some(pipe) {
     at = network.pipes[pipe].other_end(at)
