@@ -122,3 +122,49 @@ fn Cut.around_best_pocket(
   kept = @closers.filter(pipe => is_outside[Int(pipe.from)] or is_outside[Int(pipe.to)])
   (kept + may_cut.filter(pipe => is_outside[Int(pipe.from)] != is_outside[Int(pipe.to)])).sorted()
 }
+
+// No setting that leaves the route open, and only lets water flow in clean pipes beside it, closes
+// fewer of the open pipes than this. It's much quicker than finding one.
+//
+// Each junction of the route is given a part of the network: whatever is nearest to it by clean
+// pipes. Dirty pipes then join the parts. Water would flow through those, so if they join n of the
+// route's junctions, it takes n - 1 closed pipes to keep them all apart.
+pub fn fewest_closers(
+  network: Network,
+  take is_open: PipeFlags,
+  is_clean: PipeFlags,
+  route: Route,
+) -> Int {
+  for pipe in route.pipes { is_open[pipe] = false }
+
+  // The route's parts are numbered first, so a set that has one has it as its root.
+  count = route.junctions.size
+  var parts = SideTable<JunctionId, Size> {
+    items: List.filled_by(network.junctions.size, index => count + index),
+  }
+
+  var waiting = Deque<JunctionId>()
+  for index, junction in route.junctions {
+    parts[junction] = index
+    waiting.push_back(junction)
+  }
+
+  while waiting.pop_front() is some(junction) {
+    for pipe in junction.pipes {
+      next = network.pipes[pipe].other_end(junction)
+      if is_open[pipe] and is_clean[pipe] and parts[next] >= count {
+        parts[next] = parts[junction]
+        waiting.push_back(next)
+      }
+    }
+  }
+
+  var sets = graph.UnionFind.new(), closers = 0
+  for id: PipeId, pipe in network.pipes {
+    if not is_open[id] or (is_clean[id] and parts[pipe.from] < count) { continue }
+    (one, other) = (sets.find(parts[pipe.from]), sets.find(parts[pipe.to]))
+    if sets.union(one, other) and max(one, other) < count { closers += 1 }
+  }
+
+  closers
+}

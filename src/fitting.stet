@@ -38,12 +38,20 @@ pub fn fit(
   }
 
   // The flush may not fit even if no valve is turned.
-  start = valves.starting_setting(district.network)
+  network = district.network
+  start = valves.starting_setting(network)
   at_best = fit_stage(district, day, Stage { flush, setting: start })
   if at_best is not :fits(_) { return at_best }
 
-  setting = setting_from(district, start, is_clean, flush) else return :hopeless
-  found = fit_stage(district, day, Stage { flush, setting })
+  route = route_for(district, start, is_clean, flush) else return :hopeless
+  fewest = cuts.fewest_closers(network, valves.open_pipes(network, start), is_clean, route)
+  found: Fit = if day.allows_alone(least_load(district, flush), fewest) {
+    setting = setting_along(district, start, is_clean, flush, route)
+    fit_stage(district, day, Stage { flush, setting })
+  } else {
+    :hopeless
+  }
+
   if found is not :fits(_) {
     misfits.known[flush.stretch] = found
     _ = misfits.met_this_try.add(flush.stretch)
@@ -60,12 +68,25 @@ pub fn setting_from(
   is_clean: PipeFlags,
   flush: Flush,
 ) -> Setting? {
+  setting_along(district, base, is_clean, flush, try route_for(district, base, is_clean, flush))
+}
+
+fn route_for(district: District, base: Setting, is_clean: PipeFlags, flush: Flush) -> Route? {
+  width = district.width_needed(flush)
+  isolation.cheapest_route(
+    district.network, district.segments, base, is_clean, flush.stretch, width, district.depths,
+  )
+}
+
+fn setting_along(
+  district: District,
+  base: Setting,
+  is_clean: PipeFlags,
+  flush: Flush,
+  route: Route,
+) -> Setting {
   network = district.network
   segments = district.segments
-  width = district.width_needed(flush)
-  route = try isolation.cheapest_route(
-    network, segments, base, is_clean, flush.stretch, width, district.depths,
-  )
   closers = isolation.closers_for(network, segments, base, is_clean, flush.stretch, route)
   fewer = cuts.shrunk(network, segments, valves.open_pipes(network, base), route, closers)
   setting = isolation.setting_for(network, base, route, fewer)

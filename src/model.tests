@@ -35,6 +35,36 @@ pub fn random_network(seed: Int, has_narrow_pipes: Bool) -> Network {
   town
 }
 
+// A network of 8 to 12 pipes among 6 junctions, so that it's full of loops. Most are flushed, and
+// many have no valve.
+pub fn random_mesh(seed: Int) -> Network {
+  var rng = random.new(seed), town = Network.new()
+  for index in 0..6 {
+    at = town.add_junction("J{index}")
+    if index == 0 or rng.chance(0.05) { town.make_source(at) }
+  }
+
+  for index in 0..rng.between(8, 12) {
+    from = JunctionId(rng.below(6))
+    name = "P{index}"
+    pipe = town.add_pipe(Pipe {
+      name,
+      from,
+      to: JunctionId((Int(from) + rng.between(1, 5)) % 6),
+      length: 100,
+      diameter: if rng.chance(0.2) { 4 } else { 6 },
+      customers: 1,
+      starts_flushed: rng.chance(0.7),
+    })
+
+    if rng.chance(0.7) {
+      town.add_valve(Valve { name, pipe, at: from, start: :open, is_broken: false })
+    }
+  }
+
+  town
+}
+
 const narrow_diameters: List<Inches> = [2, 2, 3, 3.01]
 
 fn add_pipe(
@@ -176,6 +206,17 @@ pub fn ways_from(
   }
 
   ways
+}
+
+// The way's junctions, from its start to its end.
+pub fn Way.junctions(self, town: Network) -> List<JunctionId> {
+  var junctions: List<JunctionId> = [@start]
+  for pipe in @pipes {
+    at = junctions[junctions.size - 1]
+    junctions.push(if pipe.from == at { pipe.to } else { pipe.from })
+  }
+
+  junctions
 }
 
 // Every way that water gets to a pipe's customers.
