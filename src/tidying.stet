@@ -1,5 +1,6 @@
 // Puts each valve back as soon as the flushes can do without it, so that the network isn't left
 // weakened. A valve that turns out never to have been needed isn't turned at all.
+import ./blocks { fed_group }
 import ./flow
 import ./network { Network, PipeFlags, PipeId }
 import ./plan { Flush }
@@ -54,21 +55,18 @@ fn doubtful_turns(
   turns = restoring_turns(network, stage.setting, kept)
   if turns.is_empty() { return turns }
 
-  var can_pass = valves.open_pipes(network, stage.setting)
-  anchors = flow.find_anchors(network, can_pass, stage.flush.hydrant.at)
-  for id: PipeId, _ in network.pipes {
-    if not is_clean[id] { can_pass[id] = false }
-  }
-
-  has_clean_feed = supply.reached(network, can_pass)
+  is_open = valves.open_pipes(network, stage.setting)
+  anchors = flow.find_anchors(network, is_open, stage.flush.hydrant.at)
+  has_water = supply.reached(network, is_open)
+  groups = blocks.clean_groups(network, is_open, is_clean)
   turns.filter(turn => {
     pipe = turn.valve.pipe
+    ends = [pipe.from, pipe.to]
     would_flow = turn.to == :open
       and pipe.valves.all(valve => valve == turn.valve or stage.setting[valve] == :open)
-      and anchors[pipe.from] is some(one)
-      and anchors[pipe.to] is some(other)
-      and one != other
-    not would_flow or (is_clean[pipe] and has_clean_feed[pipe.from] and has_clean_feed[pipe.to])
+      and ends.all(end => has_water[end])
+      and anchors[pipe.from] != anchors[pipe.to]
+    not would_flow or (is_clean[pipe] and ends.all(end => groups[end] == fed_group))
   })
 }
 
