@@ -6,13 +6,12 @@
 import graph
 import ./flow { Anchors, Route }
 import ./isolation
-import ./network { JunctionFlags, JunctionId, Network, PipeFlags, PipeId }
+import ./min_cut { Links }
+import ./network { JunctionId, Network, PipeFlags, PipeId }
 import ./segments { Segments }
 
 // The pockets with the most closed pipes have most to gain, so only this many are tried at a time.
 const pockets_tried = 3
-
-const uncuttable: u32 = 1 << 30
 
 // Some pipes to close, with the pipes that are then open and the junctions' anchors.
 type Cut { closers: List<PipeId>, is_open: PipeFlags, anchors: Anchors }
@@ -82,45 +81,31 @@ fn Cut.around_best_pocket(
   route: Route,
   anchor: JunctionId?,
 ) -> List<PipeId> {
-  outside = network.junctions.size
-  inside = outside + 1
-  var links = List<(Int, Int, u32)>()
-  for id: JunctionId, junction in network.junctions {
-    if @anchors[id] == anchor {
-      links.push((Int(id), inside, uncuttable))
-    } else if junction.is_source and anchor is not none {
-      links.push((outside, Int(id), uncuttable))
-    }
-  }
-
-  for junction in route.junctions {
-    if junction != anchor { links.push((outside, Int(junction), uncuttable)) }
-  }
-
-  var may_cut = List<PipeId>()
+  var links = Links.filled(network.pipes, :absent)
   for id: PipeId, pipe in network.pipes {
     flows_at_anchor =
       (pipe.from == anchor or pipe.to == anchor) and @anchors[pipe.from] != @anchors[pipe.to]
     if not @is_open[id] or flows_at_anchor { continue }
-    cost = if segments.control[id] == :operable { u32(1) } else { uncuttable }
-    links.push((Int(pipe.from), Int(pipe.to), cost))
-    links.push((Int(pipe.to), Int(pipe.from), cost))
-    may_cut.push(id)
+    links[id] = if segments.control[id] == :operable { :closable } else { :stuck_open }
   }
 
-  // A closed pipe gets a node of its own, so that it costs 1 unless both its ends are inside.
-  for index, pipe in @closers {
-    node = inside + 1 + index
-    links.push((Int(pipe.from), node, uncuttable))
-    links.push((Int(pipe.to), node, uncuttable))
-    links.push((node, inside, 1))
+  // A closed pipe has to stay closed unless both its ends are inside the pocket.
+  for pipe in @closers { links[pipe] = :closed }
+  sources = if anchor is none { [] } else { network.sources() }
+  is_outside =
+    min_cut.near_side(network, links, (route.junctions + sources).filter(at => at != anchor))
+  var closers = List<PipeId>()
+  for id: PipeId, pipe in network.pipes {
+    is_cut = match links[id] {
+      :absent => false
+      :closed => is_outside[pipe.from] or is_outside[pipe.to]
+      :closable | :stuck_open => is_outside[pipe.from] != is_outside[pipe.to]
+    }
+
+    if is_cut { closers.push(id) }
   }
 
-  flows = graph.Network.from_edges(inside + 1 + @closers.size, links.map(link => (link.0, link.1)))
-    else panic("every link joins two nodes")
-  is_outside = flows.max_flow(outside, inside, links.map(link => link.2)).is_source_side
-  kept = @closers.filter(pipe => is_outside[Int(pipe.from)] or is_outside[Int(pipe.to)])
-  (kept + may_cut.filter(pipe => is_outside[Int(pipe.from)] != is_outside[Int(pipe.to)])).sorted()
+  closers
 }
 
 // No setting that leaves the route open, and only lets water flow in clean pipes beside it, closes
