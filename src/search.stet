@@ -4,7 +4,7 @@
 // segment instead.
 import ./flow { Route }
 import ./hydraulics { Inches }
-import ./network { JunctionFlags, JunctionId, Network, PipeId }
+import ./network { JunctionId, Network, PipeId }
 import ./segments { Segments }
 
 // The cheapest route to a junction may block the rest of the job, so several are kept. Keeping them
@@ -30,9 +30,10 @@ pub type Search {
   // The spans of the trails that have been returned for each junction.
   visits: SideTable<JunctionId, List<Span>>,
   minds_narrowest: Bool,
-  // Where any trail has been. A step to somewhere new needn't be compared with the whole trail.
-  is_seen: JunctionFlags,
-  is_segment_seen: List<Bool>,
+  // The first trail that ended at each junction, and in each segment. A step is only compared with
+  // the part of its trail that was made since.
+  first_at: SideTable<JunctionId, TrailId?>,
+  first_in_segment: List<TrailId?>,
 }
 
 // Starts a search for routes that begin with `trunk`, which is the first one found. Unless it
@@ -46,8 +47,8 @@ pub fn Search.new(
   var search = Search {
     visits: SideTable.filled(network.junctions, []),
     minds_narrowest,
-    is_seen: JunctionFlags.filled(network.junctions, false),
-    is_segment_seen: List.filled(network.junctions.size + 1, false),
+    first_at: SideTable.filled(network.junctions, none),
+    first_in_segment: List.filled(network.junctions.size + 1, none),
   }
 
   var span = Span { narrowest: trunk.pipes[0].diameter, widest: trunk.pipes[0].diameter }
@@ -118,10 +119,12 @@ fn Search.has_room_at(self, junction: JunctionId, span: Span) -> Bool {
 }
 
 fn Search.add(edit self, segments: Segments, trail: Trail) -> TrailId {
-  @is_seen[trail.end] = true
-  @is_segment_seen[segments.number[trail.end]] = true
   @trails.push(trail)
-  TrailId(@trails.size - 1)
+  id = TrailId(@trails.size - 1)
+  segment = segments.number[trail.end]
+  @first_at[trail.end] = @first_at[trail.end] else id
+  @first_in_segment[segment] = @first_in_segment[segment] else id
+  id
 }
 
 fn Search.doubles_back(
@@ -133,16 +136,19 @@ fn Search.doubles_back(
 ) -> Bool {
   segment = segments.number[next]
   if segments.control[pipe] == :stuck_open {
-    @is_seen[next] and @passes(trail, junction => junction == next)
+    @first_at[next] is some(first) and @passes(trail, first, junction => junction == next)
   } else {
-    @is_segment_seen[segment] and @passes(trail, junction => segments.number[junction] == segment)
+    @first_in_segment[segment] is some(first)
+      and @passes(trail, first, junction => segments.number[junction] == segment)
   }
 }
 
-fn Search.passes(self, trail: TrailId, is_wanted: fn(JunctionId) -> Bool) -> Bool {
+// Whether the trail has a junction that's wanted. No trail that was made before `since` has one.
+fn Search.passes(self, trail: TrailId, since: TrailId, is_wanted: fn(JunctionId) -> Bool) -> Bool {
   var at = trail
   while not is_wanted(@end(at)) {
     (earlier, _) = @trails[at].previous else return false
+    if earlier < since { return false }
     at = earlier
   }
 
