@@ -1,5 +1,6 @@
 // Chooses the valve setting for one flush, changing the last one as little as it can.
 import graph { UnionFind }
+import ./feeds
 import ./flow { Anchors, Route }
 import ./hydraulics { Hundredths }
 import ./network { Depths, JunctionFlags, JunctionId, Network, PipeFlags, PipeId }
@@ -85,18 +86,18 @@ pub fn cheapest_route(
   wide = segments.split_at(network, pipe => is_clean[pipe] and pipe.diameter < width)
   is_open = valves.open_pipes(network, setting)
   is_downstream = downstream_segments(segments, stretch)
-  var feeds = Search.new(network, wide, stretch.reversed())
-  while feeds.next() is some(trail) {
-    end = feeds.end(trail)
+  var search = Search.new(network, wide, stretch.reversed())
+  while search.next() is some(trail) {
+    end = search.end(trail)
     if end.is_source {
-      route = feeds.route(trail)
+      route = search.route(trail)
       if flow.is_single_path(network, open_for(segments, route), is_clean, stretch) { return route }
       continue
     }
 
     // Water from a source's segment would get past a route that went on to another source.
     is_near_source = wide.number[end] == source_segment
-    feeds.extend(network, wide, trail, (pipe, next) => {
+    search.extend(network, wide, trail, (pipe, next) => {
       if not may_feed(network, segments, is_clean, pipe, width)
           or is_downstream[segments.number[next]] {
         return none
@@ -109,7 +110,29 @@ pub fn cheapest_route(
     })
   }
 
-  none
+  // The few routes that were kept may all have been through a segment that they need again.
+  route = try any_route(network, segments, is_clean, stretch, width)
+  if flow.is_single_path(network, open_for(segments, route), is_clean, stretch) {
+    route
+  } else {
+    none
+  }
+}
+
+fn any_route(
+  network: Network,
+  segments: Segments,
+  is_clean: PipeFlags,
+  stretch: Route,
+  width: Hundredths,
+) -> Route? {
+  feeds.find(
+    network,
+    segments,
+    is_clean,
+    stretch,
+    pipe => may_feed(network, segments, is_clean, pipe, width),
+  )
 }
 
 fn may_feed(
@@ -163,7 +186,7 @@ pub fn may_have_route(
 
 // The route's pipes, and those that can't be closed.
 fn open_for(segments: Segments, route: Route) -> PipeFlags {
-  var is_open = PipeFlags.filled_by(segments.control.items, each => each == :stuck_open)
+  var is_open = segments.stuck_open()
   for pipe in route.pipes { is_open[pipe] = true }
   is_open
 }

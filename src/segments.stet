@@ -10,6 +10,8 @@ pub type Segments {
   // Its flow would always be divided, so it can't be part of a stretch.
   pub readonly has_bypass: PipeFlags,
   pub readonly number: SideTable<JunctionId, Size>,
+  // The junctions in each segment, by its number.
+  pub readonly members: List<List<JunctionId>>,
 }
 
 // All the sources are in this segment.
@@ -22,6 +24,13 @@ type Forest = SideTable<JunctionId, Branch?>
 pub fn Segments.new(network: Network) -> Segments {
   with_control(network, SideTable.filled_by(network.pipes, pipe => control_of(network, pipe)))
 }
+
+pub fn Segments.stuck_open(self) -> PipeFlags {
+  PipeFlags.filled_by(@control.items, each => each == :stuck_open)
+}
+
+// The junctions in the same segment as this one.
+pub fn Segments.around(self, junction: JunctionId) -> [JunctionId] { @members[@number[junction]] }
 
 // The segments that there would be if the pipes that `should_split` picks could be closed.
 pub fn Segments.split_at(self, network: Network, should_split: fn(PipeId) -> Bool) -> Segments {
@@ -73,7 +82,9 @@ fn with_control(network: Network, take control: SideTable<PipeId, Control>) -> S
   }
 
   number = SideTable<JunctionId, Size>.filled_by(branches.items, branch => branch.segment)
-  Segments { control, has_bypass, number }
+  var members = List.filled(network.junctions.size + 1, List<JunctionId>())
+  for id: JunctionId, _ in network.junctions { members[number[id]].push(id) }
+  Segments { control, has_bypass, number, members }
 }
 
 fn control_of(network: Network, pipe: Pipe) -> Control {
