@@ -15,7 +15,7 @@ import ./workday { Load, Workday }
 const misfits_per_start = 6
 
 // With `needs_other_hydrant`, the stretch might fit if it ended at a hydrant with some other flow.
-pub type Fit = fits(Stage) | needs_other_hydrant | hopeless
+pub type Fit = fits(Stage) | needs_other_hydrant | hopeless | no_feed
 
 // The stretches whose valves take too long while the same pipes are clean. A start that's stuck is
 // tried in several ways, which come upon many of the same ones.
@@ -43,7 +43,7 @@ pub fn fit(
   at_best = fit_stage(district, day, Stage { flush, setting: start })
   if at_best is not :fits(_) { return at_best }
 
-  route = route_for(district, start, is_clean, flush) else return :hopeless
+  route = route_for(district, start, is_clean, flush) else return :no_feed
   fewest = cuts.fewest_closers(network, valves.open_pipes(network, start), is_clean, route)
   found: Fit = if day.allows_alone(least_load(district, flush), fewest) {
     setting = setting_along(district, start, is_clean, flush, route)

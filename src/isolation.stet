@@ -119,6 +119,18 @@ pub fn cheapest_route(
   }
 }
 
+// Whether there's a route at any cost. This is quicker than `cheapest_route`.
+pub fn has_route(
+  network: Network,
+  segments: Segments,
+  is_clean: PipeFlags,
+  stretch: Route,
+  width: Hundredths,
+) -> Bool {
+  may_have_route(network, segments, is_clean, stretch, width)
+    and any_route(network, segments, is_clean, stretch, width) is not none
+}
+
 fn any_route(
   network: Network,
   segments: Segments,

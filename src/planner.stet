@@ -3,7 +3,8 @@
 // Cleaning a pipe never makes another flush impossible, so no choice has to be taken back. The
 // order only affects how much work there is.
 import ./days
-import ./fitting { Misfits }
+import ./dead_ends { DeadEnds }
+import ./fitting { Fit, Misfits }
 import ./hydraulics { Hundredths }
 import ./isolation
 import ./network { JunctionId, Network, PipeFlags, PipeId }
@@ -153,7 +154,12 @@ fn Progress.retry_choked(edit self, district: District, start: Start) -> List<St
 
 // How many stretches were tried, the widest route that any of them needed, and a stage for each one
 // that valves could isolate.
-pub data Attempt { tried: Int = 0, width_needed: Hundredths = 0, stages: List<Stage> = [] }
+pub data Attempt {
+  tried: Int = 0,
+  width_needed: Hundredths = 0,
+  stages: List<Stage> = [],
+  dead_ends: DeadEnds = DeadEnds.new(),
+}
 
 // What the planner finds at `start`, once those pipes are clean.
 pub fn attempt_from(district: District, is_clean: PipeFlags, start: Start) -> Attempt {
@@ -177,13 +183,10 @@ fn Progress.attempt(edit self, district: District, start: Start, width: Hundredt
   if not attempt.stages.is_empty() or attempt.tried == 0 or @misfits.are_enough() { return attempt }
 
   first_pipe = start.route(district.network)
+  feed_width = width else attempt.width_needed
+  if attempt.dead_ends.rules_out(first_pipe, feed_width) { return attempt }
   route = isolation.cheapest_route(
-    district.network,
-    district.segments,
-    @setting,
-    @is_clean,
-    first_pipe,
-    width else attempt.width_needed,
+    district.network, district.segments, @setting, @is_clean, first_pipe, feed_width,
   ) else return attempt
   @try_stretches(district, start, route.junctions[1..], width, edit attempt)
   attempt
@@ -197,28 +200,43 @@ fn Progress.try_stretches(
   width: Hundredths?,
   edit attempt: Attempt,
 ) {
-  district.each_flush(@is_clean, start, flushes_per_start, flush => {
+  district.each_flush(copy @is_clean, start, flushes_per_start, flush => {
     if @misfits.are_enough() { return :give_up }
     needed = district.width_needed(flush)
     attempt.tried += 1
     attempt.width_needed = max(attempt.width_needed, needed)
-    stage = if district.targets.day is some(day) {
-      match fitting.fit(district, day, @is_clean, flush, edit @misfits) {
-        :fits(stage) => stage
-        :needs_other_hydrant => return :try_farther
-        :hopeless => return :refused
+    if attempt.dead_ends.rules_out(flush.stretch, needed) { return :refused }
+    match @fit(district, flush) {
+      :fits(stage) => {
+        attempt.stages.push(stage)
+        :accepted
       }
-    } else {
+      :needs_other_hydrant => :try_farther
+      :hopeless => :refused
       // A longer stretch can't be isolated if this one can't, nor be given a wider route.
-      setting = isolation.isolate(
-        district.network, district.segments, @setting, @is_clean, flush.stretch, needed,
-      ) else return :refused
-      Stage { flush, setting }
-    }
+      :no_feed => {
+        attempt.dead_ends.add(flush.stretch, needed, shorter => {
+          isolation.has_route(district.network, district.segments, @is_clean, shorter, needed)
+        })
 
-    attempt.stages.push(stage)
-    :accepted
+        :refused
+      }
+    }
   }, feed, width)
+}
+
+fn Progress.fit(edit self, district: District, flush: Flush) -> Fit {
+  if district.targets.day is some(day) {
+    return fitting.fit(district, day, @is_clean, flush, edit @misfits)
+  }
+
+  setting = @isolate(district, flush) else return :no_feed
+  :fits(Stage { flush, setting })
+}
+
+fn Progress.isolate(self, district: District, flush: Flush) -> Setting? {
+  width = district.width_needed(flush)
+  isolation.isolate(district.network, district.segments, @setting, @is_clean, flush.stretch, width)
 }
 
 // The places where a stretch could begin, with those nearest the crew's latest work first. With
