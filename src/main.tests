@@ -1207,3 +1207,50 @@ test "a flush that turns no valve still has to fit in a day" with scenarios {
     """
   expect_village_plan("--day 32", plan)
 }
+
+test "a pipe isn't left and blamed on a limit that its flush keeps to" with scenarios {
+  pipe_rows = """
+    A,60,61,878,4,5,yes
+    B,55,65,655,6,5,yes
+    C,51,61,211,8,5,yes
+    D,50,51,764,4,5,yes
+    E,55,66,1081,6,5,yes
+    F,35,66,1180,8,5,no
+    G,51,42,431,4,5,yes
+    H,65,91,1127,6,5,no
+    I,35,42,1471,6,5,no
+    J,4,35,796,6,5,yes
+    K,50,60,375,6,5,no
+    L,61,91,718,4,5,yes
+    M,42,35,1075,8,5,yes
+    N,61,42,886,4,5,yes
+    O,35,66,864,6,5,yes
+
+    """
+  valve_rows = """
+    VA,A,60,open,no
+    VC,C,61,open,no
+    VD,D,51,open,no
+    VF,F,66,open,no
+    VG,G,51,open,no
+    VI,I,42,open,no
+    VJ,J,35,open,no
+    VL,L,91,open,no
+    VM,M,42,open,no
+    VN,N,61,open,no
+    VO,O,66,open,no
+
+    """
+  options = each("", " --top-speed 100", " --day 1440 --card-time 0 --valve-time 0")
+  with_tool(() => {
+    write_file(
+      "town/pipes.csv",
+      "pipe,from,to,length_ft,diameter_in,customers,flushed\n{pipe_rows}",
+    )
+    write_file("town/valves.csv", valves + valve_rows)
+    write_file("town/hydrants.csv", "hydrant,at,flow_gpm\nH1,66,900\n")
+    result = run_command("town --source 4{options}")
+    expect (result.exit_code, result.stderr) == (0, "")
+    expect result.stdout.contains("\nK     50    60")
+  })
+}
