@@ -1,12 +1,14 @@
 // Checks that what's said of each pipe that's left is true, on random networks.
+import random
 import ./hydraulics { FeetPerSecond }
 import ./leftovers { Reason }
 import ./model {
   Way, random_network, random_targets, random_top_speed, random_workday, routes_to, ways_from,
 }
-import ./network { JunctionId, Network, PipeId }
+import ./network { Hydrant, JunctionId, Network, Pipe, PipeId, Valve }
 import ./planner
 import ./stretches { District, Targets }
+import ./workday { Workday }
 
 // A network once its plan has been carried out.
 type Outcome { town: Network, targets: Targets, left: List<PipeId> }
@@ -141,4 +143,50 @@ test "the reason given for each pipe that's left is true" {
     :top_speed_too_low | :too_fast => has_top_speed
     else => true
   }))
+}
+
+// A chain of junctions with many short loops, and one hydrant. It has too many stretches for the
+// planner to try them all. No pipe is twice as wide as another, so none can be too narrow.
+fn tangle(seed: Int) -> Network {
+  var rng = random.new(seed), town = Network.new()
+  count = rng.between(9, 14)
+  for index in 0..count { _ = town.add_junction("J{index}") }
+  town.make_source(JunctionId(0))
+  town.add_hydrant(Hydrant { name: "H", at: JunctionId(rng.between(1, 3)), flow: 900 })
+  for index in 0..2 * count {
+    to = if index + 1 < count { index + 1 } else { rng.between(2, count - 1) }
+    from = JunctionId(max(to - rng.between(1, 3), min(to - 1, 1)))
+    name = "P{index}"
+    pipe = town.add_pipe(Pipe {
+      name,
+      from,
+      to: JunctionId(to),
+      length: rng.between(200, 1500),
+      diameter: if rng.chance(0.5) { 4 } else { 6 },
+      customers: 1,
+      starts_flushed: rng.chance(0.7),
+    })
+
+    if rng.chance(0.8) {
+      town.add_valve(Valve { name, pipe, at: from, start: :open, is_broken: false })
+    }
+  }
+
+  town
+}
+
+test "no pipe is blamed on a limit that no flush could break" {
+  set_time_limit(120s)
+  endless_day = Workday { minutes: 1440, card_time: 0, valve_time: 0 }
+  targets = each(Targets {}, Targets { top_speed: 100 }, Targets { day: endless_day })
+  limits: List<Reason> = [:too_narrow, :too_fast, :top_speed_too_low, :too_long_for_a_day]
+  var blamed = List<(Int, Reason)>()
+  for seed in 0..5_000 {
+    district = District.new(tangle(seed), targets)
+    for leftover in leftovers.find(district, planner.make_plan(district).is_clean) {
+      if limits.has(leftover.reason) { blamed.push((seed, leftover.reason)) }
+    }
+  }
+
+  expect blamed == []
 }
