@@ -3,7 +3,7 @@ import ./sketch { pipe_names, sketch }
 import ./stretches { District }
 
 fn cards_of(town: Network, targets: Targets = Targets {}) -> List<Card> {
-  for_plan(town, targets, planner.make_plan(District.new(town, targets)))
+  for_plan(town, targets, planner.make_plan(District.new(town, targets)).plan)
 }
 
 test "the time covers the stretch's volume as often as asked, in whole minutes" {

@@ -8,7 +8,7 @@ import ./stretches { Targets }
 // minutes and 3,000 gallons apart from its valves.
 fn outline(town: Network, day: Workday) -> List<Text> {
   targets = Targets { stretch_length: 1000, day }
-  deck = cards.for_plan(town, targets, planner.make_plan(District.new(town, targets)))
+  deck = cards.for_plan(town, targets, planner.make_plan(District.new(town, targets)).plan)
   sheets.for_deck(town, day, deck).map(sheet => {
     deck[sheet.first..sheet.end]
       .flat_map(card => {

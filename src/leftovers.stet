@@ -1,8 +1,8 @@
 // Explains why a plan leaves a pipe dirty, so that the operator knows what to repair or add.
 import ./flow { is_marked }
 import ./network { JunctionFlags, PipeFlags, PipeId }
-import ./planner
-import ./stretches { District, Start }
+import ./planner { Obstacles, Outcome }
+import ./stretches { District }
 
 pub type Reason =
   | stuck_closed
@@ -20,12 +20,13 @@ pub type Reason =
 pub data Leftover { pipe: PipeId, reason: Reason }
 
 // Lists every pipe that isn't clean.
-pub fn find(district: District, is_clean: PipeFlags) -> List<Leftover> {
+pub fn find(district: District, outcome: Outcome) -> List<Leftover> {
   claim every id: PipeId, _ in district.network.pipes {
-    result.count(leftover => leftover.pipe == id) == if is_marked(is_clean, id) { 0 } else { 1 }
+    result.count(leftover => leftover.pipe == id)
+      == if is_marked(outcome.plan.is_clean, id) { 0 } else { 1 }
   }
 
-  is_fed = district.fed_junctions(is_clean)
+  is_clean = outcome.plan.is_clean
   is_connected = district.fed_junctions(PipeFlags.filled(district.network.pipes, true))
   var leftovers = List<Leftover>()
   for pipe: PipeId, _ in district.network.pipes {
@@ -37,7 +38,7 @@ pub fn find(district: District, is_clean: PipeFlags) -> List<Leftover> {
     if is_clean[pipe] { continue }
     leftovers.push(Leftover {
       pipe,
-      reason: reason_for(district, is_clean, is_fed, is_connected, pipe),
+      reason: reason_for(district, outcome.obstacles, is_connected, pipe),
     })
   }
 
@@ -47,42 +48,26 @@ pub fn find(district: District, is_clean: PipeFlags) -> List<Leftover> {
 // A pipe's own faults come first, since mending the pipes before it wouldn't help.
 fn reason_for(
   district: District,
-  is_clean: PipeFlags,
-  is_fed: JunctionFlags,
+  obstacles: Obstacles,
   is_connected: JunctionFlags,
   pipe: PipeId,
 ) -> Reason {
-  ends = [district.network.pipes[pipe].from, district.network.pipes[pipe].to]
   if district.segments.control[pipe] == :stuck_closed { return :stuck_closed }
-  if not is_connected[ends[0]] { return :cut_off }
+  if not is_connected[district.network.pipes[pipe].from] { return :cut_off }
   if district.flow_needed(pipe) > district.best_flow { return :too_wide }
   if district.segments.has_bypass[pipe] { return :bypassed }
   if district.throttled(district.best_flow, [pipe]) < district.flow_needed(pipe) {
     return :top_speed_too_low
   }
 
-  fed_ends = ends.filter(end => is_fed[end])
-  if fed_ends.is_empty() { return :dirty_feed }
-
-  // If there would be a flush but for the day's limits, then they alone have stopped it.
-  starts = fed_ends.map(junction => Start { junction, pipe })
-  if district.targets.day is not none {
-    unhurried = district.ignoring_days()
-    if starts.any(start => planner.has_flush_from(unhurried, is_clean, start)) {
-      return :too_long_for_a_day
-    }
+  obstacle = obstacles.get(pipe) else return :dirty_feed
+  match obstacle {
+    :too_long_for_a_day => :too_long_for_a_day
+    :too_fast => :too_fast
+    :too_narrow => :too_narrow
+    :no_single_path => :no_single_path
+    :no_hydrant => :no_hydrant
   }
-
-  // The same goes for the top speed, and then for the widths.
-  if district.targets.top_speed is not none {
-    wide_open = district.ignoring_days_and_top_speed()
-    if starts.any(start => planner.has_flush_from(wide_open, is_clean, start)) { return :too_fast }
-  }
-
-  lenient = district.ignoring_limits()
-  attempts = starts.map(start => planner.attempt_from(lenient, is_clean, start))
-  if attempts.any(attempt => not attempt.stages.is_empty()) { return :too_narrow }
-  if attempts.any(attempt => attempt.tried > 0) { :no_single_path } else { :no_hydrant }
 }
 
 pub fn Leftover.explanation(self, district: District) -> Text {

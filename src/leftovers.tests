@@ -7,7 +7,7 @@ import ./workday { Workday }
 
 fn left(town: Network, day: Workday? = none, top_speed: FeetPerSecond? = none) -> Text {
   district = District.new(town, Targets { day, top_speed })
-  leftovers = find(district, planner.make_plan(district).is_clean)
+  leftovers = find(district, planner.make_plan(district))
   leftovers.map(each => "{town.pipes[each.pipe].name} {each.reason.name}").join(", ")
 }
 

@@ -116,9 +116,9 @@ fn main() -> u8 {
   }
 
   district = District.new(network, targets)
-  plan = planner.make_plan(district)
-  left = leftovers.find(district, plan.is_clean)
-  deck = cards.for_plan(district.network, targets, plan)
+  outcome = planner.make_plan(district)
+  left = leftovers.find(district, outcome)
+  deck = cards.for_plan(district.network, targets, outcome.plan)
   days = if targets.day is some(day) {
     sheets.for_deck(district.network, day, deck) catch e {
       panic("the planner broke a rule: no day can begin with card {e.card + 1}")

@@ -8,6 +8,7 @@ import ./fitting { Fit, Misfits }
 import ./hydraulics { Hundredths }
 import ./isolation
 import ./network { JunctionId, Network, PipeFlags, PipeId }
+import ./obstacles { Eased, Obstacle }
 import ./plan { Flush, Plan, Step }
 import ./rules
 import ./stretches { District, Start }
@@ -22,15 +23,21 @@ const flushes_per_start = 3
 // Setting up at a hydrant is taken to be as much work as one valve's two turns.
 const effort_per_card = 2
 
-pub fn make_plan(district: District) -> Plan {
+// What stopped each pipe that's left, of those that clean water can get to.
+pub type Obstacles = Map<PipeId, Obstacle>
+
+pub data Outcome { plan: Plan, obstacles: Obstacles }
+
+pub fn make_plan(district: District) -> Outcome {
   // These hold because of the check at the end, whatever the search finds.
   claim rules.are_kept(
-    district.network, district.targets.speed, district.targets.top_speed, result.steps,
+    district.network, district.targets.speed, district.targets.top_speed, result.plan.steps,
   )
-  claim rules.lists_clean_pipes(district.network, result.steps, result.is_clean)
+  claim rules.lists_clean_pipes(district.network, result.plan.steps, result.plan.is_clean)
 
   network = district.network
-  var stages = choose_stages(district)
+  (chosen, stopped) = choose_stages(district)
+  var stages = chosen
   steps = if district.targets.day is some(day) {
     days.divide(district, day, stages).flat_map(shift => steps_for(network, shift))
   } else {
@@ -38,9 +45,13 @@ pub fn make_plan(district: District) -> Plan {
     steps_for(network, stages)
   }
 
-  plan.verify(network, district.targets.speed, steps, district.targets.top_speed) catch violation {
+  checked = plan.verify(
+    network, district.targets.speed, steps, district.targets.top_speed,
+  ) catch violation {
     panic("the planner broke a rule: {violation.name}")
   }
+
+  Outcome { plan: checked, obstacles: stopped }
 }
 
 // The steps begin and end with every valve as it started.
@@ -59,6 +70,8 @@ fn steps_for(network: Network, stages: [Stage]) -> List<Step> {
 
 // The work so far. Valves stay where a flush leaves them until another needs them moved.
 type Progress {
+  // How many flushes to look for at each start.
+  flushes_wanted: Int,
   stages: List<Stage> = [],
   setting: Setting,
   is_clean: PipeFlags,
@@ -72,27 +85,62 @@ type Progress {
   misfits: Misfits = Misfits.new(),
 }
 
-fn Progress.new(network: Network, take is_clean: PipeFlags) -> Progress {
+fn Progress.new(network: Network, take is_clean: PipeFlags, flushes_wanted: Int) -> Progress {
   Progress {
+    flushes_wanted,
     setting: valves.starting_setting(network),
     is_clean,
     last_visit: SideTable.filled(network.junctions, 0),
   }
 }
 
-fn choose_stages(district: District) -> List<Stage> {
-  var progress = Progress.new(district.network, district.network.flushed_at_start())
+fn choose_stages(district: District) -> (List<Stage>, Obstacles) {
+  var progress =
+    Progress.new(district.network, district.network.flushed_at_start(), flushes_per_start)
+  eased = Eased.new(district)
 
-  // A start that led nowhere may get another feed later, so rounds go on until one adds nothing.
-  // Only then are the choked ones searched harder, since that's slow and makes long stretches.
+  // Asking what stops a pipe may turn up a sound flush for it, and then the work goes on.
   loop {
+    progress.work_until_stuck(district)
     count_before = progress.stages.size
-    while progress.best_stage(district) is some(stage) { progress.add(stage) }
-    is_stuck = progress.stages.size == count_before
-    if is_stuck and progress.last_resorts.has_all(progress.choked) { return progress.stages }
-    progress.last_resorts = if is_stuck { progress.choked } else { Set() }
-    progress.shelved.clear()
+    stopped = progress.examine_starts(district, eased)
+    if progress.stages.size == count_before { return (progress.stages, stopped) }
   }
+}
+
+// A start that led nowhere may get another feed later, so rounds go on until one adds nothing. Only
+// then are the choked ones searched harder, since that's slow and makes long stretches.
+fn Progress.work_until_stuck(edit self, district: District) {
+  @last_resorts.clear()
+  loop {
+    count_before = @stages.size
+    while @best_stage(district) is some(stage) { @add(stage) }
+    @shelved.clear()
+    is_stuck = @stages.size == count_before
+    if is_stuck and @last_resorts.has_all(@choked) { return }
+    @last_resorts = if is_stuck { @choked } else { Set() }
+  }
+}
+
+// Adds each sound flush that's found. A pipe's obstacle is the lesser of those at its two ends.
+fn Progress.examine_starts(edit self, district: District, eased: Eased) -> Obstacles {
+  var stopped = Obstacles()
+  for start in @starts(district) {
+    if @is_clean[start.pipe] { continue }
+    match obstacles.examine(district, eased, @is_clean, start) {
+      :sound(stage) => {
+        // Without days, it saves turns to carry on from where the valves stand.
+        nearer = if district.targets.day is none { @isolate(district, stage.flush) } else { none }
+        @add(Stage { flush: stage.flush, setting: nearer else stage.setting })
+      }
+      :stopped(obstacle) => {
+        edit least = stopped.get_or_insert(start.pipe, obstacle)
+        if Int(obstacle) < Int(least) { least = obstacle }
+      }
+    }
+  }
+
+  stopped
 }
 
 fn Progress.add(edit self, take stage: Stage) {
@@ -161,17 +209,18 @@ pub data Attempt {
   dead_ends: DeadEnds = DeadEnds.new(),
 }
 
-// What the planner finds at `start`, once those pipes are clean.
+// The first flush that the planner finds at `start`, once those pipes are clean.
 pub fn attempt_from(district: District, is_clean: PipeFlags, start: Start) -> Attempt {
-  Progress.new(district.network, is_clean).attempt(district, start, none)
+  Progress.new(district.network, is_clean, flushes_wanted: 1).attempt(district, start, none)
 }
 
-// Whether the planner finds a flush at `start` once those pipes are clean, even as a last resort.
-pub fn has_flush_from(district: District, is_clean: PipeFlags, start: Start) -> Bool {
-  var progress = Progress.new(district.network, is_clean)
-  if not progress.stages_from(district, start).is_empty() { return true }
+// The same, even if it takes a last resort.
+pub fn flush_from(district: District, is_clean: PipeFlags, start: Start) -> Stage? {
+  var progress = Progress.new(district.network, is_clean, flushes_wanted: 1)
+  if progress.stages_from(district, start).first() is some(stage) { return stage }
+  if not progress.choked.has(start) { return none }
   progress.last_resorts = progress.choked
-  progress.choked.has(start) and not progress.retry_choked(district, start).is_empty()
+  progress.retry_choked(district, start).first()
 }
 
 // The shortest stretches may all cut off their own feed. So if none of them works, a feed is chosen
@@ -200,7 +249,7 @@ fn Progress.try_stretches(
   width: Hundredths?,
   edit attempt: Attempt,
 ) {
-  district.each_flush(copy @is_clean, start, flushes_per_start, flush => {
+  district.each_flush(copy @is_clean, start, @flushes_wanted, flush => {
     if @misfits.are_enough() { return :give_up }
     needed = district.width_needed(flush)
     attempt.tried += 1

@@ -6,7 +6,7 @@ import ./workday { Workday }
 
 // The plan's steps, such as "closed A-B@A, SA, open A-B@A".
 fn outline(town: Network, day: Workday? = none, top_speed: FeetPerSecond? = none) -> Text {
-  steps = make_plan(District.new(town, Targets { day, top_speed })).steps
+  steps = make_plan(District.new(town, Targets { day, top_speed })).plan.steps
   words = steps.map(step => match step {
     :turn(turn) => "{turn.to.name} {town.valves[turn.valve].name}"
     :flush(flush) => flush.stretch.junctions.map(id => town.junctions[id].name).join("")
@@ -96,7 +96,7 @@ test "a weaker hydrant is used if only its water is within the limit" {
   var town = sketch("S-A", hydrants: "A")
   town.add_hydrant(Hydrant { name: "weak", at: town.hydrants[0].at, flow: 490 })
   (gallons, names) = each((3000, "A"), (2999, "weak"), (2939, ""))
-  plan = make_plan(District.new(town, Targets { day: Workday { minutes: 60, gallons } }))
+  plan = make_plan(District.new(town, Targets { day: Workday { minutes: 60, gallons } })).plan
   expect plan.steps
       .map(step => if step is :flush(flush) { town.hydrants[flush.hydrant].name } else { "" })
       .join("")

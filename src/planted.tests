@@ -59,7 +59,7 @@ fn planted_network(seed: Int, odd_diameter: Inches) -> Network {
 
 fn reasons_left(town: Network, top_speed: FeetPerSecond? = none) -> List<Reason> {
   district = District.new(town, Targets { top_speed })
-  leftovers.find(district, planner.make_plan(district).is_clean).map(leftover => leftover.reason)
+  leftovers.find(district, planner.make_plan(district)).map(leftover => leftover.reason)
 }
 
 test "a pipe with a way to a hydrant that's strong enough is never said to lack one" (seed: Int) {

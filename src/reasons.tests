@@ -127,7 +127,7 @@ test "the reason given for each pipe that's left is true" {
     if has_days { targets.day = random_workday(seed) }
     if has_top_speed { targets.top_speed = random_top_speed(seed, targets.speed) }
     district = District.new(town, targets)
-    left = leftovers.find(district, planner.make_plan(district).is_clean)
+    left = leftovers.find(district, planner.make_plan(district))
     outcome = Outcome { town, targets, left: left.map(leftover => leftover.pipe) }
     for leftover in left {
       _ = seen.add(leftover.reason)
@@ -183,7 +183,7 @@ test "no pipe is blamed on a limit that no flush could break" {
   var blamed = List<(Int, Reason)>()
   for seed in 0..5_000 {
     district = District.new(tangle(seed), targets)
-    for leftover in leftovers.find(district, planner.make_plan(district).is_clean) {
+    for leftover in leftovers.find(district, planner.make_plan(district)) {
       if limits.has(leftover.reason) { blamed.push((seed, leftover.reason)) }
     }
   }

@@ -6,7 +6,11 @@ import ./stretches { District, Targets }
 // and 3,000 gallons.
 fn sheets_of(town: Network, day: Workday) -> List<Sheet> {
   targets = Targets { stretch_length: 1000 }
-  for_deck(town, day, cards.for_plan(town, targets, planner.make_plan(District.new(town, targets))))
+  for_deck(
+    town,
+    day,
+    cards.for_plan(town, targets, planner.make_plan(District.new(town, targets)).plan),
+  )
 }
 
 fn outline(town: Network, day: Workday) -> List<(Int, Int, Int, Int)> {

@@ -116,6 +116,10 @@ pub fn District.can_flush(self, setting: Setting, is_clean: PipeFlags, flush: Fl
     and supply.keeps_supply(@network, setting, @had_water)
 }
 
+pub fn District.is_wide_enough(self, setting: Setting, flush: Flush) -> Bool {
+  widths.is_wide_enough(@network, @usual_widths, setting, flush)
+}
+
 pub fn District.width_needed(self, flush: Flush) -> Hundredths {
   widths.needed(@network, @usual_widths[flush.hydrant.at], flush.stretch.pipes)
 }

@@ -85,7 +85,7 @@ fn is_sound(
 
 // The pipes that the plan leaves, though a flush would clean them with the valves as they started.
 fn wrongly_left(town: Network, targets: Targets) -> List<Text> {
-  is_clean = planner.make_plan(District.new(town, targets)).is_clean
+  is_clean = planner.make_plan(District.new(town, targets)).plan.is_clean
   shut = closed_at_start(town).map(valve => town.valves[valve].pipe)
   var left = List<PipeId>()
   for hydrant in town.hydrants {

@@ -57,7 +57,7 @@ fn Visit.least_work(self, town: Network, day: Workday, closed: Set<ValveId>) -> 
 // Returns whether some setting of the valves would have let a day take the next one's first flush.
 fn follow_days(town: Network, day: Workday, top_speed: FeetPerSecond?) -> Bool {
   targets = Targets { top_speed, stretch_length: 1000, day }
-  deck = cards.for_plan(town, targets, planner.make_plan(District.new(town, targets)))
+  deck = cards.for_plan(town, targets, planner.make_plan(District.new(town, targets)).plan)
   var closed = closed_at_start(town), done = 0, has_room = false
   var clean = Set.of(pipe_ids(town).filter(pipe => town.pipes[pipe].starts_flushed))
   var evening: (Set<ValveId>, Int, Int)? = none

@@ -86,11 +86,11 @@ fn Crew.flush(edit self, card: Card) {
 // Returns the pipes that end up clean.
 fn follow_cards(town: Network, targets: Targets) -> Set<PipeId> {
   district = District.new(town, targets)
-  plan = planner.make_plan(district)
+  outcome = planner.make_plan(district)
   start = closed_at_start(town)
   clean = Set.of(pipe_ids(town).filter(pipe => town.pipes[pipe].starts_flushed))
   var crew = Crew { town, targets, closed: start, clean }
-  for card in cards.for_plan(town, targets, plan) {
+  for card in cards.for_plan(town, targets, outcome.plan) {
     for turn in card.turns_before { crew.turn(turn) }
     crew.flush(card)
     for turn in card.turns_after { crew.turn(turn) }
@@ -99,7 +99,7 @@ fn follow_cards(town: Network, targets: Targets) -> Set<PipeId> {
   }
 
   expect crew.closed == start
-  expect leftovers.find(district, plan.is_clean).map(leftover => leftover.pipe)
+  expect leftovers.find(district, outcome).map(leftover => leftover.pipe)
     == pipe_ids(town).filter(pipe => not crew.clean.has(pipe))
   crew.clean
 }

@@ -1,0 +1,72 @@
+// Works out what stops a start, by lifting one limit after another until a flush is found.
+//
+// The search is limited, so a flush that's found without a limit may keep to it after all. Each one
+// is therefore held to all the limits again, and only one that it breaks is blamed.
+import ./fitting { Misfits }
+import ./isolation
+import ./network { PipeFlags }
+import ./planner
+import ./stretches { District, Start }
+import ./tidying { Stage }
+import ./valves { Setting }
+
+// Those that come closest to a flush are first.
+pub type Obstacle = too_long_for_a_day | too_fast | too_narrow | no_single_path | no_hydrant
+
+pub type Finding = sound(Stage) | stopped(Obstacle)
+
+// A district with fewer and fewer of its limits.
+pub type Eased { with_widths: List<District>, without_limits: District }
+
+pub fn Eased.new(district: District) -> Eased {
+  var with_widths: List<District> = [district.ignoring_days()]
+  if district.targets.top_speed is not none {
+    with_widths.push(district.ignoring_days_and_top_speed())
+  }
+
+  Eased { with_widths, without_limits: district.ignoring_limits() }
+}
+
+pub fn examine(district: District, eased: Eased, is_clean: PipeFlags, start: Start) -> Finding {
+  // If the first pipe has no feed of any width, there's no need to lift the limits one by one.
+  first_pipe = start.route(district.network)
+  if isolation.has_route(district.network, district.segments, is_clean, first_pipe, 0) {
+    for each in eased.with_widths {
+      if planner.flush_from(each, is_clean, start) is some(found) {
+        return judge(district, is_clean, found)
+      }
+    }
+  }
+
+  attempt = planner.attempt_from(eased.without_limits, is_clean, start)
+  if attempt.stages.first() is some(found) { return judge(district, is_clean, found) }
+  :stopped(if attempt.tried > 0 { :no_single_path } else { :no_hydrant })
+}
+
+// Holds a flush that has a single, clean path to the district's limits.
+fn judge(district: District, is_clean: PipeFlags, found: Stage) -> Finding {
+  flush = district.flush_at(found.flush.hydrant, found.flush.stretch)
+  setting = wide_setting(district, is_clean, found) else return :stopped(:too_narrow)
+  if not district.scours(flush.flow, flush.stretch.pipes) { return :stopped(:too_fast) }
+  stage = Stage { flush, setting }
+  day = district.targets.day else return :sound(stage)
+
+  // It may fit with fewer valves, or else with those that it was found with.
+  var misfits = Misfits.new()
+  if fitting.fit(district, day, is_clean, flush, edit misfits) is :fits(fitted) {
+    return :sound(fitted)
+  }
+
+  :fits(fitted) = fitting.fit_stage(district, day, stage) else return :stopped(:too_long_for_a_day)
+  start = valves.starting_setting(district.network)
+  :sound(Stage { ..fitted, setting: tidying.trimmed(district, is_clean, fitted, start) })
+}
+
+// The stage's own setting if that gives a wide enough route, or else any other that does.
+fn wide_setting(district: District, is_clean: PipeFlags, stage: Stage) -> Setting? {
+  if district.is_wide_enough(stage.setting, stage.flush) { return stage.setting }
+  network = district.network
+  start = valves.starting_setting(network)
+  width = district.width_needed(stage.flush)
+  isolation.isolate(network, district.segments, start, is_clean, stage.flush.stretch, width)
+}
