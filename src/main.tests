@@ -1254,3 +1254,57 @@ test "a pipe isn't left and blamed on a limit that its flush keeps to" with scen
     expect result.stdout.contains("\nK     50    60")
   })
 }
+
+test "the top speed is blamed, and not a day that the flush would fit in" with scenarios {
+  plan = """
+    == FLUSHING PLAN ===============================================================
+    Pipes          0 to flush, 0 already flushed, 2 left
+    Target         5 ft/s, for 2 turnovers of each stretch's water
+    Top speed      10 ft/s
+    Cards          0, to be done in order
+    Days           0
+    Valve turns    0
+    Flushing time  0 minutes
+    Water used     0 gallons
+
+    == PIPES LEFT UNFLUSHED ========================================================
+    - Oak: the only way found to flush it would run a pipe over the top speed
+    - Elm: it can only be fed through other pipes that are left
+
+    """
+  expect_plan(
+    "--top-speed 10 --day 1440",
+    "Oak,Tank,Mill,1000,6,3,no\nElm,Mill,Farm,1000,4,4,no\n",
+    "",
+    "H1,Farm,900\n",
+    1,
+    plan,
+  )
+}
+
+test "a narrow pipe is blamed, and not a top speed or a day that the flush keeps to"
+    with scenarios {
+  plan = """
+    == FLUSHING PLAN ===============================================================
+    Pipes          0 to flush, 2 already flushed, 1 left
+    Target         5 ft/s, for 2 turnovers of each stretch's water
+    Top speed      100 ft/s
+    Cards          0, to be done in order
+    Days           0
+    Valve turns    0
+    Flushing time  0 minutes
+    Water used     0 gallons
+
+    == PIPES LEFT UNFLUSHED ========================================================
+    - Oak: the only way found to flush it has a pipe too narrow for the flow
+
+    """
+  expect_plan(
+    "--top-speed 100 --day 1440",
+    "Trunk,Tank,Mill,1000,8,3,yes\nLane,Tank,Fork,1000,3,2,yes\nOak,Fork,Mill,500,6,4,no\n",
+    "V1,Trunk,Mill,open,no\n",
+    "H1,Mill,900\n",
+    1,
+    plan,
+  )
+}
