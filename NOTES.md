@@ -25,7 +25,8 @@ None.
 15. No pipe is left that has a sound flush with no valve turned. With `--day`, that's one that fits
     in a day.
 16. A pipe that's left is never blamed on a limit that didn't stop it. The day, the top speed or a
-    narrow pipe is only blamed if a flush was found for it that breaks that limit.
+    narrow pipe is only blamed if a flush was found for it that breaks that limit, or if the top speed
+    is too low to scour the pipe at all.
 
 Rules 1 to 9 hold during the evening's and morning's turns too.
 

@@ -59,7 +59,7 @@ position that it's stuck in. Then mark the finished pipes flushed, and run it ag
 
 It exits with 0 if every pipe is covered, 1 if the plan leaves some (as the example's does), 2 for
 bad input and 3 if the output couldn't be written. It takes about a second for 700 pipes, up to 15
-seconds for 2,000, and up to about two minutes for 5,000.
+seconds for 2,000, and up to about two minutes for 5,000, with or without pipes marked flushed.
 
 ## Top speed
 With `--top-speed`, a card's flow is the most whole gallons a minute that keeps every pipe of its
@@ -100,8 +100,9 @@ With `--day`, each day ends with every valve as it started, and a sheet comes be
   take most of a day. If nearly every road has a main, eight hours may only reach the pipes near the
   source. A longer day or a shorter valve time reaches more.
 
-With `--day`, 1,500 pipes take 2 to 10 seconds, or up to 25 if they're all in loops and the limits
-are tight. 5,000 take about a minute.
+With `--day`, 1,500 pipes take 2 to 10 seconds, or up to 25 if they're all in loops, even with flushed
+trunks or several sources. 5,000 take up to about a minute, or about two if they're all in loops and
+a scattered 80% are marked flushed.
 
 ## Narrow pipes
 A hydrant can't give its flow through a pipe that's much too narrow. The tables have no pressures, so
@@ -170,16 +171,21 @@ With `--day`, the cards are checked again, and it's proved that if they're print
   rarely, some other setting of the valves would have let that card's flush fit.
 - That the rule on narrow pipes refuses nothing more than it should.
 - The name and reason on the line for a pipe that's left. The reasons are compared with a plain
-  model's on thousands of small networks.
-- The planner, which is a limited search. It cleans every pipe that an exhaustive search can on
-  thousands of small networks, at many speeds, top speeds, turnovers, stretch lengths and lengths of
-  day. Without days, it also finds a flush that was planted in each of 60,000 larger ones, among
-  shortcuts that are too wide or too narrow. But it does now and then leave a pipe that could be
-  flushed, and then its reason says what was or wasn't "found". It aims for few valve turns without
-  promising the fewest.
+  model's on thousands of small networks. If a reason says that the only way found breaks a limit,
+  that flush really does. On 5,000 tangled networks, no limit is blamed that can't bind.
+- That no pipe is left if it has a sound flush that turns no valve. A model looks for one on every
+  route, in 2,000 networks, half of them with looped villages.
+- The planner, which is a limited search where valves are needed. It keeps about eight routes to each
+  junction, tries up to 100 more ways to feed a stretch, and has the limit under "Working days". It
+  cleans every pipe that an exhaustive search can on thousands of small networks, at many speeds, top
+  speeds, turnovers, stretch lengths and lengths of day. Without days, it also finds a flush that was
+  planted in each of 60,000 larger ones, among shortcuts that are too wide or too narrow. But it does
+  now and then leave a pipe that could be flushed, and then its reason says what was or wasn't
+  "found". It aims for few valve turns without promising the fewest.
 
 Scripts also follow the built program's printed cards as a crew would, and check every rule against
 the tables. Their districts have up to 1,750 pipes, and one of 1,500 is full of narrow ones. The
 smaller ones have valves that start closed, several sources and pipes that start flushed. They
 check the days too, of 300 small districts and two of 1,500 pipes or more, and the throttled flows
-of 300 small ones and one of 1,500.
+of 300 small ones and one of 1,500. test/times.py holds three awkward districts to the times above,
+and slow/times.py, which the gate doesn't run, holds many more.
