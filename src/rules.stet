@@ -10,7 +10,7 @@ import ./sheets { Sheet }
 import ./valves { Setting }
 import ./workday { Workday }
 
-// Rules 1 to 6, 8 and 12 of NOTES.md.
+// Rules 1 to 6, 8 and 11 of NOTES.md, apart from what rule 5 says of days.
 pub spec fn are_kept(
   network: Network,
   speed: FeetPerSecond,
@@ -35,7 +35,7 @@ pub spec fn accounts_for_every_pipe(network: Network, steps: [Step], left: [Left
   }
 }
 
-// Rules 10 and 11. The days follow one another, and every card is in one.
+// Rule 10, and rule 5 for each day. The days follow one another, and every card is in one.
 pub spec fn are_working_days(network: Network, day: Workday, deck: [Card], days: [Sheet]) -> Bool {
   follow_on(days, deck.size) and every sheet in days {
     adds_up_within_limits(day, deck, sheet)
@@ -267,7 +267,7 @@ pub proof fn never_chokes_a_good_hydrant(
   }
 }
 
-// The harm that rule 10 is there to stop. If there's a fire in the night, water can take every
+// The harm that rule 5 is there to stop. If there's a fire in the night, water can take every
 // route to a hydrant that it could before the flushing began.
 pub proof fn leaves_no_main_shut_overnight(
   network: Network,
@@ -284,7 +284,7 @@ pub proof fn leaves_no_main_shut_overnight(
   }
 }
 
-// The harms that rule 12 is there to stop, or could cause. No speed that's shown on a card is over
+// The harms that rule 11 is there to stop, or could cause. No speed that's shown on a card is over
 // the top speed, and the throttle never leaves a wide pipe unscoured to spare a narrow one.
 pub proof fn neither_strips_nor_skimps_a_main(
   network: Network,
