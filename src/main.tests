@@ -1308,3 +1308,262 @@ test "a narrow pipe is blamed, and not a top speed or a day that the flush keeps
     plan,
   )
 }
+
+test "a second source is closed off from the stretch" with scenarios {
+  plan = """
+    == FLUSHING PLAN ===============================================================
+    Pipes          1 to flush, 1 already flushed, 0 left
+    Target         5 ft/s, for 2 turnovers of each stretch's water
+    Cards          1, to be done in order
+    Valve turns    2
+    Flushing time  6 minutes
+    Water used     3,000 gallons
+
+    == CARD 1 OF 1 =================================================================
+    Pipe  From  To     Feet  Inches  Ft/s  Customers
+    Oak   Tank  Mill  1,000       6  5.67          3
+
+    [ ] 1. Close valve V1, on Elm at Mill.
+    [ ] 2. Open hydrant H1 at Mill. Expect 500 gpm; the stretch needs 441.
+    [ ] 3. Flush for 6 minutes, then close hydrant H1.
+    [ ] 4. Open valve V1, on Elm at Mill.
+
+    Flushing time  6 minutes
+    Water used     3,000 gallons
+    Customers      3 on the stretch
+    Valves after   all as they started
+
+    """
+  expect_plan(
+    "--source Well",
+    "Oak,Tank,Mill,1000,6,3,no\nElm,Well,Mill,1000,6,4,yes\n",
+    "V1,Elm,Mill,open,no\n",
+    "H1,Mill,500\n",
+    0,
+    plan,
+  )
+}
+
+test "a valve farther along stands in for a broken one" with scenarios {
+  plan = """
+    == FLUSHING PLAN ===============================================================
+    Pipes          1 to flush, 2 already flushed, 0 left
+    Target         5 ft/s, for 2 turnovers of each stretch's water
+    Cards          1, to be done in order
+    Valve turns    2
+    Flushing time  6 minutes
+    Water used     3,000 gallons
+
+    == CARD 1 OF 1 =================================================================
+    Pipe  From  To     Feet  Inches  Ft/s  Customers
+    Oak   Tank  Mill  1,000       6  5.67          3
+
+    [ ] 1. Close valve V2, on Back at Farm.
+    [ ] 2. Open hydrant H1 at Mill. Expect 500 gpm; the stretch needs 441.
+    [ ] 3. Flush for 6 minutes, then close hydrant H1.
+    [ ] 4. Open valve V2, on Back at Farm.
+
+    Flushing time  6 minutes
+    Water used     3,000 gallons
+    Customers      3 on the stretch, and 4 beyond it by way of Elm
+    Valves after   all as they started
+
+    """
+  expect_plan(
+    "",
+    "Oak,Tank,Mill,1000,6,3,no\nElm,Mill,Farm,1000,6,4,yes\nBack,Farm,Tank,1000,6,5,yes\n",
+    "V1,Elm,Mill,open,yes\nV2,Back,Farm,open,no\n",
+    "H1,Mill,500\n",
+    0,
+    plan,
+  )
+}
+
+test "each pipe that's left gets its own reason, and those that only wait come last"
+    with scenarios {
+  plan = """
+    == FLUSHING PLAN ===============================================================
+    Pipes          0 to flush, 0 already flushed, 6 left
+    Target         5 ft/s, for 2 turnovers of each stretch's water
+    Cards          0, to be done in order
+    Valve turns    0
+    Flushing time  0 minutes
+    Water used     0 gallons
+
+    == PIPES LEFT UNFLUSHED ========================================================
+    - Trunk: it needs 1,763 gpm, and no hydrant gives more than 500
+    - Oak: it's shut by a broken valve: V1
+    - Ash: no water can get to it from a source
+    - Elm: water can go around it through pipes that have no working valve
+    - Fir: water can go around it through pipes that have no working valve
+    - Lane: it can only be fed through other pipes that are left
+
+    """
+  expect_plan(
+    "",
+    "Lane,Square,Farm,500,6,1,no\nTrunk,Tank,Square,900,12,0,no\nOak,Tank,Mill,1000,6,3,no\nAsh,Mill,Ridge,400,4,2,no\nElm,Tank,Pond,700,6,4,no\nFir,Tank,Pond,800,6,5,no\n",
+    "V1,Oak,Tank,closed,yes\n",
+    "H1,Pond,500\nH2,Farm,480\n",
+    1,
+    plan,
+  )
+}
+
+test "the speed, the turnovers and the stretch's length all show on the cards" with scenarios {
+  plan = """
+    == FLUSHING PLAN ===============================================================
+    Pipes          2 to flush, 0 already flushed, 0 left
+    Target         3 ft/s, for 3 turnovers of each stretch's water
+    Cards          2, to be done in order
+    Valve turns    0
+    Flushing time  30 minutes
+    Water used     9,000 gallons
+
+    == CARD 1 OF 2 =================================================================
+    Pipe  From  To     Feet  Inches  Ft/s  Customers
+    Oak   Tank  Mill  1,000       6  3.40          3
+
+    [ ] 1. Open hydrant H1 at Mill. Expect 300 gpm; the stretch needs 265.
+    [ ] 2. Flush for 15 minutes, then close hydrant H1.
+
+    Flushing time  15 minutes
+    Water used     4,500 gallons
+    Customers      3 on the stretch, and 4 beyond it by way of Elm
+    Valves after   all as they started
+
+    == CARD 2 OF 2 =================================================================
+    Pipe  From  To     Feet  Inches  Ft/s  Customers
+    Elm   Mill  Farm  1,000       6  3.40          4
+
+    [ ] 1. Open hydrant H2 at Farm. Expect 300 gpm; the stretch needs 265.
+    [ ] 2. Flush for 15 minutes, then close hydrant H2.
+
+    Flushing time  15 minutes
+    Water used     4,500 gallons
+    Customers      4 on the stretch
+    Valves after   all as they started
+
+    """
+  expect_plan(
+    "--speed 3 --turnovers 3 --stretch 1999",
+    "Oak,Tank,Mill,1000,6,3,no\nElm,Mill,Farm,1000,6,4,no\n",
+    "",
+    "H1,Mill,300\nH2,Farm,300\n",
+    0,
+    plan,
+  )
+}
+
+test "a top speed that equals the speed leaves no flow to scour a pipe" with scenarios {
+  plan = """
+    == FLUSHING PLAN ===============================================================
+    Pipes          0 to flush, 0 already flushed, 1 left
+    Target         5 ft/s, for 2 turnovers of each stretch's water
+    Top speed      5 ft/s
+    Cards          0, to be done in order
+    Valve turns    0
+    Flushing time  0 minutes
+    Water used     0 gallons
+
+    == PIPES LEFT UNFLUSHED ========================================================
+    - Oak: it needs 441 gpm, and the top speed allows it only 440
+
+    """
+  expect_plan("--top-speed 5", "Oak,Tank,Mill,1000,6,3,no\n", "", "H1,Mill,500\n", 1, plan)
+}
+
+test "a weaker hydrant is used if only its water is within the day's limit" with scenarios {
+  plan = """
+    == FLUSHING PLAN ===============================================================
+    Pipes          1 to flush, 0 already flushed, 0 left
+    Target         5 ft/s, for 2 turnovers of each stretch's water
+    Cards          1, to be done in order
+    Days           1
+    Valve turns    0
+    Flushing time  6 minutes
+    Water used     2,940 gallons
+
+    == DAY 1 OF 1 ==================================================================
+    Cards          1
+    Work time      21 minutes
+    Water used     2,940 gallons
+    Notify         3 customers on Oak
+
+    == CARD 1 OF 1 =================================================================
+    Pipe  From  To     Feet  Inches  Ft/s  Customers
+    Oak   Tank  Mill  1,000       6  5.56          3
+
+    [ ] 1. Open hydrant H2 at Mill. Expect 490 gpm; the stretch needs 441.
+    [ ] 2. Flush for 6 minutes, then close hydrant H2.
+
+    Flushing time  6 minutes
+    Water used     2,940 gallons
+    Customers      3 on the stretch
+    Valves after   all as they started
+
+    """
+  expect_plan(
+    "--day 60 --day-water 2999",
+    "Oak,Tank,Mill,1000,6,3,no\n",
+    "",
+    "H1,Mill,500\nH2,Mill,490\n",
+    0,
+    plan,
+  )
+}
+
+test "a stretch takes in a narrow, clean pipe if only its throttling saves enough water"
+    with scenarios {
+  plan = """
+    == FLUSHING PLAN ===============================================================
+    Pipes          1 to flush, 1 already flushed, 0 left
+    Target         5 ft/s, for 2 turnovers of each stretch's water
+    Top speed      12 ft/s
+    Cards          1, to be done in order
+    Days           1
+    Valve turns    0
+    Flushing time  7 minutes
+    Water used     3,290 gallons
+
+    == DAY 1 OF 1 ==================================================================
+    Cards          1
+    Work time      22 minutes
+    Water used     3,290 gallons
+    Notify         4 customers on Road
+
+    == CARD 1 OF 1 =================================================================
+    Pipe  From  To     Feet  Inches   Ft/s  Customers
+    Spur  Tank  Mill     10       4  11.99          0
+    Road  Mill  Farm  1,000       6   5.33          4
+
+    [ ] 1. Open hydrant H1 at Farm. Throttle it to 470 gpm; the stretch needs 441.
+    [ ] 2. Flush for 7 minutes, then close hydrant H1.
+
+    Flushing time  7 minutes
+    Water used     3,290 gallons
+    Customers      4 on the stretch
+    Valves after   all as they started
+
+    """
+  expect_plan(
+    "--top-speed 12 --day 60 --day-water 3290",
+    "Spur,Tank,Mill,10,4,0,yes\nRoad,Mill,Farm,1000,6,4,no\n",
+    "",
+    "H1,Farm,900\n",
+    0,
+    plan,
+  )
+}
+
+test "a valve that isn't at an end of its pipe is refused" with scenarios {
+  with_tool(() => {
+    write_file(
+      "town/pipes.csv",
+      "pipe,from,to,length_ft,diameter_in,customers,flushed\nOak,Tank,Mill,1000,6,3,no\nElm,Mill,Farm,1000,6,4,no\n",
+    )
+    write_file("town/valves.csv", valves + "V1,Oak,Farm,open,no\n")
+    write_file("town/hydrants.csv", "hydrant,at,flow_gpm\nH1,Farm,500\n")
+    expect run_command("town --source Tank")
+      == refusal("valves.csv: valve V1: pipe Oak doesn't end at Farm")
+  })
+}
