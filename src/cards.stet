@@ -1,8 +1,8 @@
 // Divides a plan into crew cards, and works out the figures on each.
+import ./district { Targets }
 import ./hydraulics { Turnovers }
 import ./network { Network, PipeId, ValveId }
 import ./plan { Flush, Plan, Step }
-import ./stretches { Targets }
 import ./supply
 import ./valves { Setting, Turn }
 import ./workday { Load }

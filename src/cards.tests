@@ -1,6 +1,6 @@
+import ./district { District }
 import ./planner
 import ./sketch { pipe_names, sketch }
-import ./stretches { District }
 
 fn cards_of(town: Network, targets: Targets = Targets {}) -> List<Card> {
   for_plan(town, targets, planner.make_plan(District.new(town, targets)).plan)

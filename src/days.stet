@@ -1,9 +1,10 @@
 // Shares the flushes out among days, in order, and chooses where the valves stand for each.
 import ./cards
+import ./district { District }
 import ./fitting
 import ./network { PipeFlags }
-import ./stretches { District }
-import ./tidying { Stage }
+import ./plan { Stage }
+import ./tidying
 import ./valves { Setting }
 import ./workday { Load, Workday }
 

@@ -1,8 +1,8 @@
+import ./district { Targets }
 import ./network { Network }
 import ./planner
 import ./sheets
 import ./sketch { sketch }
-import ./stretches { Targets }
 
 // Each day's steps, such as "closed A-B@A, SA, open A-B@A". Each pipe is a card, and takes 21
 // minutes and 3,000 gallons apart from its valves.

@@ -1,12 +1,12 @@
 // Looks for a way to do one flush in a day of its own, with every valve put back afterward.
 import ./cards
 import ./cuts
+import ./district { District }
 import ./flow { Route }
 import ./isolation
 import ./network { HydrantId, PipeFlags }
-import ./plan { Flush }
-import ./stretches { District }
-import ./tidying { Stage }
+import ./plan { Flush, Stage }
+import ./tidying
 import ./valves { Setting }
 import ./workday { Load, Workday }
 

@@ -1,8 +1,8 @@
 // Explains why a plan leaves a pipe dirty, so that the operator knows what to repair or add.
+import ./district { District }
 import ./flow { is_marked }
 import ./network { JunctionFlags, PipeFlags, PipeId }
 import ./planner { Obstacles, Outcome }
-import ./stretches { District }
 
 pub type Reason =
   | stuck_closed

@@ -1,8 +1,8 @@
+import ./district { Targets }
 import ./hydraulics { FeetPerSecond }
 import ./network { Network }
 import ./planner
 import ./sketch { sketch }
-import ./stretches { Targets }
 import ./workday { Workday }
 
 fn left(town: Network, day: Workday? = none, top_speed: FeetPerSecond? = none) -> Text {

@@ -5,13 +5,13 @@ import cli
 import io
 import system
 import ./cards
+import ./district { District, Targets }
 import ./hydraulics { Feet, FeetPerSecond, Turnovers }
 import ./input
 import ./leftovers
 import ./planner
 import ./report
 import ./sheets
-import ./stretches { District, Targets }
 import ./workday { DayGallons, DayMinutes, TaskMinutes, Workday }
 
 const usual = Targets {}

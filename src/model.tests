@@ -2,9 +2,9 @@
 // take, and calls none of the program's logic.
 import math { pi }
 import random
+import ./district { Targets }
 import ./hydraulics { FeetPerSecond, Hundredths, Inches }
 import ./network { Hydrant, JunctionId, Network, Pipe, PipeId, Valve, ValveId }
-import ./stretches { Targets }
 import ./workday { Workday }
 
 // A small network with a bit of everything: parallel pipes, islands, a second source, valves that

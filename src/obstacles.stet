@@ -2,12 +2,14 @@
 //
 // The search is limited, so a flush that's found without a limit may keep to it after all. Each one
 // is therefore held to all the limits again, and only one that it breaks is blamed.
+import ./district { District }
 import ./fitting { Misfits }
 import ./isolation
 import ./network { PipeFlags }
+import ./plan { Stage }
 import ./planner
-import ./stretches { District, Start }
-import ./tidying { Stage }
+import ./stretches { Start }
+import ./tidying
 import ./valves { Setting }
 
 // Those that come closest to a flush are first.

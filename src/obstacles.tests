@@ -1,7 +1,7 @@
+import ./district { Targets }
 import ./network { Network }
 import ./plan { Flush }
 import ./sketch { hydrant, route, sketch, valve }
-import ./stretches { Targets }
 import ./workday { Workday }
 
 // The verdict on flushing A-B at B, if it was found with these valves closed.

@@ -13,6 +13,10 @@ import ./widths { UsualWidths }
 // The stretch runs the way the water does, and ends at the hydrant. `flow` is what the crew draws.
 pub data Flush { hydrant: HydrantId, stretch: Route, flow: Gpm }
 
+// A flush, and where the valves stand for it. The planner chooses stages, and the crew's steps are
+// the turns and flushes that lead from each to the next.
+pub data Stage { flush: Flush, setting: Setting }
+
 pub type Step = turn(Turn) | flush(Flush)
 
 // Only `verify` can make one. `is_clean` says which pipes are flushed by the end.

@@ -4,15 +4,16 @@
 // order only affects how much work there is.
 import ./days
 import ./dead_ends { DeadEnds }
+import ./district { District }
 import ./fitting { Fit, Misfits }
 import ./hydraulics { Hundredths }
 import ./isolation
 import ./network { JunctionId, Network, PipeFlags, PipeId }
 import ./obstacles { Eased, Obstacle }
-import ./plan { Flush, Plan, Step }
+import ./plan { Flush, Plan, Stage, Step }
 import ./rules
-import ./stretches { District, Start }
-import ./tidying { Stage }
+import ./stretches { Start }
+import ./tidying
 import ./valveless
 import ./valves { Setting }
 
@@ -184,7 +185,7 @@ fn Progress.retry_choked(edit self, district: District, start: Start) -> List<St
   first_pipe = start.route(district.network)
   hopeful_widths = district.diameters.filter(width => {
     isolation.may_have_route(district.network, district.segments, @is_clean, first_pipe, width)
-      and district.may_have_hydrant(start, width, allows_exception: is_last_resort)
+      and stretches.may_have_hydrant(district, start, width, allows_exception: is_last_resort)
   })
 
   if hopeful_widths.is_empty() { return [] }
@@ -249,7 +250,7 @@ fn Progress.try_stretches(
   width: Hundredths?,
   edit attempt: Attempt,
 ) {
-  district.each_flush(copy @is_clean, start, @flushes_wanted, flush => {
+  stretches.each_flush(district, copy @is_clean, start, @flushes_wanted, flush => {
     if @misfits.are_enough() { return :give_up }
     needed = district.width_needed(flush)
     attempt.tried += 1

@@ -1,7 +1,7 @@
+import ./district { Targets }
 import ./hydraulics { FeetPerSecond }
 import ./network { Hydrant }
 import ./sketch { sketch }
-import ./stretches { Targets }
 import ./workday { Workday }
 
 // The plan's steps, such as "closed A-B@A, SA, open A-B@A".

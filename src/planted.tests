@@ -1,11 +1,11 @@
 // Tries the planner on networks that are too large for the model, by building each around a flush
 // that's known to work.
 import random
+import ./district { District, Targets }
 import ./hydraulics { FeetPerSecond, Inches }
 import ./leftovers { Reason }
 import ./network { Hydrant, JunctionId, Network, Pipe, PipeId, Valve }
 import ./planner
-import ./stretches { District, Targets }
 
 fn add_valved_pipe(
   edit town: Network,

@@ -1,5 +1,6 @@
 // Checks that what's said of each pipe that's left is true, on random networks.
 import random
+import ./district { District, Targets }
 import ./hydraulics { FeetPerSecond }
 import ./leftovers { Reason }
 import ./model {
@@ -7,7 +8,6 @@ import ./model {
 }
 import ./network { Hydrant, JunctionId, Network, Pipe, PipeId, Valve }
 import ./planner
-import ./stretches { District, Targets }
 import ./workday { Workday }
 
 // A network once its plan has been carried out.

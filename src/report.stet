@@ -2,13 +2,13 @@
 import unicode
 import unicode/wrapping
 import ./cards { Affected, Card }
+import ./district { District }
 import ./hydraulics
 import ./leftovers { Leftover }
 import ./network { Network, PipeId, ValveId }
 import ./plan { Flush }
 import ./rules
 import ./sheets { Sheet }
-import ./stretches { District }
 import ./valves { Turn }
 
 const page_width = 80

@@ -1,6 +1,6 @@
+import ./district { District, Targets }
 import ./planner
 import ./sketch { pipe_names, sketch }
-import ./stretches { District, Targets }
 
 // Divides the plan that's made with no regard for days. Each pipe is a card, and takes 6 minutes
 // and 3,000 gallons.

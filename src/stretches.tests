@@ -1,10 +1,11 @@
+import ./district { Targets }
 import ./sketch { junction, pipe, sketch }
 
 // The stretches that start along S-A, as their junctions' names, if all but `refused` are accepted.
 fn offered(town: Network, refused: Str = "", targets: Targets = Targets {}) -> List<Text> {
   var found = List<Text>()
   start = Start { junction: junction(town, "S"), pipe: pipe(town, "S-A") }
-  District.new(town, targets).each_flush(town.flushed_at_start(), start, 9, flush => {
+  each_flush(District.new(town, targets), town.flushed_at_start(), start, 9, flush => {
     found.push(flush.stretch.junctions.map(id => town.junctions[id].name).join(""))
     if found.last() == refused { :refused } else { :accepted }
   })

@@ -1,15 +1,12 @@
 // Puts each valve back as soon as the flushes can do without it, so that the network isn't left
 // weakened. A valve that turns out never to have been needed isn't turned at all.
 import ./blocks { fed_group }
+import ./district { District }
 import ./flow
 import ./network { Network, PipeFlags, PipeId }
-import ./plan { Flush }
-import ./stretches { District }
+import ./plan { Stage }
 import ./supply
 import ./valves { Setting, Turn }
-
-// A flush, and where the valves stand for it.
-pub data Stage { flush: Flush, setting: Setting }
 
 // Works backward. A valve that's back by the next stage can be put back one stage sooner without an
 // extra turn, as long as that stage still works.

@@ -1,5 +1,6 @@
+import ./district { Targets }
+import ./plan { Flush }
 import ./sketch { hydrant, route, sketch, valve }
-import ./stretches { Targets }
 
 // Tidies the stages, which all start with the same valves turned, and gives those still turned in
 // each.

@@ -2,11 +2,12 @@
 //
 // With the valves as they started, each pipe of a stretch has to be the sole feed of the junction
 // that it leads to. Those pipes form trees, so there are few enough stretches to try them all.
+import ./district { District }
 import ./fitting
 import ./flow { Route }
 import ./network { JunctionId, PipeFlags }
-import ./stretches { District, Start }
-import ./tidying { Stage }
+import ./plan { Stage }
+import ./stretches { Start }
 import ./valves
 
 // A flush that cleans the start's pipe from that end. With working days, it fits in one.

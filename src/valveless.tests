@@ -1,11 +1,11 @@
 // No pipe may be left if it has a sound flush that turns no valve. The model looks for one on every
 // route to every hydrant.
 import random
+import ./district { District, Targets }
 import ./hydraulics { Inches }
 import ./model { closed_at_start, random_network, random_top_speed, random_workday, routes_to }
 import ./network { Hydrant, JunctionId, Network, Pipe, PipeId, Position, Valve }
 import ./planner
-import ./stretches { District, Targets }
 import ./workday { Workday }
 
 const diameters: List<Inches> = [4, 6, 6, 6, 6, 8]

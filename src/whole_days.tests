@@ -1,5 +1,6 @@
 // Follows the days of plans for random networks, and compares them with the model.
 import ./cards { Card }
+import ./district { District, Targets }
 import ./hydraulics { FeetPerSecond }
 import ./model {
   closed_at_start, pipe_ids, random_network, random_top_speed, random_workday, routes_into,
@@ -8,7 +9,6 @@ import ./model {
 import ./network { Network, PipeId, ValveId }
 import ./planner
 import ./sheets
-import ./stretches { District, Targets }
 import ./valves { Turn }
 import ./workday { Workday }
 

@@ -1,6 +1,7 @@
 // Follows the cards for random networks as a crew would, and compares what happens with the model.
 import math { pi }
 import ./cards { Card }
+import ./district { District, Targets }
 import ./leftovers
 import ./model {
   closed_at_start, pipe_ids, random_network, random_targets, random_top_speed, random_workday,
@@ -8,7 +9,6 @@ import ./model {
 }
 import ./network { Network, PipeId, ValveId }
 import ./planner
-import ./stretches { District, Targets }
 import ./valves { Turn }
 
 type Crew { town: Network, targets: Targets, closed: Set<ValveId>, clean: Set<PipeId> }

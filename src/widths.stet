@@ -51,6 +51,12 @@ pub fn needed(network: Network, usual_width: Hundredths?, stretch: [PipeId]) -> 
   if usual_width is some(width) { min(over_half, width) } else { over_half }
 }
 
+// Widths that lift the rule. `needed` never asks for more than a junction's usual width, so where
+// that's 0, any open route is wide enough.
+pub fn allowing_any_route(network: Network) -> UsualWidths {
+  UsualWidths.filled(network.junctions, Hundredths.units(0))
+}
+
 pub fn is_wide_enough(
   network: Network,
   usual_widths: UsualWidths,
