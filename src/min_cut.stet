@@ -10,14 +10,14 @@ import ./network { JunctionFlags, JunctionId, Network, PipeId }
 pub type Link = absent | closed | closable | stuck_open
 pub type Links = SideTable<PipeId, Link>
 
-// A step along a pipe. `sign` is 1 if it leaves the pipe's `from` end, and otherwise -1.
-data Step { from: JunctionId, pipe: PipeId, sign: Int }
+// A move along a pipe. `sign` is 1 if it leaves the pipe's `from` end, and otherwise -1.
+data Hop { from: JunctionId, pipe: PipeId, sign: Int }
 
 type Flows {
   // What goes into each pipe at its `from` end, or at its other if it's negative.
   units: SideTable<PipeId, Int>,
   is_reached: JunctionFlags,
-  came_by: SideTable<JunctionId, Step?>,
+  came_by: SideTable<JunctionId, Hop?>,
 }
 
 // The junctions on the near side of the cheapest cut that's nearest to `starts`. It costs 1 for
@@ -45,10 +45,10 @@ fn Flows.try_send(edit self, network: Network, links: Links, start: JunctionId) 
   while reached.get(done) is some(junction) {
     done += 1
     for pipe in junction.pipes {
-      step = Step { from: junction, pipe, sign: if pipe.from == junction { 1 } else { -1 } }
-      ahead = @units[pipe] * step.sign
+      hop = Hop { from: junction, pipe, sign: if pipe.from == junction { 1 } else { -1 } }
+      ahead = @units[pipe] * hop.sign
       if links[pipe] == :closed and ahead == 0 {
-        @send(links, step)
+        @send(links, hop)
         for each in reached { @is_reached[each] = false }
         return
       }
@@ -56,7 +56,7 @@ fn Flows.try_send(edit self, network: Network, links: Links, start: JunctionId) 
       next = network.pipes[pipe].other_end(junction)
       if not @is_reached[next] and can_cross(links[pipe], ahead) {
         @is_reached[next] = true
-        @came_by[next] = step
+        @came_by[next] = hop
         reached.push(next)
       }
     }
@@ -73,9 +73,9 @@ fn can_cross(link: Link, units_ahead: Int) -> Bool {
   }
 }
 
-fn Flows.send(edit self, links: Links, last: Step) {
-  var next: Step? = last
-  while next is some(Step { from, pipe, sign }) {
+fn Flows.send(edit self, links: Links, last: Hop) {
+  var next: Hop? = last
+  while next is some(Hop { from, pipe, sign }) {
     @units[pipe] = if links[pipe] == :closed { sign } else { @units[pipe] + sign }
     next = @came_by[from]
   }

@@ -11,43 +11,43 @@ import ./planner
 import ./workday { Workday }
 
 // A network once its plan has been carried out.
-type Outcome { town: Network, targets: Targets, left: List<PipeId> }
+type Aftermath { town: Network, targets: Targets, left: List<PipeId> }
 
-fn Outcome.clean(self) -> Set<PipeId> {
+fn Aftermath.clean(self) -> Set<PipeId> {
   Set.of(model.pipe_ids(@town).filter(pipe => not @left.has(pipe)))
 }
 
-fn Outcome.stuck_closed(self) -> List<PipeId> {
+fn Aftermath.stuck_closed(self) -> List<PipeId> {
   @town.valves.filter(valve => valve.is_broken and valve.start == :closed).map(valve => valve.pipe)
 }
 
 // What's shut if every valve that works is closed, except on the given pipes.
-fn Outcome.all_shut_but(self, pipes: [PipeId]) -> List<PipeId> {
+fn Aftermath.all_shut_but(self, pipes: [PipeId]) -> List<PipeId> {
   closable = @town.valves.filter(valve => not valve.is_broken).map(valve => valve.pipe)
   @stuck_closed() + closable.filter(pipe => not pipes.has(pipe))
 }
 
-fn Outcome.ends_with_water(self, pipe: PipeId, shut: [PipeId]) -> List<JunctionId> {
+fn Aftermath.ends_with_water(self, pipe: PipeId, shut: [PipeId]) -> List<JunctionId> {
   [pipe.from, pipe.to].filter(end => routes_to(@town, shut, end).size > 0)
 }
 
-fn Outcome.fed_ends(self, pipe: PipeId) -> List<JunctionId> {
+fn Aftermath.fed_ends(self, pipe: PipeId) -> List<JunctionId> {
   @ends_with_water(pipe, @stuck_closed() + @left)
 }
 
 // Whether pipes with no working valve join the pipe's ends, or lead from a source to each.
-fn Outcome.has_bypass(self, pipe: PipeId) -> Bool {
+fn Aftermath.has_bypass(self, pipe: PipeId) -> Bool {
   shut = @all_shut_but([]) + [pipe]
   @ends_with_water(pipe, shut).size == 2
     or ways_from(@town, shut, pipe.from).any(way => way.end == pipe.to)
 }
 
-fn Outcome.could_scour(self, pipes: [PipeId], gpm: Int) -> Bool {
+fn Aftermath.could_scour(self, pipes: [PipeId], gpm: Int) -> Bool {
   pipes.all(pipe => model.is_fast_enough(@town, pipe, gpm, F64(@targets.speed)))
 }
 
 // The ways from a clean feed along this pipe, to a hydrant that would scour the whole way.
-fn Outcome.ways_to_hydrant(self, pipe: PipeId) -> List<Way> {
+fn Aftermath.ways_to_hydrant(self, pipe: PipeId) -> List<Way> {
   @fed_ends(pipe).flat_map(end => ways_from(@town, @stuck_closed(), end)).filter(way => {
     way.pipes.first() == pipe
       and @town.hydrants.any(
@@ -57,7 +57,7 @@ fn Outcome.ways_to_hydrant(self, pipe: PipeId) -> List<Way> {
 }
 
 // A way is only a stretch if valves can stop water from going around it or joining it partway.
-fn Outcome.is_stretch(self, way: Way) -> Bool {
+fn Aftermath.is_stretch(self, way: Way) -> Bool {
   shut = @all_shut_but(way.pipes)
   ways_from(@town, shut, way.start).count(other => other.end == way.end) == 1
     and routes_to(@town, shut, way.end).all(route => route.has(way.pipes[0]))
@@ -65,14 +65,14 @@ fn Outcome.is_stretch(self, way: Way) -> Bool {
 
 // Whether some setting of the valves would flush a stretch that begins with this pipe, if no route
 // were too narrow and there were no top speed.
-fn Outcome.has_choked_flush(self, pipe: PipeId) -> Bool {
+fn Aftermath.has_choked_flush(self, pipe: PipeId) -> Bool {
   clean = @clean()
   wide_open = Targets { ..@targets, top_speed: none }
   model.all_trials(@town).any(trial => trial.stretch(@town, wide_open, clean)?.first() == pipe)
 }
 
 // The same, if a day had no limits but the route had to be wide enough, and keep to this top speed.
-fn Outcome.has_flush(self, pipe: PipeId, top_speed: FeetPerSecond?) -> Bool {
+fn Aftermath.has_flush(self, pipe: PipeId, top_speed: FeetPerSecond?) -> Bool {
   clean = @clean()
   model.all_trials(@town).any(trial => {
     trial.stretch(@town, Targets { ..@targets, top_speed }, clean) is some(stretch)
@@ -82,7 +82,7 @@ fn Outcome.has_flush(self, pipe: PipeId, top_speed: FeetPerSecond?) -> Bool {
 }
 
 // A pipe's own faults come before those of its feed.
-fn Outcome.first_fault(self, pipe: PipeId) -> Reason? {
+fn Aftermath.first_fault(self, pipe: PipeId) -> Reason? {
   if @stuck_closed().has(pipe) { return :stuck_closed }
   if @ends_with_water(pipe, @stuck_closed()).is_empty() { return :cut_off }
   if not @town.hydrants.any(hydrant => @could_scour([pipe], hydrant.flow)) { return :too_wide }
@@ -95,7 +95,7 @@ fn Outcome.first_fault(self, pipe: PipeId) -> Reason? {
   none
 }
 
-fn Outcome.bears_out(self, pipe: PipeId, reason: Reason) -> Bool {
+fn Aftermath.bears_out(self, pipe: PipeId, reason: Reason) -> Bool {
   if @first_fault(pipe) is some(fault) { return reason == fault }
   if @has_flush(pipe, @targets.top_speed) {
     return @targets.day is not none and reason == :too_long_for_a_day
@@ -128,10 +128,10 @@ test "the reason given for each pipe that's left is true" {
     if has_top_speed { targets.top_speed = random_top_speed(seed, targets.speed) }
     district = District.new(town, targets)
     left = leftovers.find(district, planner.make_plan(district))
-    outcome = Outcome { town, targets, left: left.map(leftover => leftover.pipe) }
+    aftermath = Aftermath { town, targets, left: left.map(leftover => leftover.pipe) }
     for leftover in left {
       _ = seen.add(leftover.reason)
-      if not outcome.bears_out(leftover.pipe, leftover.reason) {
+      if not aftermath.bears_out(leftover.pipe, leftover.reason) {
         untrue.push((seed, town.pipes[leftover.pipe].name, leftover.reason))
       }
     }

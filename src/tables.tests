@@ -30,10 +30,10 @@ const unended_notes: List<Text> = [
 ]
 
 // A table's text, and the first line that has a cell that doesn't end there.
-data Sheet { text: Text = "", bad_line: Int? = none }
+data NotedTable { text: Text = "", bad_line: Int? = none }
 
-fn with_notes(lines: [Text], edit rng: random.Rng) -> Sheet {
-  var sheet = Sheet {}
+fn with_notes(lines: [Text], edit rng: random.Rng) -> NotedTable {
+  var noted = NotedTable {}
   line_end: Text = if rng.chance(0.5) { "\n" } else { "\r\n" }
   for index, line in lines {
     var cells = line.split(',').map(cell => "{cell}")
@@ -41,7 +41,7 @@ fn with_notes(lines: [Text], edit rng: random.Rng) -> Sheet {
     // A line has at most one odd note, so that two ditto marks can't pair up within it.
     if rng.chance(0.2) and cells.find_last_where(cell => cell == "#") is some(column) {
       cells[column] = unended_notes[rng.below(unended_notes.size)]
-      sheet.bad_line = sheet.bad_line else (index + 1)
+      noted.bad_line = noted.bad_line else (index + 1)
     }
 
     // Only a blank heading may be repeated.
@@ -52,10 +52,10 @@ fn with_notes(lines: [Text], edit rng: random.Rng) -> Sheet {
       }
     }
 
-    sheet.text += cells.join(",") + line_end
+    noted.text += cells.join(",") + line_end
   }
 
-  sheet
+  noted
 }
 
 test "every row is read, or the table is refused at the line where a cell runs on" (seed: Int) {
