@@ -3,19 +3,7 @@ import ./district { District }
 import ./flow { is_marked }
 import ./network { JunctionFlags, PipeFlags, PipeId }
 import ./planner { Obstacles, Outcome }
-
-pub type Reason =
-  | stuck_closed
-  | too_wide
-  | bypassed
-  | top_speed_too_low
-  | cut_off
-  | dirty_feed
-  | no_hydrant
-  | no_single_path
-  | too_narrow
-  | too_fast
-  | too_long_for_a_day
+import ./reasons { Reason }
 
 pub data Leftover { pipe: PipeId, reason: Reason }
 
@@ -45,7 +33,7 @@ pub fn find(district: District, outcome: Outcome) -> List<Leftover> {
   leftovers
 }
 
-// A pipe's own faults come first, since mending the pipes before it wouldn't help.
+// The first reason that applies. A pipe has no obstacle if clean water never got to it.
 fn reason_for(
   district: District,
   obstacles: Obstacles,
@@ -60,14 +48,7 @@ fn reason_for(
     return :top_speed_too_low
   }
 
-  obstacle = obstacles.get(pipe) else return :dirty_feed
-  match obstacle {
-    :too_long_for_a_day => :too_long_for_a_day
-    :too_fast => :too_fast
-    :too_narrow => :too_narrow
-    :no_single_path => :no_single_path
-    :no_hydrant => :no_hydrant
-  }
+  obstacles.get(pipe) else :dirty_feed
 }
 
 pub fn Leftover.explanation(self, district: District) -> Text {

@@ -8,14 +8,12 @@ import ./isolation
 import ./network { PipeFlags }
 import ./plan { Stage }
 import ./planner
+import ./reasons { Reason }
 import ./stretches { Start }
 import ./tidying
 import ./valves { Setting }
 
-// Those that come closest to a flush are first.
-pub type Obstacle = too_long_for_a_day | too_fast | too_narrow | no_single_path | no_hydrant
-
-pub type Finding = sound(Stage) | stopped(Obstacle)
+pub type Finding = sound(Stage) | stopped(Reason)
 
 // A district with fewer and fewer of its limits.
 pub type Eased { with_widths: List<District>, without_limits: District }

@@ -11,7 +11,7 @@ fn verdict(town: Network, closed: Str, targets: Targets) -> Text {
   flush = Flush { hydrant: hydrant(town, "B"), stretch: route(town, "A B"), flow: 500 }
   match judge(District.new(town, targets), town.flushed_at_start(), Stage { flush, setting }) {
     :sound(_) => "sound"
-    :stopped(obstacle) => obstacle.name
+    :stopped(reason) => reason.name
   }
 }
 

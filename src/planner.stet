@@ -9,8 +9,9 @@ import ./fitting { Fit, Misfits }
 import ./hydraulics { Hundredths }
 import ./isolation
 import ./network { JunctionId, Network, PipeFlags, PipeId }
-import ./obstacles { Eased, Obstacle }
+import ./obstacles { Eased }
 import ./plan { Flush, Plan, Stage, Step }
+import ./reasons { Reason }
 import ./rules
 import ./stretches { Start }
 import ./tidying
@@ -25,7 +26,7 @@ const flushes_per_start = 3
 const effort_per_card = 2
 
 // What stopped each pipe that's left, of those that clean water can get to.
-pub type Obstacles = Map<PipeId, Obstacle>
+pub type Obstacles = Map<PipeId, Reason>
 
 pub data Outcome { plan: Plan, obstacles: Obstacles }
 
@@ -123,7 +124,7 @@ fn Progress.work_until_stuck(edit self, district: District) {
   }
 }
 
-// Adds each sound flush that's found. A pipe's obstacle is the lesser of those at its two ends.
+// Adds each sound flush that's found. A pipe's obstacle is that of the end that came closer to one.
 fn Progress.examine_starts(edit self, district: District, eased: Eased) -> Obstacles {
   var stopped = Obstacles()
   for start in @starts(district) {
@@ -134,9 +135,9 @@ fn Progress.examine_starts(edit self, district: District, eased: Eased) -> Obsta
         nearer = if district.targets.day is none { @isolate(district, stage.flush) } else { none }
         @add(Stage { flush: stage.flush, setting: nearer else stage.setting })
       }
-      :stopped(obstacle) => {
-        edit least = stopped.get_or_insert(start.pipe, obstacle)
-        if Int(obstacle) < Int(least) { least = obstacle }
+      :stopped(reason) => {
+        edit closest = stopped.get_or_insert(start.pipe, reason)
+        closest = reasons.closer_to_a_flush(closest, reason)
       }
     }
   }

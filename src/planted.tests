@@ -3,9 +3,10 @@
 import random
 import ./district { District, Targets }
 import ./hydraulics { FeetPerSecond, Inches }
-import ./leftovers { Reason }
+import ./leftovers
 import ./network { Hydrant, JunctionId, Network, Pipe, PipeId, Valve }
 import ./planner
+import ./reasons { Reason }
 
 fn add_valved_pipe(
   edit town: Network,

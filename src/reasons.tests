@@ -2,7 +2,7 @@
 import random
 import ./district { District, Targets }
 import ./hydraulics { FeetPerSecond }
-import ./leftovers { Reason }
+import ./leftovers
 import ./model {
   Way, random_network, random_targets, random_top_speed, random_workday, routes_to, ways_from,
 }
