@@ -41,7 +41,7 @@ pub fn closers_for(
   route: Route,
 ) -> List<PipeId> {
   is_open = valves.open_pipes(network, setting)
-  var keeps_clear = List.filled(network.junctions.size + 1, false)
+  var keeps_clear = List.filled(segments.count(), false)
   for junction in stretch.junctions[1..] { keeps_clear[segments.number[junction]] = true }
   loop {
     var may_flow = open_for(segments, route)
@@ -159,7 +159,7 @@ fn may_feed(
 
 // The segments that the stretch leads into, which its feed has to keep out of.
 fn downstream_segments(segments: Segments, stretch: Route) -> List<Bool> {
-  var is_downstream = List.filled(segments.number.items.size + 1, false)
+  var is_downstream = List.filled(segments.count(), false)
   for junction in stretch.junctions { is_downstream[segments.number[junction]] = true }
   is_downstream[segments.number[stretch.junctions[0]]] = false
   is_downstream

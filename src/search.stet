@@ -48,7 +48,7 @@ pub fn Search.new(
     visits: SideTable.filled(network.junctions, []),
     minds_narrowest,
     first_at: SideTable.filled(network.junctions, none),
-    first_in_segment: List.filled(network.junctions.size + 1, none),
+    first_in_segment: List.filled(segments.count(), none),
   }
 
   var span = Span { narrowest: trunk.pipes[0].diameter, widest: trunk.pipes[0].diameter }

@@ -14,7 +14,7 @@ pub type Segments {
   pub readonly members: List<List<JunctionId>>,
 }
 
-// All the sources are in this segment.
+// All the sources are in this segment. The others are numbered after it, with no gaps.
 pub const source_segment = 0
 
 // A junction's place in a spanning tree of its segment.
@@ -24,6 +24,8 @@ type Forest = SideTable<JunctionId, Branch?>
 pub fn Segments.new(network: Network) -> Segments {
   with_control(network, SideTable.filled_by(network.pipes, pipe => control_of(network, pipe)))
 }
+
+pub fn Segments.count(self) -> Size { @members.size }
 
 pub fn Segments.stuck_open(self) -> PipeFlags {
   PipeFlags.filled_by(@control.items, each => each == :stuck_open)
@@ -63,8 +65,11 @@ pub fn sole_feeds(network: Network) -> SoleFeeds {
 fn with_control(network: Network, take control: SideTable<PipeId, Control>) -> Segments {
   var forest = Forest.filled(network.junctions, none)
   grow(network, control, edit forest, network.sources(), source_segment)
+  var count: Size = source_segment + 1
   for id: JunctionId, _ in network.junctions {
-    if forest[id] is none { grow(network, control, edit forest, [id], Int(id) + 1) }
+    if forest[id] is not none { continue }
+    grow(network, control, edit forest, [id], count)
+    count += 1
   }
 
   branches = SideTable<JunctionId, Branch> {
@@ -82,7 +87,7 @@ fn with_control(network: Network, take control: SideTable<PipeId, Control>) -> S
   }
 
   number = SideTable<JunctionId, Size>.filled_by(branches.items, branch => branch.segment)
-  var members = List.filled(network.junctions.size + 1, List<JunctionId>())
+  var members = List.filled(count, List<JunctionId>())
   for id: JunctionId, _ in network.junctions { members[number[id]].push(id) }
   Segments { control, has_bypass, number, members }
 }

@@ -7,7 +7,8 @@ test "a pipe is only as operable as its valves" {
   )
   segments = Segments.new(town)
   expect segments.control.items == [:stuck_open, :stuck_open, :operable, :stuck_closed, :operable]
-  expect segments.number.items == [0, 0, 0, 4, 5, 6]
+  expect segments.number.items == [0, 0, 0, 1, 2, 3]
+  expect segments.count() == 4
 }
 
 test "a pipe has a bypass if no other pipe on its loop can be closed" {
