@@ -1,9 +1,12 @@
+import ./district { Targets }
 import ./model { pipe_ids, random_mesh, routes_to, ways_from }
+import ./network { Network }
 import ./sketch { pipe_names, route, sketch }
 
 fn feed_for(town: Network, stretch: Route) -> Route? {
   is_clean = town.flushed_at_start()
-  find(town, Segments.new(town), is_clean, stretch, pipe => is_clean[pipe])
+  district = District.new(town, Targets {})
+  FeedSearch { district, is_clean, stretch, width: 0 }.by_backtracking()
 }
 
 // A-B is dirty and has no valve, so a feed can't go through both its ends.

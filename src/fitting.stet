@@ -2,6 +2,7 @@
 import ./cards
 import ./cuts
 import ./district { District }
+import ./feeds
 import ./flow { Route }
 import ./isolation
 import ./network { HydrantId, PipeFlags }
@@ -72,10 +73,7 @@ pub fn setting_from(
 }
 
 fn route_for(district: District, base: Setting, is_clean: PipeFlags, flush: Flush) -> Route? {
-  width = district.width_needed(flush)
-  isolation.cheapest_route(
-    district.network, district.segments, base, is_clean, flush.stretch, width, district.depths,
-  )
+  feeds.for_flush(district, is_clean, flush).cheapest(base, heads_for_sources: true)
 }
 
 fn setting_along(

@@ -1,11 +1,16 @@
+import ./district { Targets }
+import ./hydraulics { Hundredths }
 import ./sketch { route, sketch }
 
 // The turns from the starting setting that isolate the stretch.
 fn turns(town: Network, stretch: Str, width: Hundredths = 0) -> Text {
   start = valves.starting_setting(town)
   is_clean = town.flushed_at_start()
-  setting = isolate(town, Segments.new(town), start, is_clean, route(town, stretch), width)
-    else return "impossible"
+  district = District.new(town, Targets {})
+  found = feeds.FeedSearch { district, is_clean, stretch: route(town, stretch), width }.cheapest(
+    start
+  ) else return "impossible"
+  setting = isolate_route(town, district.segments, start, found)
   valves.turns_between(start, setting)
     .map(turn => "{turn.to.name} {town.valves[turn.valve].name}")
     .join(", ")

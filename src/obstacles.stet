@@ -3,6 +3,7 @@
 // The search is limited, so a flush that's found without a limit may keep to it after all. Each one
 // is therefore held to all the limits again, and only one that it breaks is blamed.
 import ./district { District }
+import ./feeds { FeedSearch }
 import ./fitting { Misfits }
 import ./isolation
 import ./network { PipeFlags }
@@ -30,7 +31,7 @@ pub fn Eased.new(district: District) -> Eased {
 pub fn examine(district: District, eased: Eased, is_clean: PipeFlags, start: Start) -> Finding {
   // If the first pipe has no feed of any width, there's no need to lift the limits one by one.
   first_pipe = start.route(district.network)
-  if isolation.has_route(district.network, district.segments, is_clean, first_pipe, 0) {
+  if FeedSearch { district, is_clean, stretch: first_pipe, width: 0 }.finds_any() {
     for each in eased.with_widths {
       if planner.flush_from(each, is_clean, start) is some(found) {
         return judge(district, is_clean, found)
@@ -65,8 +66,5 @@ fn judge(district: District, is_clean: PipeFlags, found: Stage) -> Finding {
 // The stage's own setting if that gives a wide enough route, or else any other that does.
 fn wide_setting(district: District, is_clean: PipeFlags, stage: Stage) -> Setting? {
   if district.is_wide_enough(stage.setting, stage.flush) { return stage.setting }
-  network = district.network
-  start = valves.starting_setting(network)
-  width = district.width_needed(stage.flush)
-  isolation.isolate(network, district.segments, start, is_clean, stage.flush.stretch, width)
+  isolation.isolate(district, valves.starting_setting(district.network), is_clean, stage.flush)
 }

@@ -5,6 +5,7 @@
 import ./days
 import ./dead_ends { DeadEnds }
 import ./district { District }
+import ./feeds { FeedSearch }
 import ./fitting { Fit, Misfits }
 import ./hydraulics { Hundredths }
 import ./isolation
@@ -132,7 +133,12 @@ fn Progress.examine_starts(edit self, district: District, eased: Eased) -> Obsta
     match obstacles.examine(district, eased, @is_clean, start) {
       :sound(stage) => {
         // Without days, it saves turns to carry on from where the valves stand.
-        nearer = if district.targets.day is none { @isolate(district, stage.flush) } else { none }
+        nearer = if district.targets.day is none {
+          isolation.isolate(district, @setting, @is_clean, stage.flush)
+        } else {
+          none
+        }
+
         @add(Stage { flush: stage.flush, setting: nearer else stage.setting })
       }
       :stopped(reason) => {
@@ -185,7 +191,7 @@ fn Progress.retry_choked(edit self, district: District, start: Start) -> List<St
   is_last_resort = @last_resorts.has(start)
   first_pipe = start.route(district.network)
   hopeful_widths = district.diameters.filter(width => {
-    isolation.may_have_route(district.network, district.segments, @is_clean, first_pipe, width)
+    not FeedSearch { district, is_clean: @is_clean, stretch: first_pipe, width }.is_hopeless()
       and stretches.may_have_hydrant(district, start, width, allows_exception: is_last_resort)
   })
 
@@ -236,9 +242,8 @@ fn Progress.attempt(edit self, district: District, start: Start, width: Hundredt
   first_pipe = start.route(district.network)
   feed_width = width else attempt.width_needed
   if attempt.dead_ends.rules_out(first_pipe, feed_width) { return attempt }
-  route = isolation.cheapest_route(
-    district.network, district.segments, @setting, @is_clean, first_pipe, feed_width,
-  ) else return attempt
+  feed_search = FeedSearch { district, is_clean: @is_clean, stretch: first_pipe, width: feed_width }
+  route = feed_search.cheapest(@setting) else return attempt
   @try_stretches(district, start, route.junctions[1..], width, edit attempt)
   attempt
 }
@@ -267,7 +272,7 @@ fn Progress.try_stretches(
       // A longer stretch can't be isolated if this one can't, nor be given a wider route.
       :no_feed => {
         attempt.dead_ends.add(flush.stretch, needed, shorter => {
-          isolation.has_route(district.network, district.segments, @is_clean, shorter, needed)
+          FeedSearch { district, is_clean: @is_clean, stretch: shorter, width: needed }.finds_any()
         })
 
         :refused
@@ -281,13 +286,8 @@ fn Progress.fit(edit self, district: District, flush: Flush) -> Fit {
     return fitting.fit(district, day, @is_clean, flush, edit @misfits)
   }
 
-  setting = @isolate(district, flush) else return :no_feed
+  setting = isolation.isolate(district, @setting, @is_clean, flush) else return :no_feed
   :fits(Stage { flush, setting })
-}
-
-fn Progress.isolate(self, district: District, flush: Flush) -> Setting? {
-  width = district.width_needed(flush)
-  isolation.isolate(district.network, district.segments, @setting, @is_clean, flush.stretch, width)
 }
 
 // The places where a stretch could begin, with those nearest the crew's latest work first. With

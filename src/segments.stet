@@ -31,6 +31,13 @@ pub fn Segments.stuck_open(self) -> PipeFlags {
   PipeFlags.filled_by(@control.items, each => each == :stuck_open)
 }
 
+// These pipes, and those that can't be closed.
+pub fn Segments.stuck_open_or(self, pipes: [PipeId]) -> PipeFlags {
+  var is_open = @stuck_open()
+  for pipe in pipes { is_open[pipe] = true }
+  is_open
+}
+
 // The junctions in the same segment as this one.
 pub fn Segments.around(self, junction: JunctionId) -> [JunctionId] { @members[@number[junction]] }
 

@@ -25,6 +25,10 @@ pub fn open_pipes(network: Network, setting: Setting) -> PipeFlags {
   is_open
 }
 
+pub fn is_normally_closed(network: Network, pipe: PipeId) -> Bool {
+  pipe.valves.any(valve => valve.start == :closed)
+}
+
 // Valves are opened before any are closed. So whoever has water in both settings has it throughout.
 pub fn turns_between(before: Setting, after: Setting) -> List<Turn> {
   turns_to(:open, before, after) + turns_to(:closed, before, after)
