@@ -45,11 +45,11 @@ fn Cut.new(network: Network, was_open: PipeFlags, route: Route, closers: [PipeId
   var is_open = copy was_open
   for pipe in route.pipes { is_open[pipe] = true }
   for pipe in closers { is_open[pipe] = false }
-  var anchors = flow.find_anchors(network, is_open, route.junctions[0])
+  var anchors = flow.find_anchors(network, is_open, route.outlet())
   needed = isolation.loop_closers(network, was_open, is_open, anchors)
   if needed.size < closers.size {
     for pipe in closers { is_open[pipe] = not needed.has(pipe) }
-    anchors = flow.find_anchors(network, is_open, route.junctions[0])
+    anchors = flow.find_anchors(network, is_open, route.outlet())
   }
 
   Cut { closers: needed.sorted(), is_open, anchors }
@@ -92,8 +92,8 @@ fn Cut.around_best_pocket(
   // A closed pipe has to stay closed unless both its ends are inside the pocket.
   for pipe in @closers { links[pipe] = :closed }
   sources = if anchor is none { [] } else { network.sources() }
-  is_outside =
-    min_cut.near_side(network, links, (route.junctions + sources).filter(at => at != anchor))
+  starts = (route.junctions + sources).filter(at => at != anchor)
+  is_outside = min_cut.near_side(network, links, starts)
   var closers = List<PipeId>()
   for id: PipeId, pipe in network.pipes {
     is_cut = match links[id] {
@@ -128,8 +128,9 @@ pub fn fewest_closers(
     items: List.filled_by(network.junctions.size, index => count + index),
   }
 
+  // A tie goes to the junction that's nearer the outlet.
   var waiting = Deque<JunctionId>()
-  for index, junction in route.junctions {
+  for index, junction in reverse route.junctions {
     parts[junction] = index
     waiting.push_back(junction)
   }

@@ -13,7 +13,7 @@ test "each dirty loop beside the route counts, even if clean pipes lead to it" {
 
 fn fewest_for(pipes: Str) -> Int {
   town = sketch(pipes)
-  fewest(town, route(town, "S A B H").reversed())
+  fewest(town, route(town, "S A B H"))
 }
 
 test "closing fewer pipes than that always lets water into a dirty one" (seed: Int) {

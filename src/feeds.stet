@@ -58,9 +58,9 @@ pub fn FeedSearch.is_hopeless(self) -> Bool {
 // Whether a feed is found at any cost.
 pub fn FeedSearch.finds_any(self) -> Bool { not @is_hopeless() and @by_backtracking() is not none }
 
-// The cheapest feed that's found from this setting, and the stretch. The route runs against the
-// water, from the stretch's end to a source. If the search `heads_for_sources`, it's quicker but
-// may break a tie another way.
+// The cheapest feed that's found from this setting, followed by the stretch. The search works
+// upstream from the stretch's end. If it `heads_for_sources`, it's quicker but may break a tie
+// another way.
 pub fn FeedSearch.cheapest(self, setting: Setting, heads_for_sources: Bool = false) -> Route? {
   if @is_hopeless() { return none }
   segments = @district.segments
@@ -75,7 +75,7 @@ pub fn FeedSearch.cheapest(self, setting: Setting, heads_for_sources: Bool = fal
   while search.next() is some(trail) {
     end = search.end(trail)
     if end.is_source {
-      route = search.route(trail)
+      route = search.route(trail).reversed()
       if @can_be_single_path(route) { return route }
       continue
     }
@@ -115,7 +115,7 @@ fn FeedSearch.downstream_segments(self) -> List<Bool> {
   is_downstream
 }
 
-// Looks for any feed at all, without minding what it costs. The route runs as `cheapest`'s does.
+// Any feed at all, whatever it costs, followed by the stretch.
 //
 // Nothing can stop water from crossing a segment, so a feed has to keep to one clean group in each
 // segment that it touches. If the shortest way to a source doesn't, it's looked for again: once
@@ -139,7 +139,7 @@ fn FeedSearch.by_backtracking(self) -> Route? {
     feed = @shortest_feed(start, choice) else continue
     clash = worst_clash(segments, groups, feed) else {
       junctions = feed.junctions + @stretch.junctions[1..]
-      return Route { junctions, pipes: feed.pipes + @stretch.pipes }.reversed()
+      return Route { junctions, pipes: feed.pipes + @stretch.pipes }
     }
 
     var without_group = copy choice, without_others = copy choice
@@ -157,7 +157,6 @@ fn bar(edit is_barred: JunctionFlags, among: [JunctionId], should_bar: fn(Juncti
   }
 }
 
-// The feed runs from a source to `start`.
 fn FeedSearch.shortest_feed(self, start: JunctionId, is_barred: JunctionFlags) -> Route? {
   var came_by = SideTable<JunctionId, PipeId?>.filled(@district.network.junctions, none)
   var waiting = Deque<JunctionId>()

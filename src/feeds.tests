@@ -18,7 +18,7 @@ test "a feed keeps to one side of a dirty pipe that can't be closed" {
 
   town = sketch("{pipes} C-E* E-F* F-D*", "{valves} C-E@C E-F@E F-D@F")
   expect feed_for(town, route(town, "D H")).map(found => pipe_names(town, found.pipes))
-    == "D-H F-D E-F C-E A-C S-A"
+    == "S-A A-C C-E E-F F-D D-H"
 }
 
 // Whether the stretch is the single path, with every valve closed that isn't on the feed or on it.
@@ -42,7 +42,7 @@ test "a feed that works is found whenever there is one" {
       if town.pipes[way.pipes[0]].starts_flushed { continue }
       if not routes_to(town, [], way.start).any(feed => is_fed_by(town, feed, way)) { continue }
       found = feed_for(town, Route { junctions: way.junctions(town), pipes: way.pipes })
-      expect found is some(backward) and is_fed_by(town, backward.pipes, way)
+      expect found is some(whole) and is_fed_by(town, whole.pipes, way)
     }
   }
 }

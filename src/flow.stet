@@ -7,8 +7,11 @@ part proofs/flow
 import graph { Graph }
 import ./network { JunctionId, Network, PipeFlags, PipeId }
 
-// A way through the network. `pipes[i]` joins `junctions[i]` to `junctions[i + 1]`.
+// A way through the network, in the direction of the water. `pipes[i]` joins `junctions[i]` to
+// `junctions[i + 1]`. Code that works upstream turns its route around before it returns it.
 pub data Route { junctions: List<JunctionId>, pipes: List<PipeId> }
+
+pub fn Route.outlet(self) -> JunctionId { @junctions[@junctions.size - 1] }
 
 pub fn Route.reversed(self) -> Route {
   Route { junctions: @junctions.reversed(), pipes: @pipes.reversed() }

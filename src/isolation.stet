@@ -22,7 +22,7 @@ pub fn isolate(
 
 fn isolate_route(network: Network, segments: Segments, setting: Setting, route: Route) -> Setting {
   must_be_open = segments.stuck_open_or(route.pipes)
-  anchors = flow.find_anchors(network, must_be_open, route.junctions[0])
+  anchors = flow.find_anchors(network, must_be_open, route.outlet())
   closers = loop_closers(network, valves.open_pipes(network, setting), must_be_open, anchors)
   setting_for(network, setting, route, closers)
 }
@@ -49,7 +49,7 @@ pub fn closers_for(
     }
 
     // A dirty pipe that can't be closed has to be kept still by closing its whole segment off.
-    anchors = flow.find_anchors(network, may_flow, route.junctions[0])
+    anchors = flow.find_anchors(network, may_flow, route.outlet())
     var is_settled = true
     for id: PipeId, pipe in network.pipes {
       segment = segments.number[pipe.from]

@@ -244,7 +244,8 @@ fn Progress.attempt(edit self, district: District, start: Start, width: Hundredt
   if attempt.dead_ends.rules_out(first_pipe, feed_width) { return attempt }
   feed_search = FeedSearch { district, is_clean: @is_clean, stretch: first_pipe, width: feed_width }
   route = feed_search.cheapest(@setting) else return attempt
-  @try_stretches(district, start, route.junctions[1..], width, edit attempt)
+  feed = route.junctions[..route.junctions.size - 1]
+  @try_stretches(district, start, feed, width, edit attempt)
   attempt
 }
 

@@ -1,7 +1,7 @@
 // Finds routes that valves could make the water follow, cheapest first.
 //
 // A route never comes back to a segment that it has left, since water could go straight across that
-// segment instead.
+// segment instead. That holds in both directions, so feeds.stet searches from a reversed trunk.
 import ./flow { Route }
 import ./hydraulics { Inches }
 import ./network { JunctionId, Network, PipeId }
