@@ -8,8 +8,8 @@ import ./fitting { Misfits }
 import ./isolation
 import ./network { PipeFlags }
 import ./plan { Stage }
-import ./planner
 import ./reasons { Reason }
+import ./start_search { StartSearch }
 import ./stretches { Start }
 import ./tidying
 import ./valves { Setting }
@@ -29,17 +29,20 @@ pub fn Eased.new(district: District) -> Eased {
 }
 
 pub fn examine(district: District, eased: Eased, is_clean: PipeFlags, start: Start) -> Finding {
+  setting = valves.starting_setting(district.network)
+  search = StartSearch { district, setting, is_clean, start, flushes_wanted: 1 }
+
   // If the first pipe has no feed of any width, there's no need to lift the limits one by one.
   first_pipe = start.route(district.network)
   if FeedSearch { district, is_clean, stretch: first_pipe, width: 0 }.finds_any() {
     for each in eased.with_widths {
-      if planner.flush_from(each, is_clean, start) is some(found) {
+      if StartSearch { ..search, district: each }.first_or_last_resort() is some(found) {
         return judge(district, is_clean, found)
       }
     }
   }
 
-  attempt = planner.attempt_from(eased.without_limits, is_clean, start)
+  attempt = StartSearch { ..search, district: eased.without_limits }.first_attempt()
   if attempt.stages.first() is some(found) { return judge(district, is_clean, found) }
   :stopped(if attempt.tried > 0 { :no_single_path } else { :no_hydrant })
 }

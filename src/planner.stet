@@ -1,22 +1,19 @@
-// Works outward from the sources, choosing one flush at a time.
+// Works outward from the sources, choosing one flush at a time. This decides which start comes
+// next, and start_search.stet finds that start's flushes.
 //
 // Cleaning a pipe never makes another flush impossible, so no choice has to be taken back. The
 // order only affects how much work there is.
 import ./days
-import ./dead_ends { DeadEnds }
 import ./district { District }
-import ./feeds { FeedSearch }
-import ./fitting { Fit, Misfits }
-import ./hydraulics { Hundredths }
 import ./isolation
 import ./network { JunctionId, Network, PipeFlags, PipeId }
 import ./obstacles { Eased }
-import ./plan { Flush, Plan, Stage, Step }
+import ./plan { Plan, Stage, Step }
 import ./reasons { Reason }
 import ./rules
+import ./start_search { Setbacks, StartSearch }
 import ./stretches { Start }
 import ./tidying
-import ./valveless
 import ./valves { Setting }
 
 // How many flushes are compared for each card. With working days, the first useful start is taken.
@@ -73,8 +70,6 @@ fn steps_for(network: Network, stages: [Stage]) -> List<Step> {
 
 // The work so far. Valves stay where a flush leaves them until another needs them moved.
 type Progress {
-  // How many flushes to look for at each start.
-  flushes_wanted: Int,
   stages: List<Stage> = [],
   setting: Setting,
   is_clean: PipeFlags,
@@ -82,24 +77,19 @@ type Progress {
   last_visit: SideTable<JunctionId, Int>,
   // The starts that have led nowhere in this round.
   shelved: Set<Start> = Set(),
-  // The starts that a narrow pipe may have stopped, and those that get a harder search this round.
-  choked: Set<Start> = Set(),
-  last_resorts: Set<Start> = Set(),
-  misfits: Misfits = Misfits.new(),
+  setbacks: Setbacks = Setbacks.new(),
 }
 
-fn Progress.new(network: Network, take is_clean: PipeFlags, flushes_wanted: Int) -> Progress {
+fn Progress.new(network: Network) -> Progress {
   Progress {
-    flushes_wanted,
     setting: valves.starting_setting(network),
-    is_clean,
+    is_clean: network.flushed_at_start(),
     last_visit: SideTable.filled(network.junctions, 0),
   }
 }
 
 fn choose_stages(district: District) -> (List<Stage>, Obstacles) {
-  var progress =
-    Progress.new(district.network, district.network.flushed_at_start(), flushes_per_start)
+  var progress = Progress.new(district.network)
   eased = Eased.new(district)
 
   // Asking what stops a pipe may turn up a sound flush for it, and then the work goes on.
@@ -112,16 +102,20 @@ fn choose_stages(district: District) -> (List<Stage>, Obstacles) {
 }
 
 // A start that led nowhere may get another feed later, so rounds go on until one adds nothing. Only
-// then are the choked ones searched harder, since that's slow and makes long stretches.
+// then do the choked ones get their last resort, since that's slow and makes long stretches.
 fn Progress.work_until_stuck(edit self, district: District) {
-  @last_resorts.clear()
+  @setbacks.forbid_last_resorts()
   loop {
     count_before = @stages.size
     while @best_stage(district) is some(stage) { @add(stage) }
     @shelved.clear()
-    is_stuck = @stages.size == count_before
-    if is_stuck and @last_resorts.has_all(@choked) { return }
-    @last_resorts = if is_stuck { @choked } else { Set() }
+    if @stages.size > count_before {
+      @setbacks.forbid_last_resorts()
+    } else if @setbacks.are_last_resorts_used_up() {
+      return
+    } else {
+      @setbacks.allow_last_resorts()
+    }
   }
 }
 
@@ -156,139 +150,28 @@ fn Progress.add(edit self, take stage: Stage) {
   for junction in stage.flush.stretch.junctions { @last_visit[junction] = @stages.size + 1 }
   @setting = stage.setting
   @stages.push(stage)
-  @misfits = Misfits.new()
+  @setbacks.forget_misfits()
 }
 
 fn Progress.best_stage(edit self, district: District) -> Stage? {
   wanted = if district.targets.day is none { starts_compared } else { 1 }
   var options = List<Stage>(), useful_starts = 0
   for start in @starts(district) {
-    var stages = @stages_from(district, start)
-    if stages.is_empty() and valveless.stage_from(district, @is_clean, start) is some(stage) {
-      stages.push(stage)
+    search = StartSearch {
+      district,
+      setting: @setting,
+      is_clean: @is_clean,
+      start,
+      flushes_wanted: flushes_per_start,
     }
 
+    stages = search.stages(edit @setbacks)
     if stages.is_empty() { _ = @shelved.add(start) } else { useful_starts += 1 }
     options += stages
     if useful_starts == wanted { break }
   }
 
   options.min_by(stage => @effort_per_foot(district.network, stage))
-}
-
-fn Progress.stages_from(edit self, district: District, start: Start) -> List<Stage> {
-  if @choked.has(start) { return @retry_choked(district, start) }
-  Attempt { stages, width_needed, .. } = @attempt(district, start, none)
-
-  // If the search was given up, there's no telling what width the other stretches would need.
-  may_be_choked = district.diameters[0] < width_needed or @misfits.are_enough()
-  if stages.is_empty() and may_be_choked { _ = @choked.add(start) }
-  stages
-}
-
-// Most choked starts stay so for many rounds, so they're only searched if quick tests leave hope.
-fn Progress.retry_choked(edit self, district: District, start: Start) -> List<Stage> {
-  is_last_resort = @last_resorts.has(start)
-  first_pipe = start.route(district.network)
-  hopeful_widths = district.diameters.filter(width => {
-    not FeedSearch { district, is_clean: @is_clean, stretch: first_pipe, width }.is_hopeless()
-      and stretches.may_have_hydrant(district, start, width, allows_exception: is_last_resort)
-  })
-
-  if hopeful_widths.is_empty() { return [] }
-  nearest = @attempt(district, start, none).stages
-  if not nearest.is_empty() or not is_last_resort { return nearest }
-
-  // A longer stretch may avoid the narrow pipes, or get to a hydrant that's usually fed by them.
-  for width in reverse hopeful_widths {
-    stages = @attempt(district, start, width).stages
-    if not stages.is_empty() { return stages }
-  }
-
-  []
-}
-
-// How many stretches were tried, the widest route that any of them needed, and a stage for each one
-// that valves could isolate.
-pub data Attempt {
-  tried: Int = 0,
-  width_needed: Hundredths = 0,
-  stages: List<Stage> = [],
-  dead_ends: DeadEnds = DeadEnds.new(),
-}
-
-// The first flush that the planner finds at `start`, once those pipes are clean.
-pub fn attempt_from(district: District, is_clean: PipeFlags, start: Start) -> Attempt {
-  Progress.new(district.network, is_clean, flushes_wanted: 1).attempt(district, start, none)
-}
-
-// The same, even if it takes a last resort.
-pub fn flush_from(district: District, is_clean: PipeFlags, start: Start) -> Stage? {
-  var progress = Progress.new(district.network, is_clean, flushes_wanted: 1)
-  if progress.stages_from(district, start).first() is some(stage) { return stage }
-  if not progress.choked.has(start) { return none }
-  progress.last_resorts = progress.choked
-  progress.retry_choked(district, start).first()
-}
-
-// The shortest stretches may all cut off their own feed. So if none of them works, a feed is chosen
-// first, and the stretch has to go around it. Both keep to pipes of any `width` that's given.
-fn Progress.attempt(edit self, district: District, start: Start, width: Hundredths?) -> Attempt {
-  var attempt = Attempt {}
-  @misfits.begin_try()
-  @try_stretches(district, start, [], width, edit attempt)
-  if not attempt.stages.is_empty() or attempt.tried == 0 or @misfits.are_enough() { return attempt }
-
-  first_pipe = start.route(district.network)
-  feed_width = width else attempt.width_needed
-  if attempt.dead_ends.rules_out(first_pipe, feed_width) { return attempt }
-  feed_search = FeedSearch { district, is_clean: @is_clean, stretch: first_pipe, width: feed_width }
-  route = feed_search.cheapest(@setting) else return attempt
-  feed = route.junctions[..route.junctions.size - 1]
-  @try_stretches(district, start, feed, width, edit attempt)
-  attempt
-}
-
-fn Progress.try_stretches(
-  edit self,
-  district: District,
-  start: Start,
-  feed: [JunctionId],
-  width: Hundredths?,
-  edit attempt: Attempt,
-) {
-  stretches.each_flush(district, copy @is_clean, start, @flushes_wanted, flush => {
-    if @misfits.are_enough() { return :give_up }
-    needed = district.width_needed(flush)
-    attempt.tried += 1
-    attempt.width_needed = max(attempt.width_needed, needed)
-    if attempt.dead_ends.rules_out(flush.stretch, needed) { return :refused }
-    match @fit(district, flush) {
-      :fits(stage) => {
-        attempt.stages.push(stage)
-        :accepted
-      }
-      :needs_other_hydrant => :try_farther
-      :hopeless => :refused
-      // A longer stretch can't be isolated if this one can't, nor be given a wider route.
-      :no_feed => {
-        attempt.dead_ends.add(flush.stretch, needed, shorter => {
-          FeedSearch { district, is_clean: @is_clean, stretch: shorter, width: needed }.finds_any()
-        })
-
-        :refused
-      }
-    }
-  }, feed, width)
-}
-
-fn Progress.fit(edit self, district: District, flush: Flush) -> Fit {
-  if district.targets.day is some(day) {
-    return fitting.fit(district, day, @is_clean, flush, edit @misfits)
-  }
-
-  setting = isolation.isolate(district, @setting, @is_clean, flush) else return :no_feed
-  :fits(Stage { flush, setting })
 }
 
 // The places where a stretch could begin, with those nearest the crew's latest work first. With
