@@ -1,4 +1,5 @@
-import ./model { pipe_ids, random_mesh, routes_to, ways_from }
+import ./generators { random_mesh }
+import ./model { pipe_ids, routes_to, ways_from }
 import ./sketch { junction, sketch }
 
 test "a dirty pipe spoils its whole loop and what lies beyond, but not the way to it" {

@@ -1,5 +1,6 @@
 import ./district { Targets }
-import ./model { pipe_ids, random_mesh, routes_to, ways_from }
+import ./generators { random_mesh }
+import ./model { pipe_ids, routes_to, ways_from }
 import ./network { Network }
 import ./sketch { pipe_names, route, sketch }
 

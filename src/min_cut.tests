@@ -1,5 +1,5 @@
 import random
-import ./model { random_mesh }
+import ./generators { random_mesh }
 
 // What it costs to cut around these junctions, or none if that crosses a pipe that's stuck open.
 fn cost(town: Network, links: Links, is_near: JunctionFlags) -> Int? {

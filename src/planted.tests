@@ -2,33 +2,12 @@
 // that's known to work.
 import random
 import ./district { District, Targets }
+import ./generators { add_pipe, add_valve }
 import ./hydraulics { FeetPerSecond, Inches }
 import ./leftovers
-import ./network { Hydrant, JunctionId, Network, Pipe, PipeId, Valve }
+import ./network { Hydrant, Network }
 import ./planner
 import ./reasons { Reason }
-
-fn add_valved_pipe(
-  edit town: Network,
-  from: Int,
-  to: Int,
-  diameter: Inches,
-  length: Int,
-  starts_flushed: Bool,
-) {
-  name = "P{town.pipes.size}"
-  pipe = town.add_pipe(Pipe {
-    name,
-    from: JunctionId(from),
-    to: JunctionId(to),
-    length,
-    diameter,
-    customers: 1,
-    starts_flushed,
-  })
-
-  town.add_valve(Valve { name, pipe, at: JunctionId(from), start: :open, is_broken: false })
-}
 
 // A line of 6-inch pipes leads from the source to a hydrant that can scour them, and one is dirty.
 // Every pipe has a valve that works, so the line can be made the single path. The other pipes are
@@ -38,21 +17,25 @@ fn add_valved_pipe(
 fn planted_network(seed: Int, odd_diameter: Inches) -> Network {
   var rng = random.new(seed), town = Network.new()
   last = rng.between(10, 24)
-  for index in 0..=last { _ = town.add_junction("J{index}") }
-  town.make_source(JunctionId(0))
-  town.add_hydrant(Hydrant { name: "strong", at: JunctionId(0), flow: 900 })
-  town.add_hydrant(Hydrant { name: "weak", at: JunctionId(last), flow: 500 })
+  line = List.filled_by(last + 1, index => town.add_junction("J{index}"))
+  town.make_source(line[0])
+  town.add_hydrant(Hydrant { name: "strong", at: line[0], flow: 900 })
+  town.add_hydrant(Hydrant { name: "weak", at: line[last], flow: 500 })
 
   dirty = rng.below(last / 2)
   for from in 0..last {
-    add_valved_pipe(edit town, from, from + 1, 6, rng.between(300, 1500), from != dirty)
+    length = rng.between(300, 1500)
+    pipe = add_pipe(edit town, line[from], line[from + 1], length, 6, starts_flushed: from != dirty)
+    add_valve(edit town, pipe)
   }
 
   for _ in 0..last / 2 {
     from = rng.below(last)
     to = min(from + rng.between(1, 5), last)
     diameter: Inches = if rng.chance(0.5) { odd_diameter } else { 6 }
-    add_valved_pipe(edit town, from, to, diameter, rng.between(300, 1500), true)
+    length = rng.between(300, 1500)
+    pipe = add_pipe(edit town, line[from], line[to], length, diameter, starts_flushed: true)
+    add_valve(edit town, pipe)
   }
 
   town

@@ -1,12 +1,13 @@
 // Checks that what's said of each pipe that's left is true, on random networks.
 import random
 import ./district { District, Targets }
-import ./hydraulics { FeetPerSecond }
-import ./leftovers
-import ./model {
-  Way, random_network, random_targets, random_top_speed, random_workday, routes_to, ways_from,
+import ./generators {
+  add_pipe, add_valve, random_network, random_targets, random_top_speed, random_workday,
 }
-import ./network { Hydrant, JunctionId, Network, Pipe, PipeId, Valve }
+import ./hydraulics { FeetPerSecond, Inches }
+import ./leftovers
+import ./model { Way, routes_to, ways_from }
+import ./network { Hydrant, JunctionId, Network, PipeId }
 import ./planner
 import ./workday { Workday }
 
@@ -156,20 +157,11 @@ fn tangle(seed: Int) -> Network {
   for index in 0..2 * count {
     to = if index + 1 < count { index + 1 } else { rng.between(2, count - 1) }
     from = JunctionId(max(to - rng.between(1, 3), min(to - 1, 1)))
-    name = "P{index}"
-    pipe = town.add_pipe(Pipe {
-      name,
-      from,
-      to: JunctionId(to),
-      length: rng.between(200, 1500),
-      diameter: if rng.chance(0.5) { 4 } else { 6 },
-      customers: 1,
-      starts_flushed: rng.chance(0.7),
-    })
-
-    if rng.chance(0.8) {
-      town.add_valve(Valve { name, pipe, at: from, start: :open, is_broken: false })
-    }
+    length = rng.between(200, 1500)
+    diameter: Inches = if rng.chance(0.5) { 4 } else { 6 }
+    pipe =
+      add_pipe(edit town, from, JunctionId(to), length, diameter, starts_flushed: rng.chance(0.7))
+    if rng.chance(0.8) { add_valve(edit town, pipe) }
   }
 
   town

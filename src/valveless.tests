@@ -2,29 +2,22 @@
 // route to every hydrant.
 import random
 import ./district { District, Targets }
+import ./generators { add_pipe, add_valve, random_network, random_top_speed, random_workday }
 import ./hydraulics { Inches }
-import ./model { closed_at_start, random_network, random_top_speed, random_workday, routes_to }
-import ./network { Hydrant, JunctionId, Network, Pipe, PipeId, Position, Valve }
+import ./model { closed_at_start, routes_to }
+import ./network { Hydrant, JunctionId, Network, PipeId, Position }
 import ./planner
 import ./workday { Workday }
 
 const diameters: List<Inches> = [4, 6, 6, 6, 6, 8]
 
-fn add_pipe(edit town: Network, edit rng: random.Rng, from: JunctionId, to: JunctionId, feet: Int) {
-  name = "P{town.pipes.size}"
-  pipe = town.add_pipe(Pipe {
-    name,
-    from,
-    to,
-    length: rng.between(1, feet),
-    diameter: diameters[rng.below(diameters.size)],
-    customers: 1,
-    starts_flushed: rng.chance(0.2),
-  })
-
+fn add_road(edit town: Network, edit rng: random.Rng, from: JunctionId, to: JunctionId, feet: Int) {
+  length = rng.between(1, feet)
+  diameter = diameters[rng.below(diameters.size)]
+  pipe = add_pipe(edit town, from, to, length, diameter, starts_flushed: rng.chance(0.2))
   if rng.chance(0.9) {
     start = if rng.chance(0.04) { Position.closed } else { :open }
-    town.add_valve(Valve { name, pipe, at: from, start, is_broken: rng.chance(0.04) })
+    add_valve(edit town, pipe, start, is_broken: rng.chance(0.04))
   }
 }
 
@@ -42,7 +35,7 @@ fn countryside(seed: Int) -> Network {
   town.make_source(forks[0])
   for _ in 0..rng.between(3, 7) {
     end = town.add_junction("J{town.junctions.size}")
-    add_pipe(edit town, edit rng, forks[rng.below(forks.size)], end, [20, 5000][rng.below(2)])
+    add_road(edit town, edit rng, forks[rng.below(forks.size)], end, [20, 5000][rng.below(2)])
     if rng.chance(0.6) { add_hydrants(edit town, edit rng, end) }
     if rng.chance(0.03) { town.make_source(end) }
     forks.push(end)
@@ -53,11 +46,11 @@ fn countryside(seed: Int) -> Network {
     for index in 1..9 {
       corner = town.add_junction("J{town.junctions.size}")
       if index % 3 > 0 {
-        add_pipe(edit town, edit rng, corners[index - 1], corner, 200)
+        add_road(edit town, edit rng, corners[index - 1], corner, 200)
       }
 
       if index >= 3 {
-        add_pipe(edit town, edit rng, corners[index - 3], corner, 200)
+        add_road(edit town, edit rng, corners[index - 3], corner, 200)
       }
 
       if index >= 7 { add_hydrants(edit town, edit rng, corner) }
@@ -127,27 +120,8 @@ test "nor one that only has such a flush by taking in a narrow, clean pipe befor
   (tank, mill, farm) =
     (town.add_junction("Tank"), town.add_junction("Mill"), town.add_junction("Farm"))
   town.make_source(tank)
-  spur = Pipe {
-    name: "Spur",
-    from: tank,
-    to: mill,
-    length: 10,
-    diameter: 4,
-    customers: 0,
-    starts_flushed: true,
-  }
-
-  _ = town.add_pipe(spur)
-  _ = town.add_pipe(Pipe {
-    ..spur,
-    name: "Road",
-    from: mill,
-    to: farm,
-    length: 1000,
-    diameter: 6,
-    starts_flushed: false,
-  })
-
+  _ = add_pipe(edit town, tank, mill, length: 10, diameter: 4, starts_flushed: true)
+  _ = add_pipe(edit town, mill, farm, length: 1000, diameter: 6, starts_flushed: false)
   town.add_hydrant(Hydrant { name: "H", at: farm, flow: 900 })
   day = Workday { minutes: 60, gallons: each(3289, 3290, 3599, 3600) }
   expect wrongly_left(town, Targets { day, top_speed: 12 }) == []

@@ -1,11 +1,9 @@
 // Follows the days of plans for random networks, and compares them with the model.
 import ./cards { Card }
 import ./district { District, Targets }
+import ./generators { random_network, random_top_speed, random_workday }
 import ./hydraulics { FeetPerSecond }
-import ./model {
-  closed_at_start, pipe_ids, random_network, random_top_speed, random_workday, routes_into,
-  routes_to,
-}
+import ./model { closed_at_start, pipe_ids, routes_into, routes_to }
 import ./network { Network, PipeId, ValveId }
 import ./planner
 import ./sheets

@@ -2,11 +2,9 @@
 import math { pi }
 import ./cards { Card }
 import ./district { District, Targets }
+import ./generators { random_network, random_targets, random_top_speed, random_workday }
 import ./leftovers
-import ./model {
-  closed_at_start, pipe_ids, random_network, random_targets, random_top_speed, random_workday,
-  routes_into, routes_to,
-}
+import ./model { closed_at_start, pipe_ids, routes_into, routes_to }
 import ./network { Network, PipeId, ValveId }
 import ./planner
 import ./valves { Turn }
