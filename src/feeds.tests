@@ -29,11 +29,7 @@ fn is_fed_by(town: Network, feed: [PipeId], stretch: model.Way) -> Bool {
   })
 
   routes = routes_to(town, shut, stretch.end)
-  size = stretch.pipes.size
-  routes.size > 0 and routes.all(each => {
-    each.last_items(size) == stretch.pipes
-      and each[..each.size - size].all(pipe => town.pipes[pipe].starts_flushed)
-  })
+  model.is_single_path(routes, stretch.pipes, pipe => town.pipes[pipe].starts_flushed)
 }
 
 test "a feed that works is found whenever there is one" {

@@ -8,9 +8,13 @@ import ./workday { Workday }
 
 pub fn pipe_ids(town: Network) -> List<PipeId> { List.filled_by(town.pipes.size, i => PipeId(i)) }
 
-pub fn is_fast_enough(town: Network, pipe: PipeId, gpm: Int, speed: F64) -> Bool {
+fn is_fast_enough(town: Network, pipe: PipeId, gpm: Int, speed: F64) -> Bool {
   square_feet = pi * (F64(pipe.diameter) / 24.0).powi(2)
   F64(gpm) / 448.831 / square_feet >= speed
+}
+
+pub fn scours(town: Network, targets: Targets, pipes: [PipeId], gpm: Int) -> Bool {
+  pipes.all(pipe => is_fast_enough(town, pipe, gpm, F64(targets.speed)))
 }
 
 // The flow that a crew sets for the stretch, at a hydrant that gives `gpm`.
@@ -28,8 +32,7 @@ pub fn flow_to_set(town: Network, targets: Targets, stretch: [PipeId], gpm: Int)
 
 // Whether a hydrant that gives `gpm` would scour the stretch, once its flow is set.
 pub fn would_scour(town: Network, targets: Targets, stretch: [PipeId], gpm: Int) -> Bool {
-  flow = flow_to_set(town, targets, stretch, gpm)
-  stretch.all(pipe => is_fast_enough(town, pipe, flow, F64(targets.speed)))
+  scours(town, targets, stretch, flow_to_set(town, targets, stretch, gpm))
 }
 
 // Every way from a source to `end` that keeps out of the shut pipes and has no junction twice.
@@ -53,6 +56,18 @@ fn routes_avoiding(
   }
 
   routes
+}
+
+// Whether there's a route, and every one is clean pipes and then the stretch.
+pub fn is_single_path(
+  routes: [List<PipeId>],
+  stretch: [PipeId],
+  is_clean: fn(PipeId) -> Bool,
+) -> Bool {
+  routes.size > 0 and routes.all(route => {
+    route.last_items(stretch.size) == stretch
+      and route[..route.size - stretch.size].all(pipe => is_clean(pipe))
+  })
 }
 
 pub data Way { start: JunctionId, pipes: List<PipeId>, end: JunctionId }

@@ -43,16 +43,12 @@ fn Aftermath.has_bypass(self, pipe: PipeId) -> Bool {
     or ways_from(@town, shut, pipe.from).any(way => way.end == pipe.to)
 }
 
-fn Aftermath.could_scour(self, pipes: [PipeId], gpm: Int) -> Bool {
-  pipes.all(pipe => model.is_fast_enough(@town, pipe, gpm, F64(@targets.speed)))
-}
-
 // The ways from a clean feed along this pipe, to a hydrant that would scour the whole way.
 fn Aftermath.ways_to_hydrant(self, pipe: PipeId) -> List<Way> {
   @fed_ends(pipe).flat_map(end => ways_from(@town, @stuck_closed(), end)).filter(way => {
     way.pipes.first() == pipe
       and @town.hydrants.any(
-        hydrant => hydrant.at == way.end and @could_scour(way.pipes, hydrant.flow)
+        hydrant => hydrant.at == way.end and model.scours(@town, @targets, way.pipes, hydrant.flow)
       )
   })
 }
@@ -86,7 +82,10 @@ fn Aftermath.has_flush(self, pipe: PipeId, top_speed: FeetPerSecond?) -> Bool {
 fn Aftermath.first_fault(self, pipe: PipeId) -> Reason? {
   if @stuck_closed().has(pipe) { return :stuck_closed }
   if @ends_with_water(pipe, @stuck_closed()).is_empty() { return :cut_off }
-  if not @town.hydrants.any(hydrant => @could_scour([pipe], hydrant.flow)) { return :too_wide }
+  if not @town.hydrants.any(hydrant => model.scours(@town, @targets, [pipe], hydrant.flow)) {
+    return :too_wide
+  }
+
   if @has_bypass(pipe) { return :bypassed }
   if not @town.hydrants.any(hydrant => model.would_scour(@town, @targets, [pipe], hydrant.flow)) {
     return :top_speed_too_low

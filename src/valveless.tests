@@ -86,10 +86,7 @@ fn wrongly_left(town: Network, targets: Targets) -> List<Text> {
     first = routes.first() else continue
     for size in 1..=first.size {
       stretch = first.last_items(size)
-      is_single_path = routes.all(route => {
-        route.last_items(size) == stretch and route[..route.size - size].all(pipe => is_clean[pipe])
-      })
-
+      is_single_path = model.is_single_path(routes, stretch, pipe => is_clean[pipe])
       if is_single_path and is_sound(town, targets, hydrant, routes, stretch) {
         left += stretch.filter(pipe => not is_clean[pipe])
       }

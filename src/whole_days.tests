@@ -21,10 +21,8 @@ fn apply(edit closed: Set<ValveId>, turns: [Turn]) {
 
 fn Visit.is_served_by(self, town: Network, routes: [List<PipeId>]) -> Bool {
   stretch = @card.flush.stretch.pipes
-  model.is_wide_enough(town, routes, @card.flush.hydrant.at, stretch) and routes.all(route => {
-    route.last_items(stretch.size) == stretch
-      and route[..route.size - stretch.size].all(pipe => @clean.has(pipe))
-  })
+  model.is_wide_enough(town, routes, @card.flush.hydrant.at, stretch)
+    and model.is_single_path(routes, stretch, pipe => @clean.has(pipe))
 }
 
 // Whether the flush would break a rule if this valve were where it started.

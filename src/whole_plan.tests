@@ -22,26 +22,18 @@ fn Crew.turn(edit self, turn: Turn) {
   }
 }
 
-fn Crew.scours(self, pipes: [PipeId], gpm: Int) -> Bool {
-  pipes.all(pipe => model.is_fast_enough(@town, pipe, gpm, F64(@targets.speed)))
-}
-
 fn Crew.flush(edit self, card: Card) {
   hydrant = card.flush.hydrant
   stretch = card.flush.stretch.pipes
   shut = @closed.map(valve => valve.pipe)
   routes = routes_to(@town, shut, hydrant.at)
-  expect routes.size > 0
-  for route in routes {
-    expect route.last_items(stretch.size) == stretch
-    expect route[..route.size - stretch.size].all(pipe => @clean.has(pipe))
-  }
-
+  expect model.is_single_path(routes, stretch, pipe => @clean.has(pipe))
   expect model.is_wide_enough(@town, routes, hydrant.at, stretch)
   expect stretch.any(pipe => not @clean.has(pipe))
   flow = model.flow_to_set(@town, @targets, stretch, hydrant.flow)
-  expect card.flush.flow == flow and @scours(stretch, flow)
-  expect @scours(stretch, card.flow_needed) and not @scours(stretch, card.flow_needed - 1)
+  expect card.flush.flow == flow and model.scours(@town, @targets, stretch, flow)
+  expect model.scours(@town, @targets, stretch, card.flow_needed)
+  expect not model.scours(@town, @targets, stretch, card.flow_needed - 1)
   for other in @town.hydrants.filter(
     other => other.at == hydrant.at and other.flow > hydrant.flow
   ) {
@@ -58,7 +50,7 @@ fn Crew.flush(edit self, card: Card) {
     for count in 1..stretch.size {
       at = card.flush.stretch.junctions[count]
       passed = @town.hydrants.filter(other => other.at == at)
-      expect not passed.any(other => @scours(stretch[..count], other.flow))
+      expect not passed.any(other => model.scours(@town, @targets, stretch[..count], other.flow))
         or not model.is_wide_enough(@town, routes_to(@town, shut, at), at, stretch[..count])
     }
   }
