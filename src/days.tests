@@ -1,14 +1,13 @@
 import ./district { Targets }
 import ./network { Network }
-import ./planner
+import ./planning { cards_for }
 import ./sheets
 import ./sketch { sketch }
 
 // Each day's steps, such as "closed A-B@A, SA, open A-B@A". Each pipe is a card, and takes 21
 // minutes and 3,000 gallons apart from its valves.
 fn outline(town: Network, day: Workday) -> List<Text> {
-  targets = Targets { stretch_length: 1000, day }
-  deck = cards.for_plan(town, targets, planner.make_plan(District.new(town, targets)).plan)
+  deck = cards_for(town, Targets { stretch_length: 1000, day })
   sheets.for_deck(town, day, deck).map(sheet => {
     deck[sheet.first..sheet.end]
       .flat_map(card => {

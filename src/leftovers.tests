@@ -1,13 +1,12 @@
 import ./district { Targets }
 import ./hydraulics { FeetPerSecond }
 import ./network { Network }
-import ./planner
+import ./planning { leftovers_for }
 import ./sketch { sketch }
 import ./workday { Workday }
 
 fn left(town: Network, day: Workday? = none, top_speed: FeetPerSecond? = none) -> Text {
-  district = District.new(town, Targets { day, top_speed })
-  leftovers = find(district, planner.make_plan(district))
+  leftovers = leftovers_for(town, Targets { day, top_speed })
   leftovers.map(each => "{town.pipes[each.pipe].name} {each.reason.name}").join(", ")
 }
 

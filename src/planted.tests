@@ -1,12 +1,11 @@
 // Tries the planner on networks that are too large for the model, by building each around a flush
 // that's known to work.
 import random
-import ./district { District, Targets }
+import ./district { Targets }
 import ./generators { add_pipe, add_valve }
 import ./hydraulics { FeetPerSecond, Inches }
-import ./leftovers
 import ./network { Hydrant, Network }
-import ./planner
+import ./planning { leftovers_for }
 import ./reasons { Reason }
 
 // A line of 6-inch pipes leads from the source to a hydrant that can scour them, and one is dirty.
@@ -42,8 +41,7 @@ fn planted_network(seed: Int, odd_diameter: Inches) -> Network {
 }
 
 fn reasons_left(town: Network, top_speed: FeetPerSecond? = none) -> List<Reason> {
-  district = District.new(town, Targets { top_speed })
-  leftovers.find(district, planner.make_plan(district)).map(leftover => leftover.reason)
+  leftovers_for(town, Targets { top_speed }).map(leftover => leftover.reason)
 }
 
 test "a pipe with a way to a hydrant that's strong enough is never said to lack one" (seed: Int) {

@@ -1,14 +1,13 @@
 // Checks that what's said of each pipe that's left is true, on random networks.
 import random
-import ./district { District, Targets }
+import ./district { Targets }
 import ./generators {
   add_pipe, add_valve, random_network, random_targets, random_top_speed, random_workday,
 }
 import ./hydraulics { FeetPerSecond, Inches }
-import ./leftovers
 import ./model { Way, routes_to, ways_from }
 import ./network { Hydrant, JunctionId, Network, PipeId }
-import ./planner
+import ./planning { leftovers_for }
 import ./workday { Workday }
 
 // A network once its plan has been carried out.
@@ -126,8 +125,7 @@ test "the reason given for each pipe that's left is true" {
     var targets = if seed % 2 == 0 { Targets {} } else { random_targets(seed) }
     if has_days { targets.day = random_workday(seed) }
     if has_top_speed { targets.top_speed = random_top_speed(seed, targets.speed) }
-    district = District.new(town, targets)
-    left = leftovers.find(district, planner.make_plan(district))
+    left = leftovers_for(town, targets)
     aftermath = Aftermath { town, targets, left: left.map(leftover => leftover.pipe) }
     for leftover in left {
       _ = seen.add(leftover.reason)
@@ -173,8 +171,7 @@ test "no pipe is blamed on a limit that no flush could break" {
   limits: List<Reason> = [:too_narrow, :too_fast, :top_speed_too_low, :too_long_for_a_day]
   var blamed = List<(Int, Reason)>()
   for seed in 0..5_000 {
-    district = District.new(tangle(seed), targets)
-    for leftover in leftovers.find(district, planner.make_plan(district)) {
+    for leftover in leftovers_for(tangle(seed), targets) {
       if limits.has(leftover.reason) { blamed.push((seed, leftover.reason)) }
     }
   }

@@ -1,16 +1,11 @@
-import ./district { District, Targets }
-import ./planner
+import ./district { Targets }
+import ./planning { cards_for }
 import ./sketch { pipe_names, sketch }
 
 // Divides the plan that's made with no regard for days. Each pipe is a card, and takes 6 minutes
 // and 3,000 gallons.
 fn sheets_of(town: Network, day: Workday) -> List<Sheet> {
-  targets = Targets { stretch_length: 1000 }
-  for_deck(
-    town,
-    day,
-    cards.for_plan(town, targets, planner.make_plan(District.new(town, targets)).plan),
-  )
+  for_deck(town, day, cards_for(town, Targets { stretch_length: 1000 }))
 }
 
 fn outline(town: Network, day: Workday) -> List<(Int, Int, Int, Int)> {

@@ -1,11 +1,11 @@
 // Follows the days of plans for random networks, and compares them with the model.
 import ./cards { Card }
-import ./district { District, Targets }
+import ./district { Targets }
 import ./generators { random_network, random_top_speed, random_workday }
 import ./hydraulics { FeetPerSecond }
 import ./model { closed_at_start, pipe_ids, routes_into, routes_to }
 import ./network { Network, PipeId, ValveId }
-import ./planner
+import ./planning { cards_for }
 import ./sheets
 import ./valves { Turn }
 import ./workday { Workday }
@@ -52,8 +52,7 @@ fn Visit.least_work(self, town: Network, day: Workday, closed: Set<ValveId>) -> 
 
 // Returns whether some setting of the valves would have let a day take the next one's first flush.
 fn follow_days(town: Network, day: Workday, top_speed: FeetPerSecond?) -> Bool {
-  targets = Targets { top_speed, stretch_length: 1000, day }
-  deck = cards.for_plan(town, targets, planner.make_plan(District.new(town, targets)).plan)
+  deck = cards_for(town, Targets { top_speed, stretch_length: 1000, day })
   var closed = closed_at_start(town), done = 0, has_room = false
   var clean = Set.of(pipe_ids(town).filter(pipe => town.pipes[pipe].starts_flushed))
   var evening: (Set<ValveId>, Int, Int)? = none
