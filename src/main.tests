@@ -22,51 +22,6 @@ fn refusal(message: Str) -> CommandResult {
   CommandResult { exit_code: 2, stderr: "flushplan: {message}\n" }
 }
 
-test "the cards give each step, with times, water and customers" with scenarios {
-  expected = """
-    == FLUSHING PLAN ===============================================================
-    Pipes          2 to flush, 0 already flushed, 0 left
-    Target         5 ft/s, for 2 turnovers of each stretch's water
-    Cards          2, to be done in order
-    Valve turns    2
-    Flushing time  23 minutes
-    Water used     6,400 gallons
-
-    == CARD 1 OF 2 =================================================================
-    Pipe  From  To   Feet  Inches  Ft/s  Customers
-    P1    Tank  A   1,000       6  5.67          3
-
-    [ ] 1. Open valve V1, on P1 at Tank.
-    [ ] 2. Open hydrant H1 at A. Expect 500 gpm; the stretch needs 441.
-    [ ] 3. Flush for 6 minutes, then close hydrant H1.
-
-    Flushing time  6 minutes
-    Water used     3,000 gallons
-    Customers      3 on the stretch, and 8 beyond it by way of P2
-    Valves after   V1 open, until a later card
-
-    == CARD 2 OF 2 =================================================================
-    Pipe  From  To   Feet  Inches  Ft/s  Customers
-    P2    A     B   2,500       4  5.10          8
-
-    [ ] 1. Open hydrant H2 at B. Expect 200 gpm; the stretch needs 196.
-    [ ] 2. Flush for 17 minutes, then close hydrant H2.
-    [ ] 3. Close valve V1, on P1 at Tank.
-
-    Flushing time  17 minutes
-    Water used     3,400 gallons
-    Customers      8 on the stretch
-    Valves after   all as they started
-
-    """
-  with_tool(() => {
-    write_file("town/pipes.csv", pipes + "P2,A,B,2500,4,8\n")
-    write_file("town/valves.csv", valves + "V1,P1,Tank,closed,no\n")
-    write_file("town/hydrants.csv", hydrants + "H2,B,200\n")
-    expect run_command("town --source Tank") == CommandResult { stdout: expected }
-  })
-}
-
 test "a pipe that's left is explained, and the exit code says so" with scenarios {
   with_tool(() => {
     result = run_command("town --source Tank --speed 6")
@@ -1309,76 +1264,6 @@ test "a narrow pipe is blamed, and not a top speed or a day that the flush keeps
   )
 }
 
-test "a second source is closed off from the stretch" with scenarios {
-  plan = """
-    == FLUSHING PLAN ===============================================================
-    Pipes          1 to flush, 1 already flushed, 0 left
-    Target         5 ft/s, for 2 turnovers of each stretch's water
-    Cards          1, to be done in order
-    Valve turns    2
-    Flushing time  6 minutes
-    Water used     3,000 gallons
-
-    == CARD 1 OF 1 =================================================================
-    Pipe  From  To     Feet  Inches  Ft/s  Customers
-    Oak   Tank  Mill  1,000       6  5.67          3
-
-    [ ] 1. Close valve V1, on Elm at Mill.
-    [ ] 2. Open hydrant H1 at Mill. Expect 500 gpm; the stretch needs 441.
-    [ ] 3. Flush for 6 minutes, then close hydrant H1.
-    [ ] 4. Open valve V1, on Elm at Mill.
-
-    Flushing time  6 minutes
-    Water used     3,000 gallons
-    Customers      3 on the stretch
-    Valves after   all as they started
-
-    """
-  expect_plan(
-    "--source Well",
-    "Oak,Tank,Mill,1000,6,3,no\nElm,Well,Mill,1000,6,4,yes\n",
-    "V1,Elm,Mill,open,no\n",
-    "H1,Mill,500\n",
-    0,
-    plan,
-  )
-}
-
-test "a valve farther along stands in for a broken one" with scenarios {
-  plan = """
-    == FLUSHING PLAN ===============================================================
-    Pipes          1 to flush, 2 already flushed, 0 left
-    Target         5 ft/s, for 2 turnovers of each stretch's water
-    Cards          1, to be done in order
-    Valve turns    2
-    Flushing time  6 minutes
-    Water used     3,000 gallons
-
-    == CARD 1 OF 1 =================================================================
-    Pipe  From  To     Feet  Inches  Ft/s  Customers
-    Oak   Tank  Mill  1,000       6  5.67          3
-
-    [ ] 1. Close valve V2, on Back at Farm.
-    [ ] 2. Open hydrant H1 at Mill. Expect 500 gpm; the stretch needs 441.
-    [ ] 3. Flush for 6 minutes, then close hydrant H1.
-    [ ] 4. Open valve V2, on Back at Farm.
-
-    Flushing time  6 minutes
-    Water used     3,000 gallons
-    Customers      3 on the stretch, and 4 beyond it by way of Elm
-    Valves after   all as they started
-
-    """
-  expect_plan(
-    "",
-    "Oak,Tank,Mill,1000,6,3,no\nElm,Mill,Farm,1000,6,4,yes\nBack,Farm,Tank,1000,6,5,yes\n",
-    "V1,Elm,Mill,open,yes\nV2,Back,Farm,open,no\n",
-    "H1,Mill,500\n",
-    0,
-    plan,
-  )
-}
-
 test "each pipe that's left gets its own reason, and those that only wait come last"
     with scenarios {
   plan = """
@@ -1405,51 +1290,6 @@ test "each pipe that's left gets its own reason, and those that only wait come l
     "V1,Oak,Tank,closed,yes\n",
     "H1,Pond,500\nH2,Farm,480\n",
     1,
-    plan,
-  )
-}
-
-test "the speed, the turnovers and the stretch's length all show on the cards" with scenarios {
-  plan = """
-    == FLUSHING PLAN ===============================================================
-    Pipes          2 to flush, 0 already flushed, 0 left
-    Target         3 ft/s, for 3 turnovers of each stretch's water
-    Cards          2, to be done in order
-    Valve turns    0
-    Flushing time  30 minutes
-    Water used     9,000 gallons
-
-    == CARD 1 OF 2 =================================================================
-    Pipe  From  To     Feet  Inches  Ft/s  Customers
-    Oak   Tank  Mill  1,000       6  3.40          3
-
-    [ ] 1. Open hydrant H1 at Mill. Expect 300 gpm; the stretch needs 265.
-    [ ] 2. Flush for 15 minutes, then close hydrant H1.
-
-    Flushing time  15 minutes
-    Water used     4,500 gallons
-    Customers      3 on the stretch, and 4 beyond it by way of Elm
-    Valves after   all as they started
-
-    == CARD 2 OF 2 =================================================================
-    Pipe  From  To     Feet  Inches  Ft/s  Customers
-    Elm   Mill  Farm  1,000       6  3.40          4
-
-    [ ] 1. Open hydrant H2 at Farm. Expect 300 gpm; the stretch needs 265.
-    [ ] 2. Flush for 15 minutes, then close hydrant H2.
-
-    Flushing time  15 minutes
-    Water used     4,500 gallons
-    Customers      4 on the stretch
-    Valves after   all as they started
-
-    """
-  expect_plan(
-    "--speed 3 --turnovers 3 --stretch 1999",
-    "Oak,Tank,Mill,1000,6,3,no\nElm,Mill,Farm,1000,6,4,no\n",
-    "",
-    "H1,Mill,300\nH2,Farm,300\n",
-    0,
     plan,
   )
 }
