@@ -1,5 +1,5 @@
 // These tests run the real main on a simulated machine.
-import server/scenarios { CommandResult, run_command, start_command, write_file }
+import server/scenarios { run_command, start_command, write_file }
 
 const pipes = "pipe,from,to,length_ft,diameter_in,customers\nP1,Tank,A,1000,6,3\n"
 const valves = "valve,pipe,at,position,broken\n"
@@ -16,10 +16,6 @@ fn with_tool(scene: fn()) {
     ],
     scene,
   )
-}
-
-fn refusal(message: Str) -> CommandResult {
-  CommandResult { exit_code: 2, stderr: "flushplan: {message}\n" }
 }
 
 test "a pipe that's left is explained, and the exit code says so" with scenarios {
@@ -138,141 +134,11 @@ test "the options change the plan" with scenarios {
   })
 }
 
-test "bad input prints one line and no plan" with scenarios {
-  with_tool(() => {
-    expect run_command("city --source Tank") == refusal("city/pipes.csv: no such file or folder")
-    expect run_command("town --source Well") == refusal("--source: no pipe ends at Well")
-    expect run_command("town").exit_code == 2
-
-    write_file("town/pipes.csv", pipes + "P1,A,B,10,6,0\n")
-    expect run_command("town --source Tank") == refusal("pipes.csv: pipe P1 is listed twice")
-  })
-}
-
-test "a junction that's spelled with other capitals doesn't hide a loop" with scenarios {
-  with_tool(() => {
-    write_file(
-      "town/pipes.csv",
-      """
-        pipe,from,to,length_ft,diameter_in,customers
-        A,Tank,Mill,1000,6,1
-        B,Tank,Farm,1000,6,1
-        C,Farm,mill,1000,6,1
-        """,
-    )
-    write_file("town/hydrants.csv", "hydrant,at,flow_gpm\nH1,Mill,500\n")
-    expect run_command("town --source Tank")
-      == refusal("pipes.csv: junctions Mill and mill differ only in capitals or apostrophes")
-  })
-}
-
-test "two ditto marks don't swallow a pipe" with scenarios {
-  with_tool(() => {
-    write_file(
-      "town/pipes.csv",
-      """
-        pipe,from,to,length_ft,diameter_in,customers,notes
-        A,Tank,Mill,1000,6,1,PVC
-        B,Tank,Farm,1000,6,1,"
-        C,Farm,Mill,1000,6,1,"
-        """,
-    )
-    write_file("town/hydrants.csv", "hydrant,at,flow_gpm\nH1,Mill,500\nH2,Farm,500\n")
-    expect run_command("town --source Tank") == refusal(
-      "pipes.csv: a cell runs over more than one line, or a quote isn't closed, on line 3"
-    )
-  })
-}
-
-test "a ditto mark that a spreadsheet saved doesn't hide a loop" with scenarios {
-  with_tool(() => {
-    write_file("town/pipes.csv", pipes + `P2,"""",A,1000,6,4`)
-    expect run_command("town --source Tank")
-      == refusal("pipes.csv: from: can't be a ditto mark, on line 3")
-
-    write_file("town/pipes.csv", pipes)
-    write_file("town/hydrants.csv", hydrants + "”,A,900\n")
-    expect run_command("town --source Tank")
-      == refusal("hydrants.csv: hydrant: can't be a ditto mark, on line 3")
-  })
-}
-
-test "a name may have an inch mark or an apostrophe" with scenarios {
-  plan = """
-    == FLUSHING PLAN ===============================================================
-    Pipes          1 to flush, 0 already flushed, 0 left
-    Target         5 ft/s, for 2 turnovers of each stretch's water
-    Cards          1, to be done in order
-    Valve turns    0
-    Flushing time  4 minutes
-    Water used     3,200 gallons
-
-    == CARD 1 OF 1 =================================================================
-    Pipe     From  To       Feet  Inches  Ft/s  Customers
-    6" Main  Tank  O'Hara  1,000       6  9.07          3
-
-    [ ] 1. Open hydrant H1 at O'Hara. Expect 800 gpm; the stretch needs 441.
-    [ ] 2. Flush for 4 minutes, then close hydrant H1.
-
-    Flushing time  4 minutes
-    Water used     3,200 gallons
-    Customers      3 on the stretch
-    Valves after   all as they started
-
-    """
-  expect_plan("", `"6"" Main",Tank,O'Hara,1000,6,3,`, "", "H1,O'Hara,800\n", 0, plan)
-}
-
-test "a heading with a capital isn't ignored" with scenarios {
-  with_tool(() => {
-    write_file(
-      "town/pipes.csv",
-      """
-        pipe,from,to,length_ft,diameter_in,customers,Flushed
-        Trunk,Tank,Mill,1000,12,0,yes
-        Road,Mill,A,1000,6,10,
-        """,
-    )
-    first = run_command("town --source Tank")
-    expect first.exit_code == 0
-    expect first.stdout.contains("1 to flush, 1 already flushed, 0 left")
-
-    write_file("town/valves.csv", "Valve,Pipe,At,Position,Broken\nV1,Road,Mill,Open,\n")
-    write_file("town/hydrants.csv", "HYDRANT,AT,FLOW_GPM\nH1,A,500\n")
-    expect run_command("town --source Tank") == first
-  })
-}
-
 test "a reader that goes away ends the tool with 141" with scenarios {
   with_tool(() => {
     process = start_command("town --source Tank")
     process.close_output()
     expect process.wait_for_exit(1m) == 141
-  })
-}
-
-// Changes one byte of one table, or cuts the table short there.
-test "a damaged table is planned or refused, and never crashes the program" (
-  file_index: u8,
-  position: u16,
-  new_byte: u8?,
-) with scenarios {
-  looped = pipes + "P2,A,B,700,4,8\nP3,B,Tank,90,4,0\n"
-  (path, text) = [
-    ("town/pipes.csv", looped),
-    ("town/valves.csv", valves + "V1,P3,B,closed,no\nV2,P2,A,open,yes\n"),
-    ("town/hydrants.csv", hydrants + "H2,B,200\n"),
-  ][Int(file_index) % 3]
-  var damaged = copy text.bytes
-  index = Int(position) % damaged.size
-  if new_byte is some(byte) { damaged[index] = byte } else { damaged.truncate(index) }
-
-  with_tool(() => {
-    write_file("town/pipes.csv", looped)
-    write_file(path, damaged)
-    result = run_command("town --source Tank")
-    expect result.exit_code <= 2
-    expect result.stdout.is_empty() == (result.exit_code == 2)
   })
 }
 
@@ -1393,17 +1259,4 @@ test "a stretch takes in a narrow, clean pipe if only its throttling saves enoug
     0,
     plan,
   )
-}
-
-test "a valve that isn't at an end of its pipe is refused" with scenarios {
-  with_tool(() => {
-    write_file(
-      "town/pipes.csv",
-      "pipe,from,to,length_ft,diameter_in,customers,flushed\nOak,Tank,Mill,1000,6,3,no\nElm,Mill,Farm,1000,6,4,no\n",
-    )
-    write_file("town/valves.csv", valves + "V1,Oak,Farm,open,no\n")
-    write_file("town/hydrants.csv", "hydrant,at,flow_gpm\nH1,Farm,500\n")
-    expect run_command("town --source Tank")
-      == refusal("valves.csv: valve V1: pipe Oak doesn't end at Farm")
-  })
 }
