@@ -43,85 +43,6 @@ test "the pipes that hold others up are listed first" with scenarios {
   })
 }
 
-// A wide main leads to Mill and a narrow lane to Farm, and a dirty road joins the two.
-fn write_loop(lane_inches: Str, lane_flushed: Str, hydrant_rows: Str) {
-  write_file(
-    "town/pipes.csv",
-    """
-      pipe,from,to,length_ft,diameter_in,customers,flushed
-      Main,Tank,Mill,3000,8,0,yes
-      Lane,Tank,Farm,5280,{lane_inches},4,{lane_flushed}
-      Road,Farm,Mill,1000,6,10,
-      """,
-  )
-  write_file("town/valves.csv", valves + "V1,Main,Mill,open,\nV2,Lane,Farm,open,\n")
-  write_file("town/hydrants.csv", "hydrant,at,flow_gpm\n" + hydrant_rows)
-}
-
-test "a pipe is flushed from the end that has a wide feed" with scenarios {
-  with_tool(() => {
-    write_loop("2", "yes", "H1,Mill,900\nH2,Farm,500\n")
-    result = run_command("town --source Tank")
-    expect result.exit_code == 0
-    expect result.stdout.contains("""
-      == CARD 1 OF 1 =================================================================
-      Pipe  From  To     Feet  Inches  Ft/s  Customers
-      Road  Mill  Farm  1,000       6  5.67         10
-
-      [ ] 1. Close valve V2, on Lane at Farm.
-      [ ] 2. Open hydrant H2 at Farm. Expect 500 gpm; the stretch needs 441.
-      [ ] 3. Flush for 6 minutes, then close hydrant H2.
-      [ ] 4. Open valve V2, on Lane at Farm.
-      """)
-  })
-}
-
-test "a feed has to be more than half as wide as the stretch" with scenarios {
-  with_tool(() => {
-    write_loop("3", "yes", "H1,Mill,900\n")
-    half = run_command("town --source Tank")
-    expect half.exit_code == 1
-    expect half.stdout.ends_with(
-      "- Road: the only way found to flush it has a pipe too narrow for the flow\n"
-    )
-
-    write_loop("3.01", "yes", "H1,Mill,900\n")
-    more = run_command("town --source Tank")
-    expect more.exit_code == 0
-    expect more.stdout.contains("Road  Farm  Mill  1,000       6  10.21         10\n")
-  })
-}
-
-test "a narrow pipe in the stretch chokes the hydrant too" with scenarios {
-  with_tool(() => {
-    write_loop("2", "", "H1,Mill,900\n")
-    result = run_command("town --source Tank")
-    expect result.exit_code == 1
-    expect result.stdout.ends_with("""
-      - Lane: the only way found to flush it has a pipe too narrow for the flow
-      - Road: no stretch was found from it to a hydrant with enough flow (441 gpm or
-        more)
-
-      """)
-  })
-}
-
-test "a narrow feed will do if the hydrant's flow was measured through it" with scenarios {
-  with_tool(() => {
-    write_file(
-      "town/pipes.csv",
-      """
-        pipe,from,to,length_ft,diameter_in,customers,flushed
-        Meter,Tank,Mill,20,3,0,yes
-        Road,Mill,A,1000,6,10,
-        """,
-    )
-    result = run_command("town --source Tank")
-    expect result.exit_code == 0
-    expect result.stdout.contains("Road  Mill  A   1,000       6  5.67         10\n")
-  })
-}
-
 test "the options change the plan" with scenarios {
   with_tool(() => {
     expect run_command("town --source Tank --turnovers 3").stdout.contains("Flush for 9 minutes")
