@@ -32,16 +32,12 @@ Comments in src/rules.stet cite these by number.
 These are the ones that neither SPEC.md nor README.md gives.
 
 ### Water
-- The "single path" covers the stretch. On its way there, water may divide among pipes that are
-  already flushed, which saves valve turns and pressure.
 - One hydrant is open at a time, and water is taken to flow only on routes from a source to it.
 - No source is ever shut off, and each can supply anyone. A dirty pipe between two sources counts as
   part of the feed unless it's closed. So if it has no working valve, nothing that they feed is
   flushed until it's marked flushed.
 - If a main can't be flushed, such as a trunk too wide for any hydrant, the pipes that depend on it
   aren't flushed either. The operator can mark it as flushed if it was cleaned another way.
-- A valve that starts closed may be opened, if it works. One that has to stay closed, as at the edge
-  of a pressure zone, should be marked broken.
 
 ### Stretches
 - A stretch may pass through clean pipes to reach a hydrant, so a pipe can be on several cards. They
@@ -54,14 +50,11 @@ These are the ones that neither SPEC.md nor README.md gives.
   only a weaker one keeps within a day's water. That can happen because time is rounded up.
 - The next stretch starts near the crew's latest work, and not at the pipe nearest the source. With
   `--day` it's the other way around, since that about halves the days that a looped district takes.
-- A pipe that could only be flushed by turning valves may be missed, as long as it's listed as left.
-  Running it again with the finished pipes marked often finds it.
 
 ### Valves and days
 - Between two flushes, valves are opened before any are closed.
-- A valve may stay turned across several cards, to save turning it twice. Each card lists those that
-  it leaves turned. A day turns only valves that its own flushes need, and each goes back once the
-  day is done with it, which may be before the last card.
+- A day turns only valves that its own flushes need. One may stay turned across several cards, to save
+  turning it twice, and goes back once the day is done with it, which may be before the last card.
 - A flush is never split over days, or cut short. A day doesn't end if the next card's flush would
   still fit, counting the turns to set its valves and to put everything back.
 - With `--day`, a valve that's closed may be far from the stretch, if that saves turning others. No
@@ -70,10 +63,9 @@ These are the ones that neither SPEC.md nor README.md gives.
 ### Figures
 - The customers that a flush affects are those on the stretch, and those whose water comes through
   it.
-- Gallons are US gallons, and speeds are rounded down.
+- Speeds are rounded down.
 
 ### Input
-- A blank `broken` cell means that the valve works.
 - The names of pipes, valves and hydrants may differ only in capitals or apostrophes. Any two names
   are the same if they differ only in the kind or number of spaces in a gap or at an end, in
   invisible characters, or in how an accent was typed. So they mean one junction, and two pipes,
